@@ -1,0 +1,46 @@
+fn build(tables: Str, seed: Int = 1) -> Dataset {
+  Dataset(schema.parse("\{\"seed\":{seed},\"tables\":[{tables}]}"))
+}
+
+fn table_of(name: Str, rows: Int, columns: Str) -> Text {
+  "\{\"name\":\"{name}\",\"rows\":{rows},\"columns\":[{columns}]}"
+}
+
+// Returns the message that the tables are refused with, or "" if they're accepted.
+fn refusal(tables: Str) -> Text {
+  _ = build(tables) catch e { return e.message }
+  ""
+}
+
+fn Dataset.row_text(self, table: Size, row: RowCount) -> Text {
+  var out = ""
+  @write_row(table, row, edit out)
+  out
+}
+
+const id = `{"name":"id","type":"serial"}`
+
+test "a serial column counts up from its start" {
+  dataset = build(table_of("t", 10, id + `,{"name":"n","type":"serial","start":-3}`))
+  expect dataset.row_text(0, 0) == `{"id":1,"n":-3}`
+  expect dataset.row_text(0, 9) == `{"id":10,"n":6}`
+}
+
+test "a name can't be used twice" {
+  expect refusal("{table_of("t", 1, id)},{table_of("t", 2, id)}") == "two tables are named t"
+  expect refusal(table_of("t", 1, "{id},{id}")) == "two columns of t are named id"
+}
+
+test "a malformed schema is refused with the place and the reason" {
+  expect refusal(table_of("a b", 1, id))
+    == `"tables[0].name": must be 1 to 64 letters, digits, _ or -`
+  expect refusal(table_of("t", -1, id)) == `"tables[0].rows": must be 0 to 999999999999999999`
+  expect refusal(table_of("t", 1, "")) == `"tables[0].columns": must have 1 to 1000 items`
+  expect refusal(table_of("t", 1, `{"name":"id","type":"cereal"}`))
+    .starts_with(`"tables[0].columns[0].type": must be `)
+}
+
+test "a misspelled option is refused, and can't put a line break in the message" {
+  expect refusal(table_of("t", 1, `{"name":"id","type":"serial","st\nart":5}`))
+    == `"tables[0].columns[0]": line 1: the name at column 82 isn't allowed here. Did you mean start?`
+}

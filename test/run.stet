@@ -1,0 +1,27 @@
+// Checks the built server for what a simulation can't show: real sockets and many clients.
+//
+// It runs in an empty folder, with the program's path in PROGRAM and a free port in PORT.
+import exec
+import net
+import settings
+
+const schema =
+  `{"seed":1,"tables":[{"name":"t","rows":5,"columns":[{"name":"id","type":"serial"}]}]}`
+
+fn main() {
+  program = Env.get("PROGRAM") else panic("PROGRAM isn't set")
+  port = settings.port("PORT") else panic("PORT isn't set")
+  command = exec.any_program(program, ["--listen", "127.0.0.1:{port}"])
+  :started(server) = exec.start(command, exec.Start { output: :pipe, error: :inherit })
+    else panic("the server didn't start")
+  if Exec.stream(server, :output)?.next() is none { panic("the server didn't start") }
+
+  var clients = List<net.Conn>()
+  for _ in 0..100 { clients.push(net.connect("127.0.0.1", port)) }
+  for client in clients { client.add("{schema}\n".bytes) }
+  for client in clients {
+    if (client.next() else []) != "ready\n" { panic("the schema wasn't accepted") }
+  }
+
+  if exec.stop(server, :term, 10s) is not :exited(0) { panic("the server didn't stop cleanly") }
+}
