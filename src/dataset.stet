@@ -31,6 +31,12 @@ fn build_column(column: schema.Column) -> Column {
   }
 }
 
+pub fn Dataset.find_table(self, name: Str) -> Size? {
+  @tables.find_where(table => table.name == name)
+}
+
+pub fn Dataset.row_count(self, table: Size) -> RowCount { @tables[table].rows }
+
 // Appends a row as a JSON object, with no line break in it.
 pub fn Dataset.write_row(self, table: Size, row: RowCount, edit out: Text) uses nothing {
   require table < @tables.size, row < @tables[table].rows

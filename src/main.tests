@@ -34,3 +34,19 @@ test "a refused schema ends the connection" {
       == "error too_long the line is over the limit\n"
   })
 }
+
+test "streams send rows as they're granted credit" {
+  with_server(() => {
+    expect send("a", "{numbers}\nopen x t\nopen y t 4\n") == "ready\nopened x 5\nopened y 1\n"
+    expect send("a", "credit y 3\n") == "row y 4 \{\"id\":5}\nend y\n"
+    expect send("a", "credit x 2\n") == "row x 0 \{\"id\":1}\nrow x 1 \{\"id\":2}\n"
+    expect send("a", "") == ""
+  })
+}
+
+test "a line that isn't a command ends the connection" {
+  with_server(() => {
+    expect last_reply("a", "{numbers}\nopen x t\nshow x\ncredit x 1\n")
+      == "ready\nopened x 5\nerror bad_command expected open, credit or close\n"
+  })
+}
