@@ -1,6 +1,6 @@
 // These tests run the real main on a simulated network and clock, so a wait takes no time and a
 // race can be repeated.
-import server/scenarios { write_bytes }
+import server/scenarios { checkpoint, close, send_sigterm, wait, write_bytes, write_bytes_until }
 
 with scenarios
 
@@ -48,5 +48,85 @@ test "a line that isn't a command ends the connection" {
   with_server(() => {
     expect last_reply("a", "{numbers}\nopen x t\nshow x\ncredit x 1\n")
       == "ready\nopened x 5\nerror bad_command expected open, credit or close\n"
+  })
+}
+
+const endless = `{"seed":1,"tables":[{"name":"t","rows":1000000000000,"columns":[{"name":"id","type":"serial"}]}]}`
+
+// Sends text, and reads until `wanted` has arrived. It gives up after a megabyte of other rows.
+fn arrives(connection: Str, text: Str, wanted: Str) -> Bool {
+  reply = write_bytes_until(connection, text, 5s, so_far => {
+    so_far.contains(wanted) or so_far.body.size > 1 << 20
+  })
+
+  reply.contains(wanted)
+}
+
+test "a stream with endless credit doesn't hold up commands or other streams" {
+  with_server(() => {
+    expect arrives("a", "{endless}\nopen big t\ncredit big 1000000000000\n", "row big 0 ")
+    expect arrives(
+      "a",
+      "open small t 7 1\ncredit small 1\n",
+      "row small 7 \{\"id\":8}\nend small\n",
+    )
+    expect arrives("a", "close big\n", "closed big\n")
+    expect send("a", "") == ""
+  })
+}
+
+test "a client that stops reading doesn't hold up another" {
+  with_server(() => {
+    expect arrives("a", "{endless}\nopen big t\ncredit big 1000000000000\n", "row big 0 ")
+    expect send("b", "{numbers}\nopen x t 4\ncredit x 1\n").ends_with("end x\n")
+    close("a")
+    expect send("b", "close x\n") == "closed x\n"
+  })
+}
+
+test "rows keep coming while only part of a command has arrived" {
+  with_server(() => {
+    expect arrives("a", "{endless}\nopen x t 0 9000\ncredit x 9000\nclo", "end x\n")
+    expect send("a", "se x\r\n") == "closed x\n"
+  })
+}
+
+test "a command that's too long ends the connection, after the replies to those before it" {
+  with_server(() => {
+    expect last_reply("a", "{numbers}\nopen x t\n{"x".repeat(300)}{each("", "\n")}")
+      == "ready\nopened x 5\nerror too_long the line is over the limit\n"
+  })
+}
+
+test "a stalled stream can wait for up to an hour" {
+  with_server(() => {
+    _ = send("a", "{numbers}\nopen x t\n")
+    wait(59m)
+    expect send("a", "credit x 1\n") == "row x 0 \{\"id\":1}\n"
+    wait(65m)
+    expect last_reply("a", "") == "error idle nothing arrived for too long\n"
+  })
+}
+
+test "a shutdown doesn't wait for a stalled stream" {
+  with_server(() => {
+    _ = send("a", "{numbers}\nopen x t\n")
+    since = checkpoint()
+    send_sigterm()
+    expect since.exit_codes() == [0]
+    expect checkpoint().at - since.at < 1000
+    expect last_reply("a", "") == "error shutting_down the server is stopping\n"
+  })
+}
+
+test "a command that arrives while the last rows are stuck in the socket is answered" {
+  with_server(() => {
+    expect arrives(
+      "a",
+      "{endless}\nopen x t\ncredit x {each(4000, 5000, 6000, 7000)}\n",
+      "row x 0 ",
+    )
+    wait(1s)
+    expect arrives("a", "close x\n", "closed x\n")
   })
 }

@@ -10,10 +10,17 @@ const max_schema_size = 256 << 10
 const max_command_size = 256
 const batch_size = 64 << 10  // Commands are looked for again after this many bytes of rows.
 
+// A client that's sent rows may be slow to ask for more, as while it builds an index.
+const patience = 1h
+
+// A client may send this many bytes of commands while it isn't reading.
+const max_unread_commands = 4 << 20
+
 // Only the client can make a stream ready, so nothing else ever has to wake a connection.
 const never_woken = tasks.Notify.new()
 
 pub const options: listener.Options = listener.Options {
+  read_timeout: 60s,
   shutdown_timeout: 4s,
   limits: tasks.Limits { cpu: :per_slice(10s), memory: 64 << 20 },
   files_per_connection: 0,
@@ -28,21 +35,66 @@ pub fn handle_connection(edit connection: listener.Connection) {
   }
 
   connection.send("ready\n")
-  var session = Session(dataset), out = ""
+  connection.idle_timeout = patience
+  var session = Session(dataset)
+  serve_commands(edit connection, edit session) catch :closed {
+    // A client that has only closed its sending side is still owed the rows that it has granted.
+    while session.has_rows_to_send() {
+      if not tasks.yield_now() { fail listener.EndReason.aborted }
+      send_batch(edit connection, edit session, "")
+    }
+  }
+}
+
+// Alternates between the commands that have arrived and a batch of rows, so that neither can hold
+// up the other.
+fn serve_commands(edit connection: listener.Connection, edit session: Session) {
   loop {
-    connection.mark_idle()
-    is_busy = session.has_rows_to_send()
-    if connection.read_line_or(max_command_size, never_woken, () => is_busy) is some(text) {
-      // The connection ends here, since the client may be speaking some other protocol.
-      command = parse_command(text)
-        else return connection.send("error bad_command expected open, credit or close\n")
-      session.run(command, edit out)
+    // Commands can also arrive while a batch is being sent.
+    if not has_line(connection) {
+      wait_for_commands(edit connection, session.has_rows_to_send())
     }
 
-    session.write_rows(batch_size, edit out)
-    connection.send(out)
-    out.clear()
+    var replies = ""
+    while has_line(connection) {
+      line = connection.read_line(max_command_size) catch :too_long {
+        send_lines(edit connection, replies)
+        fail listener.EndReason.too_long
+      }
+
+      // The connection ends here, since the client may be speaking some other protocol.
+      command = parse_command(line)
+        else return connection.send("{replies}error bad_command expected open, credit or close\n")
+      session.run(command, edit replies)
+    }
+
+    send_batch(edit connection, edit session, replies)
   }
+}
+
+// Returns whether `read_line` would end without waiting. A line may end in CR LF.
+fn has_line(connection: listener.Connection) -> Bool {
+  connection.buffered_size() > max_command_size + 1 or connection.buffered().has('\n')
+}
+
+// With rows to send, this only takes in what has already arrived.
+fn wait_for_commands(edit connection: listener.Connection, has_rows_to_send: Bool) {
+  connection.mark_idle()
+  timeout = if has_rows_to_send { 0s } else { patience }
+  event = connection.wait_for_more_input_or(never_woken, timeout, () => false)
+  if event is :timed_out and not has_rows_to_send { fail listener.EndReason.idle }
+}
+
+fn send_batch(edit connection: listener.Connection, edit session: Session, take out: Text) {
+  session.write_rows(out.size + batch_size, edit out)
+  send_lines(edit connection, out)
+  if listener.is_draining() { fail listener.EndReason.draining }
+}
+
+// Sends whole lines, so that the connection can end cleanly after them, with a goodbye.
+fn send_lines(edit connection: listener.Connection, lines: Str) {
+  connection.send_while_reading(lines, max_unread_commands)
+  connection.mark_idle()
 }
 
 // The listener calls this whenever a connection ends, unless handle_connection returned normally.
