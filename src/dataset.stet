@@ -1,16 +1,19 @@
 // A schema that has been checked, and the rows that it stands for. No row is stored: each is worked
 // out from its number alone.
+import ./chance
 import ./name { Name }
+import ./pick { Order, Pick }
 import ./schema { BadSchema, RowCount, Schema }
+import ./values { Values }
 
 pub type Dataset { tables: List<Table> }
 
 type Table { name: Name, rows: RowCount, columns: List<Column> }
-type Column { name: Name, start: schema.Number }
+type Column { name: Name, pick: Pick, values: Values }
 
 pub fn Dataset.new(described: Schema) -> Dataset {
   refuse_repeats("tables", described.tables.map(table => table.name))
-  Dataset { tables: described.tables.map(table => build_table(table)) }
+  Dataset { tables: described.tables.map(table => build_table(described, table)) }
 }
 
 fn refuse_repeats(what: Str, names: [Name]) {
@@ -20,15 +23,28 @@ fn refuse_repeats(what: Str, names: [Name]) {
   }
 }
 
-fn build_table(table: schema.Table) -> Table {
+fn build_table(described: Schema, table: schema.Table) -> Table {
   refuse_repeats("columns of {table.name}", table.columns.map(column => column.name))
-  Table { name: table.name, rows: table.rows, columns: table.columns.map(c => build_column(c)) }
+  columns = table.columns.map(column => {
+    build_column(described, table, column) catch e {
+      fail BadSchema { message: "{table.name}.{column.name}: {e.message}" }
+    }
+  })
+
+  Table { name: table.name, rows: table.rows, columns }
 }
 
-fn build_column(column: schema.Column) -> Column {
-  match column.kind.value {
-    :serial(serial) => Column { name: column.name, start: serial.start }
+fn build_column(described: Schema, table: schema.Table, column: schema.Column) -> Column {
+  (values, order): (Values, Order) = match column.kind.value {
+    :serial(serial) => (:integers(serial.start, schema.max_number), :in_order)
+    :integer(range) => (:integers(range.min, range.max), :random)
   }
+
+  key = chance.column_key(described.seed, table.name, column.name)
+  size = values.count()
+  pick = Pick.of(order, table.rows, size, key)
+    else fail BadSchema { message: "too few possible values: {size} for {table.rows} rows" }
+  Column { name: column.name, pick, values }
 }
 
 pub fn Dataset.find_table(self, name: Str) -> Size? {
@@ -44,7 +60,8 @@ pub fn Dataset.write_row(self, table: Size, row: RowCount, edit out: Text) uses 
   out.push('{')
   for at, column in @tables[table].columns {
     if at > 0 { out.push(',') }
-    out.add("\"{column.name}\":{column.start + row}")
+    out.add("\"{column.name}\":")
+    column.values.write(column.pick.at(row), edit out)
   }
 
   out.push('}')

@@ -1,3 +1,5 @@
+import json
+
 fn build(tables: Str, seed: Int = 1) -> Dataset {
   Dataset(schema.parse("\{\"seed\":{seed},\"tables\":[{tables}]}"))
 }
@@ -43,4 +45,36 @@ test "a malformed schema is refused with the place and the reason" {
 test "a misspelled option is refused, and can't put a line break in the message" {
   expect refusal(table_of("t", 1, `{"name":"id","type":"serial","st\nart":5}`))
     == `"tables[0].columns[0]": line 1: the name at column 82 isn't allowed here. Did you mean start?`
+}
+
+test "a serial column can't count past the largest number" {
+  column = `{"name":"id","type":"serial","start":999999999999999998}`
+  expect build(table_of("t", 2, column)).row_text(0, 1) == `{"id":999999999999999999}`
+  expect refusal(table_of("t", 3, column)) == "t.id: too few possible values: 2 for 3 rows"
+}
+
+// Returns the JSON of one column's values, in every row of a table.
+fn Dataset.cells(self, table: Size, column: Str) -> List<Text> {
+  List.filled_by(@row_count(table), row => json.parse(@row_text(table, row)).at(column).json())
+}
+
+const die = `{"name":"die","type":"integer","min":1,"max":6}`
+
+test "an integer column spreads evenly over its range, including both ends" {
+  rolls = build(table_of("t", 6000, die)).cells(0, "die")
+  expect Set.of(rolls) == Set.of<Text>(["1", "2", "3", "4", "5", "6"])
+  for side in 1..=6 { expect 900 < rolls.count(roll => roll == "{side}") < 1100 }
+}
+
+test "an empty range is refused" {
+  expect refusal(table_of("t", 1, `{"name":"n","type":"integer","min":2,"max":1}`))
+    == `"tables[0].columns[0]": min can't be over max`
+}
+
+test "a column's values depend on the seed and its names, and not on what's around it" {
+  rolls = build(table_of("t", 20, die)).cells(0, "die")
+  larger = build("{table_of("u", 20, die)},{table_of("t", 30, "{id},{die}")}")
+  expect larger.cells(1, "die")[..20] == rolls
+  expect larger.cells(0, "die") != rolls
+  expect build(table_of("t", 20, die), seed: 2).cells(0, "die") != rolls
 }

@@ -19,10 +19,11 @@ pub data Table is Json {
 
 pub data Column is Json { name: Name, kind: Flat<Kind> }
 
-pub type Kind = serial(Serial)
+pub type Kind = serial(Serial) | integer(Integer)
 pub Kind is Json { tag = :member("type") }
 
 pub data Serial { start: Number = 1 }
+pub data Integer { min: Number, max: Number } where min <= max, "min can't be over max"
 
 // Why a schema was refused. `message` is one line, for the person who wrote the schema.
 pub data BadSchema { message: Text }
