@@ -1,6 +1,8 @@
 // These tests run the real main on a simulated network and clock, so a wait takes no time and a
 // race can be repeated.
-import server/scenarios { checkpoint, close, send_sigterm, wait, write_bytes, write_bytes_until }
+import net
+import tasks
+import server/scenarios { checkpoint, send_sigterm, wait, write_bytes }
 
 with scenarios
 
@@ -53,40 +55,44 @@ test "a line that isn't a command ends the connection" {
 
 const endless = `{"seed":1,"tables":[{"name":"t","rows":1000000000000,"columns":[{"name":"id","type":"serial"}]}]}`
 
-// Sends text, and reads until `wanted` has arrived. It gives up after a megabyte of other rows.
-fn arrives(connection: Str, text: Str, wanted: Str) -> Bool {
-  reply = write_bytes_until(connection, text, 5s, so_far => {
-    so_far.contains(wanted) or so_far.body.size > 1 << 20
-  })
+// A client that reads only as far as it's told to, where `send` reads until the server pauses.
+fn connect() -> net.Conn { net.connect("127.0.0.1", 8090) }
 
-  reply.contains(wanted)
+// Sends text, and reads until `wanted` has arrived. It gives up after a megabyte of other rows.
+fn arrives(client: net.Conn, text: Str, wanted: Str) -> Bool {
+  client.add(text.bytes)
+  var received = List<u8>()
+  while received.size < 1 << 20 {
+    received.extend(tasks.limit_waits(1s, () => client.next()) else return false)
+    if received.contains(wanted) { return true }
+  }
+
+  false
 }
 
 test "a stream with endless credit doesn't hold up commands or other streams" {
   with_server(() => {
-    expect arrives("a", "{endless}\nopen big t\ncredit big 1000000000000\n", "row big 0 ")
-    expect arrives(
-      "a",
-      "open small t 7 1\ncredit small 1\n",
-      "row small 7 \{\"id\":8}\nend small\n",
-    )
-    expect arrives("a", "close big\n", "closed big\n")
-    expect send("a", "") == ""
+    client = connect()
+    expect arrives(client, "{endless}\nopen big t\ncredit big 1000000000000\n", "row big 0 ")
+    expect arrives(client, "open x t 7 1\ncredit x 1\n", "row x 7 \{\"id\":8}\nend x\n")
+    expect arrives(client, "close big\n", "closed big\n")
+    expect tasks.limit_waits(1s, () => client.next()) fails _
   })
 }
 
 test "a client that stops reading doesn't hold up another" {
   with_server(() => {
-    expect arrives("a", "{endless}\nopen big t\ncredit big 1000000000000\n", "row big 0 ")
+    client = connect()
+    expect arrives(client, "{endless}\nopen big t\ncredit big 1000000000000\n", "row big 0 ")
     expect send("b", "{numbers}\nopen x t 4\ncredit x 1\n").ends_with("end x\n")
-    close("a")
+    Net.close(client)
     expect send("b", "close x\n") == "closed x\n"
   })
 }
 
 test "rows keep coming while only part of a command has arrived" {
   with_server(() => {
-    expect arrives("a", "{endless}\nopen x t 0 9000\ncredit x 9000\nclo", "end x\n")
+    expect send("a", "{endless}\nopen x t 0 9000\ncredit x 9000\nclo").ends_with("end x\n")
     expect send("a", "se x\r\n") == "closed x\n"
   })
 }
@@ -121,12 +127,21 @@ test "a shutdown doesn't wait for a stalled stream" {
 
 test "a command that arrives while the last rows are stuck in the socket is answered" {
   with_server(() => {
-    expect arrives(
-      "a",
-      "{endless}\nopen x t\ncredit x {each(4000, 5000, 6000, 7000)}\n",
-      "row x 0 ",
-    )
+    client = connect()
+    client.add("{endless}\nopen x t\ncredit x {each(3000, 4000, 5000, 6000, 7000)}\n".bytes)
     wait(1s)
-    expect arrives("a", "close x\n", "closed x\n")
+    client.add("close x\n".bytes)
+    wait(1s)
+    expect arrives(client, "", "closed x\n")
+  })
+}
+
+test "a client that closes its sending side still gets the rows that it granted" {
+  with_server(() => {
+    client = connect()
+    client.add("{endless}\nopen x t 0 20000\ncredit x 20000\n".bytes)
+    Net.shutdown(client)
+    expect arrives(client, "", "row x 19999 \{\"id\":20000}\nend x\n")
+    expect client.next() is none
   })
 }
