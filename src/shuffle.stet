@@ -1,0 +1,71 @@
+// A shuffle of the numbers below `size`, any position of which can be worked out alone, in constant
+// time and memory.
+//
+// It's the "swap-or-not" shuffle of Hoang, Morris and Rogaway. Each round pairs the numbers up, and
+// flips a coin for each pair to decide whether the two trade places. So no round can send two
+// numbers to the same place, whatever the size.
+import ./chance { Count }
+
+// Each round halves the chance that two neighbors are still neighbors.
+const round_count = 24
+
+pub type Shuffle { pub readonly size: Count, rounds: List<Round> }
+  claim every round in @rounds { @size == 0 or round.pivot < @size }
+
+// Two numbers are a pair if they add up to `pivot`, modulo the size.
+type Round { pivot: Count, coin_key: u64 }
+
+pub fn Shuffle.new(size: Count, key: u64) -> Shuffle {
+  claim result.size == size
+
+  rounds = List.filled_by(round_count, i => Round {
+    pivot: chance.below(key, 2 * i, size),
+    coin_key: chance.bits(key, 2 * i + 1),
+  })
+
+  Shuffle { size, rounds }
+}
+
+pub fn Shuffle.at(self, position: Count) -> Count {
+  require position < @size
+  claim result < @size
+  claim result == after_rounds(@rounds, @size, position)
+
+  var number = position
+  for done, round in @rounds {
+    invariant number < @size and number == after_rounds(@rounds[..done], @size, position)
+
+    number = round.apply(@size, number)
+  }
+
+  number
+}
+
+inline fn Round.apply(self, size: Count, number: Count) -> Count {
+  partner = if number <= @pivot { @pivot - number } else { @pivot - number + size }
+
+  // Both of a pair see the same coin. Multiplying by it avoids a branch that can't be predicted.
+  coin = Int(chance.bits(@coin_key, max(number, partner)) >> 63)
+  number + coin * (partner - number)
+}
+
+spec fn after_rounds(rounds: [Round], size: Count, position: Count) -> Count {
+  last = rounds.last() else return position
+  last.apply(size, after_rounds(rounds[..rounds.size - 1], size, position))
+}
+
+// No two positions have the same number.
+pub proof fn never_repeats(shuffle: Shuffle, a: Count, b: Count) {
+  require a < shuffle.size, b < shuffle.size, a != b
+  claim shuffle.at(a) != shuffle.at(b)
+
+  rounds_keep_apart(shuffle.rounds, shuffle.size, a, b)
+}
+
+proof fn rounds_keep_apart(rounds: [Round], size: Count, a: Count, b: Count) {
+  require a < size, b < size, a != b, every round in rounds { round.pivot < size }
+  claim after_rounds(rounds, size, a) < size and after_rounds(rounds, size, b) < size
+  claim after_rounds(rounds, size, a) != after_rounds(rounds, size, b)
+
+  if rounds.size > 0 { rounds_keep_apart(rounds[..rounds.size - 1], size, a, b) }
+}
