@@ -9,11 +9,29 @@ import ./values { Values }
 pub type Dataset { tables: List<Table> }
 
 type Table { name: Name, rows: RowCount, columns: List<Column> }
+  claim every column in @columns { column.pick.rows == @rows }
+
 type Column { name: Name, pick: Pick, values: Values }
+  claim @pick.size == @values.count()
 
 pub fn Dataset.new(described: Schema) -> Dataset {
+  claim if succeeds { result.tables.size == described.tables.size }
+  claim if succeeds {
+    every t in 0..result.tables.size { is_as_described(result.tables[t], described.tables[t]) }
+  }
+
   refuse_repeats("tables", described.tables.map(table => table.name))
   Dataset { tables: described.tables.map(table => build_table(described, table)) }
+}
+
+// The table has the rows that were asked for, and a column that's said to be unique is.
+spec fn is_as_described(table: Table, described: schema.Table) -> Bool {
+  table.name == described.name
+    and table.rows == described.rows
+    and table.columns.size == described.columns.size
+    and every c in 0..table.columns.size {
+      if described.columns[c].unique { table.columns[c].pick.is_unique() }
+    }
 }
 
 fn refuse_repeats(what: Str, names: [Name]) {
@@ -24,6 +42,8 @@ fn refuse_repeats(what: Str, names: [Name]) {
 }
 
 fn build_table(described: Schema, table: schema.Table) -> Table {
+  claim if succeeds { is_as_described(result, table) }
+
   refuse_repeats("columns of {table.name}", table.columns.map(column => column.name))
   columns = table.columns.map(column => {
     build_column(described, table, column) catch e {
@@ -35,9 +55,12 @@ fn build_table(described: Schema, table: schema.Table) -> Table {
 }
 
 fn build_column(described: Schema, table: schema.Table, column: schema.Column) -> Column {
+  claim if succeeds and column.unique { result.pick.is_unique() }
+
+  drawn: Order = if column.unique { :shuffled } else { :random }
   (values, order): (Values, Order) = match column.kind.value {
     :serial(serial) => (:integers(serial.start, schema.max_number), :in_order)
-    :integer(range) => (:integers(range.min, range.max), :random)
+    :integer(range) => (:integers(range.min, range.max), drawn)
   }
 
   key = chance.column_key(described.seed, table.name, column.name)

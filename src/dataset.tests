@@ -78,3 +78,14 @@ test "a column's values depend on the seed and its names, and not on what's arou
   expect larger.cells(0, "die") != rolls
   expect build(table_of("t", 20, die), seed: 2).cells(0, "die") != rolls
 }
+
+const unique_die = `{"name":"die","type":"integer","min":1,"max":6,"unique":true}`
+
+test "a unique column can use up all of its values" {
+  rolls = build(table_of("t", 6, unique_die)).cells(0, "die")
+  expect rolls.sorted() == ["1", "2", "3", "4", "5", "6"]
+}
+
+test "a unique column with too few possible values is refused" {
+  expect refusal(table_of("t", 7, unique_die)) == "t.die: too few possible values: 6 for 7 rows"
+}

@@ -2,32 +2,39 @@
 // depends on nothing but the Pick and the row's number.
 import ./chance { Count }
 import ./schema { RowCount }
+import ./shuffle { Shuffle }
 
 // What a schema asks of a column's choices.
 pub type Order =
   | in_order  // Row n gets value n.
+  | shuffled  // Each row gets a value that no other has.
   | random    // Each row gets any value.
 
 pub type Pick { pub readonly rows: RowCount, pub readonly size: Count, method: Method }
   claim @rows == 0 or @size > 0
-  claim if @method is :in_order { @rows <= @size }
+  claim if @is_unique() { @rows <= @size }
+  claim if @method is :shuffled(order) { order.size == @size }
 
-type Method = in_order | random(key: u64)
+type Method = in_order | shuffled(Shuffle) | random(key: u64)
 
 // Returns none if there are too few values for the rows.
 pub fn Pick.of(order: Order, rows: RowCount, size: Count, key: u64) -> Pick? {
   claim (result is none) == (size < if order is :random { min(rows, 1) } else { rows })
   claim if result is some(pick) { pick.rows == rows and pick.size == size }
+  claim if result is some(pick) { pick.is_unique() == (order is :in_order | :shuffled) }
 
   if rows > 0 and size == 0 { return none }
-  if order is :in_order and rows > size { return none }
+  if order is :in_order | :shuffled and rows > size { return none }
   method: Method = match order {
     :in_order => :in_order
+    :shuffled => :shuffled(Shuffle(size, key))
     :random => :random(key)
   }
 
   Pick { rows, size, method }
 }
+
+pub fn Pick.is_unique(self) -> Bool { @method is :in_order | :shuffled(_) }
 
 pub fn Pick.at(self, row: RowCount) -> Count {
   require row < @rows
@@ -35,6 +42,14 @@ pub fn Pick.at(self, row: RowCount) -> Count {
 
   match @method {
     :in_order => row
+    :shuffled(order) => order.at(row)
     :random(key) => chance.below(key, row, @size)
   }
+}
+
+pub proof fn unique_never_repeats(pick: Pick, a: RowCount, b: RowCount) {
+  require pick.is_unique(), a < pick.rows, b < pick.rows, a != b
+  claim pick.at(a) != pick.at(b)
+
+  if pick.method is :shuffled(order) { shuffle.never_repeats(order, a, b) }
 }

@@ -17,7 +17,7 @@ pub data Table is Json {
   columns: List<Column> where 1 <= it.size <= 1000,
 }
 
-pub data Column is Json { name: Name, kind: Flat<Kind> }
+pub data Column is Json { name: Name, kind: Flat<Kind>, unique: Bool = false }
 
 pub type Kind = serial(Serial) | integer(Integer)
 pub Kind is Json { tag = :member("type") }
