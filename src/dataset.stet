@@ -1,36 +1,60 @@
 // A schema that has been checked, and the rows that it stands for. No row is stored: each is worked
 // out from its number alone.
-import ./chance
+import ./column { Column }
 import ./name { Name }
-import ./pick { Order, Pick }
-import ./schema { BadSchema, RowCount, Schema }
-import ./values { Values }
+import ./schema { BadSchema, Place, RowCount, Schema }
+
+// The most references that may be followed to work out one cell.
+const max_chain = 32
 
 pub type Dataset { tables: List<Table> }
+  // A column with a parent picks among exactly the rows of its parent's table.
+  claim every table in @tables {
+    every column in table.columns {
+      if column.source is :parent(place) {
+        place.table < @tables.size
+          and place.column < @tables[place.table].columns.size
+          and column.pick.size == @tables[place.table].rows
+      }
+    }
+  }
 
 type Table { name: Name, rows: RowCount, columns: List<Column> }
   claim every column in @columns { column.pick.rows == @rows }
 
-type Column { name: Name, pick: Pick, values: Values }
-  claim @pick.size == @values.count()
-
 pub fn Dataset.new(described: Schema) -> Dataset {
   claim if succeeds { result.tables.size == described.tables.size }
   claim if succeeds {
-    every t in 0..result.tables.size { is_as_described(result.tables[t], described.tables[t]) }
+    every t in 0..result.tables.size {
+      result.tables[t].is_as_described(described, described.tables[t])
+    }
   }
 
   refuse_repeats("tables", described.tables.map(table => table.name))
-  Dataset { tables: described.tables.map(table => build_table(described, table)) }
+  dataset = Dataset { tables: described.tables.map(table => Table(described, table)) }
+  dataset.refuse_circles()
+  dataset
 }
 
-// The table has the rows that were asked for, and a column that's said to be unique is.
-spec fn is_as_described(table: Table, described: schema.Table) -> Bool {
-  table.name == described.name
-    and table.rows == described.rows
-    and table.columns.size == described.columns.size
-    and every c in 0..table.columns.size {
-      if described.columns[c].unique { table.columns[c].pick.is_unique() }
+fn Table.new(described: Schema, table: schema.Table) -> Table {
+  claim if succeeds { result.is_as_described(described, table) }
+
+  refuse_repeats("columns of {table.name}", table.columns.map(column => column.name))
+  columns = table.columns.map(column => {
+    Column(described, table, column) catch e {
+      fail BadSchema { message: "{table.name}.{column.name}: {e.message}" }
+    }
+  })
+
+  Table { name: table.name, rows: table.rows, columns }
+}
+
+spec fn Table.is_as_described(self, described: Schema, table: schema.Table) -> Bool {
+  @name == table.name
+    and @rows == table.rows
+    and @columns.size == table.columns.size
+    and every c in 0..@columns.size {
+      @columns[c].is_as_described(described, table, table.columns[c])
     }
 }
 
@@ -41,33 +65,20 @@ fn refuse_repeats(what: Str, names: [Name]) {
   }
 }
 
-fn build_table(described: Schema, table: schema.Table) -> Table {
-  claim if succeeds { is_as_described(result, table) }
-
-  refuse_repeats("columns of {table.name}", table.columns.map(column => column.name))
-  columns = table.columns.map(column => {
-    build_column(described, table, column) catch e {
-      fail BadSchema { message: "{table.name}.{column.name}: {e.message}" }
+fn Dataset.refuse_circles(self) {
+  for table in @tables {
+    for column in table.columns {
+      if not @has_value_within(column, max_chain) {
+        reason = "its references go in a circle, or more than {max_chain} deep"
+        fail BadSchema { message: "{table.name}.{column.name}: {reason}" }
+      }
     }
-  })
-
-  Table { name: table.name, rows: table.rows, columns }
+  }
 }
 
-fn build_column(described: Schema, table: schema.Table, column: schema.Column) -> Column {
-  claim if succeeds and column.unique { result.pick.is_unique() }
-
-  drawn: Order = if column.unique { :shuffled } else { :random }
-  (values, order): (Values, Order) = match column.kind.value {
-    :serial(serial) => (:integers(serial.start, schema.max_number), :in_order)
-    :integer(range) => (:integers(range.min, range.max), drawn)
-  }
-
-  key = chance.column_key(described.seed, table.name, column.name)
-  size = values.count()
-  pick = Pick.of(order, table.rows, size, key)
-    else fail BadSchema { message: "too few possible values: {size} for {table.rows} rows" }
-  Column { name: column.name, pick, values }
+fn Dataset.has_value_within(self, column: Column, steps: Size) -> Bool {
+  :parent(place) = column.source else return true
+  steps > 0 and @has_value_within(@tables[place.table].columns[place.column], steps - 1)
 }
 
 pub fn Dataset.find_table(self, name: Str) -> Size? {
@@ -84,8 +95,22 @@ pub fn Dataset.write_row(self, table: Size, row: RowCount, edit out: Text) uses 
   for at, column in @tables[table].columns {
     if at > 0 { out.push(',') }
     out.add("\"{column.name}\":")
-    column.values.write(column.pick.at(row), edit out)
+    @write_cell(Place { table, column: at }, row, edit out)
   }
 
   out.push('}')
+}
+
+// A reference is written by writing the cell that it points to, so the two can't disagree.
+fn Dataset.write_cell(self, place: Place, row: Int, edit out: Text) {
+  // Every reference points to a row that exists.
+  proved require place.table < @tables.size and place.column < @tables[place.table].columns.size
+  proved require 0 <= row < @tables[place.table].rows
+
+  column = @tables[place.table].columns[place.column]
+  picked = column.pick.at(row)
+  match column.source {
+    :values(values) => values.write(picked, edit out)
+    :parent(parent) => @write_cell(parent, picked, edit out)
+  }
 }

@@ -89,3 +89,66 @@ test "a unique column can use up all of its values" {
 test "a unique column with too few possible values is refused" {
   expect refusal(table_of("t", 7, unique_die)) == "t.die: too few possible values: 6 for 7 rows"
 }
+
+fn reference(name: Str, table: Str, column: Str, options: Str = "") -> Text {
+  "\{\"name\":\"{name}\",\"type\":\"reference\",\"table\":\"{table}\",\"column\":\"{column}\"{options}}"
+}
+
+const code = `{"name":"code","type":"integer","min":0,"max":999999999,"unique":true}`
+const unique = `,"unique":true`
+
+type SomeRows = Int where 1 <= it <= 255
+
+test "every reference is the key of a row, whichever table comes first" (
+  seed: Int,
+  parents: SomeRows,
+  children: u8,
+) {
+  child = table_of("child", children, reference("parent", "parent", "code"))
+  dataset = build("{child},{table_of("parent", parents, code)}", seed)
+  expect Set.of(dataset.cells(1, "code")).has_all(Set.of(dataset.cells(0, "parent")))
+}
+
+test "a unique reference pairs rows off, and can itself be referred to" {
+  users = table_of("users", 50, code)
+  admins = table_of("admins", 50, reference("user", "users", "code", unique))
+  owners = table_of("owners", 50, reference("admin", "admins", "user", unique))
+  dataset = build("{users},{admins},{owners}")
+  expect dataset.cells(2, "admin").sorted() == dataset.cells(0, "code").sorted()
+  expect dataset.cells(2, "admin") != dataset.cells(1, "user")
+}
+
+test "a table can refer to itself" {
+  dataset = build(table_of("staff", 30, "{reference("boss", "staff", "code")},{code}"))
+  expect Set.of(dataset.cells(0, "code")).has_all(Set.of(dataset.cells(0, "boss")))
+}
+
+test "a reference with too few rows to point to is refused" {
+  any_parent = reference("p", "parent", "id")
+  own_parent = reference("p", "parent", "id", unique)
+  expect refusal("{table_of("parent", 0, id)},{table_of("t", 0, any_parent)}") == ""
+  expect refusal("{table_of("parent", 0, id)},{table_of("t", 1, any_parent)}")
+    == "t.p: too few possible values: 0 for 1 rows"
+  expect refusal("{table_of("parent", 2, id)},{table_of("t", 3, own_parent)}")
+    == "t.p: too few possible values: 2 for 3 rows"
+}
+
+test "a reference has to name a unique column" {
+  expect refusal(table_of("t", 1, reference("p", "u", "id"))) == "t.p: there's no table named u"
+  expect refusal(table_of("t", 1, reference("p", "t", "id"))) == "t.p: t has no column named id"
+  expect refusal(table_of("t", 1, "{die},{reference("p", "t", "die")}"))
+    == "t.p: it refers to t.die, which isn't unique"
+}
+
+test "references that never reach a value are refused" {
+  circle = "{reference("a", "t", "b", unique)},{reference("b", "t", each("a", "b"), unique)}"
+  expect refusal(table_of("t", 1, circle))
+    == "t.a: its references go in a circle, or more than 32 deep"
+}
+
+test "a chain can have 32 references" {
+  var columns = `{"name":"c0","type":"serial"}`
+  for i in 1..=32 { columns.add(",{reference("c{i}", "t", "c{i - 1}", unique)}") }
+  expect build(table_of("t", 3, columns)).cells(0, "c32").sorted() == ["1", "2", "3"]
+  expect refusal(table_of("t", 3, "{columns},{reference("c33", "t", "c32")}")).starts_with("t.c33:")
+}

@@ -19,15 +19,42 @@ pub data Table is Json {
 
 pub data Column is Json { name: Name, kind: Flat<Kind>, unique: Bool = false }
 
-pub type Kind = serial(Serial) | integer(Integer)
+pub fn Column.is_unique(self) -> Bool { @unique or @kind.value is :serial(_) }
+
+pub type Kind = serial(Serial) | integer(Integer) | reference(Reference)
 pub Kind is Json { tag = :member("type") }
 
 pub data Serial { start: Number = 1 }
 pub data Integer { min: Number, max: Number } where min <= max, "min can't be over max"
+pub data Reference { table: Name, column: Name }
 
 // Why a schema was refused. `message` is one line, for the person who wrote the schema.
 pub data BadSchema { message: Text }
 
 pub fn parse(line: [u8]) -> Schema {
   json.decode_strict<Schema>(line) catch e { fail BadSchema { message: "{e}" } }
+}
+
+// Where a column is, by position.
+pub data Place { table: Size, column: Size }
+
+pub fn Schema.find(self, table_name: Name, column_name: Name) -> Place {
+  claim if succeeds { @is_at(result, table_name, column_name) }
+
+  table = @tables.find_where(each => each.name == table_name)
+    else fail BadSchema { message: "there's no table named {table_name}" }
+  column = @tables[table].columns.find_where(each => each.name == column_name)
+    else fail BadSchema { message: "{table_name} has no column named {column_name}" }
+  Place { table, column }
+}
+
+pub spec fn Schema.is_at(self, place: Place, table_name: Name, column_name: Name) -> Bool {
+  place.table < @tables.size
+    and place.column < @tables[place.table].columns.size
+    and @tables[place.table].name == table_name
+    and @tables[place.table].columns[place.column].name == column_name
+}
+
+pub fn Schema.column(self, place: Place) -> read Column {
+  @tables[place.table].columns[place.column]
 }

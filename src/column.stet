@@ -1,0 +1,78 @@
+// Turns a column's description into the means of working out its cells.
+import ./chance { Count }
+import ./name { Name }
+import ./pick { Order, Pick }
+import ./schema { BadSchema, Place, Schema }
+import ./values { Values }
+
+pub type Column { pub readonly name: Name, pub readonly pick: Pick, pub readonly source: Source }
+  claim if @source is :values(values) { @pick.size == values.count() }
+
+// What a column picks from: values of its own, or the rows of the table that its parent is in.
+pub type Source = values(Values) | parent(Place)
+
+pub fn Column.new(described: Schema, table: schema.Table, column: schema.Column) -> Column {
+  claim if succeeds { result.is_as_described(described, table, column) }
+
+  source = source_of(described, column.kind.value)
+  size: Count = match source {
+    :values(values) => values.count()
+    :parent(place) => described.tables[place.table].rows
+  }
+
+  key = chance.column_key(described.seed, table.name, column.name)
+  pick = Pick.of(order_of(column), table.rows, size, key)
+    else fail BadSchema { message: "too few possible values: {size} for {table.rows} rows" }
+  Column { name: column.name, pick, source }
+}
+
+pub spec fn Column.is_as_described(
+  self,
+  described: Schema,
+  table: schema.Table,
+  column: schema.Column,
+) -> Bool {
+  @name == column.name
+    and @pick.rows == table.rows
+    and (if column.unique or column.kind.value is :serial(_) { @pick.is_unique() })
+    and (if @source is :parent(place) { picks_a_row_of(@pick, described, place) })
+    and (if column.kind.value is :reference(to) {
+      @source is :parent(place)
+        and described.is_at(place, to.table, to.column)
+        and described.column(place).is_unique()
+    })
+}
+
+spec fn picks_a_row_of(pick: Pick, described: Schema, place: Place) -> Bool {
+  place.table < described.tables.size
+    and place.column < described.tables[place.table].columns.size
+    and pick.size == described.tables[place.table].rows
+}
+
+fn order_of(column: schema.Column) -> Order {
+  if column.kind.value is :serial(_) {
+    :in_order
+  } else if column.unique {
+    :shuffled
+  } else {
+    :random
+  }
+}
+
+fn source_of(described: Schema, kind: schema.Kind) -> Source {
+  match kind {
+    :serial(serial) => :values(:integers(serial.start, schema.max_number))
+    :integer(range) => :values(:integers(range.min, range.max))
+    :reference(to) => :parent(find_key(described, to))
+  }
+}
+
+// A reference has to identify one row.
+fn find_key(described: Schema, to: schema.Reference) -> Place {
+  place = described.find(to.table, to.column)
+  if not described.column(place).is_unique() {
+    fail BadSchema { message: "it refers to {to.table}.{to.column}, which isn't unique" }
+  }
+
+  place
+}
