@@ -50,12 +50,16 @@ spec fn picks_a_row_of(pick: Pick, described: Schema, place: Place) -> Bool {
 }
 
 fn order_of(column: schema.Column) -> Order {
-  if column.kind.value is :serial(_) {
-    :in_order
-  } else if column.unique {
-    :shuffled
-  } else {
-    :random
+  match column.kind.value {
+    :serial(_) => :in_order
+    :reference(to) if to.grouped => {
+      if column.unique {
+        fail BadSchema { message: "it can't be both grouped and unique" }
+      }
+
+      :grouped
+    }
+    else => if column.unique { :shuffled } else { :random }
   }
 }
 

@@ -152,3 +152,22 @@ test "a chain can have 32 references" {
   expect build(table_of("t", 3, columns)).cells(0, "c32").sorted() == ["1", "2", "3"]
   expect refusal(table_of("t", 3, "{columns},{reference("c33", "t", "c32")}")).starts_with("t.c33:")
 }
+
+const grouped = `,"grouped":true`
+
+test "a grouped reference gives every parent a run of rows" {
+  lines = table_of("lines", 10, reference("order", "orders", "id", grouped))
+  dataset = build("{table_of("orders", 4, id)},{lines}")
+  expect dataset.cells(1, "order").join(" ") == "1 1 1 2 2 3 3 3 4 4"
+}
+
+test "a grouped reference is exact in the largest tables" {
+  lines = table_of("lines", schema.max_number, reference("order", "orders", "id", grouped))
+  dataset = build("{table_of("orders", schema.max_number - 1, id)},{lines}")
+  expect dataset.row_text(1, schema.max_number - 1) == `{"order":999999999999999998}`
+}
+
+test "a reference can't be both grouped and unique" {
+  expect refusal(table_of("t", 1, "{id},{reference("p", "t", "id", grouped + unique)}"))
+    == "t.p: it can't be both grouped and unique"
+}

@@ -8,6 +8,7 @@ import ./shuffle { Shuffle }
 pub type Order =
   | in_order  // Row n gets value n.
   | shuffled  // Each row gets a value that no other has.
+  | grouped   // The rows are shared evenly among the values, in order.
   | random    // Each row gets any value.
 
 pub type Pick { pub readonly rows: RowCount, pub readonly size: Count, method: Method }
@@ -15,11 +16,11 @@ pub type Pick { pub readonly rows: RowCount, pub readonly size: Count, method: M
   claim if @is_unique() { @rows <= @size }
   claim if @method is :shuffled(order) { order.size == @size }
 
-type Method = in_order | shuffled(Shuffle) | random(key: u64)
+type Method = in_order | shuffled(Shuffle) | grouped | random(key: u64)
 
 // Returns none if there are too few values for the rows.
 pub fn Pick.of(order: Order, rows: RowCount, size: Count, key: u64) -> Pick? {
-  claim (result is none) == (size < if order is :random { min(rows, 1) } else { rows })
+  claim (result is none) == (size < if order is :grouped | :random { min(rows, 1) } else { rows })
   claim if result is some(pick) { pick.rows == rows and pick.size == size }
   claim if result is some(pick) { pick.is_unique() == (order is :in_order | :shuffled) }
 
@@ -28,6 +29,7 @@ pub fn Pick.of(order: Order, rows: RowCount, size: Count, key: u64) -> Pick? {
   method: Method = match order {
     :in_order => :in_order
     :shuffled => :shuffled(Shuffle(size, key))
+    :grouped => :grouped
     :random => :random(key)
   }
 
@@ -43,6 +45,7 @@ pub fn Pick.at(self, row: RowCount) -> Count {
   match @method {
     :in_order => row
     :shuffled(order) => order.at(row)
+    :grouped => Int(i128(row) * i128(@size) / i128(@rows))
     :random(key) => chance.below(key, row, @size)
   }
 }
@@ -52,4 +55,13 @@ pub proof fn unique_never_repeats(pick: Pick, a: RowCount, b: RowCount) {
   claim pick.at(a) != pick.at(b)
 
   if pick.method is :shuffled(order) { shuffle.never_repeats(order, a, b) }
+}
+
+// With enough rows, a grouped pick leaves no value out, so that every order has a line.
+pub proof fn grouped_leaves_none_out(pick: Pick, value: Count) {
+  require pick.method is :grouped, value < pick.size <= pick.rows
+  claim any row in 0..pick.rows { pick.at(row) == value }
+
+  spec first = (value * pick.rows + pick.size - 1) / pick.size
+  prove first < pick.rows and pick.at(first) == value
 }

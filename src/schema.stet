@@ -26,7 +26,7 @@ pub Kind is Json { tag = :member("type") }
 
 pub data Serial { start: Number = 1 }
 pub data Integer { min: Number, max: Number } where min <= max, "min can't be over max"
-pub data Reference { table: Name, column: Name }
+pub data Reference { table: Name, column: Name, grouped: Bool = false }
 
 // Why a schema was refused. `message` is one line, for the person who wrote the schema.
 pub data BadSchema { message: Text }
