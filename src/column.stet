@@ -3,10 +3,10 @@ import ./chance { Count }
 import ./name { Name }
 import ./pick { Order, Pick }
 import ./schema { BadSchema, Place, Schema }
-import ./values { Values }
+import ./values { Span, Values }
 
 pub type Column { pub readonly name: Name, pub readonly pick: Pick, pub readonly source: Source }
-  claim if @source is :values(values) { @pick.size == values.count() }
+  claim if @source is :values(own) { @pick.size == own.count() }
 
 // What a column picks from: values of its own, or the rows of the table that its parent is in.
 pub type Source = values(Values) | parent(Place)
@@ -14,9 +14,9 @@ pub type Source = values(Values) | parent(Place)
 pub fn Column.new(described: Schema, table: schema.Table, column: schema.Column) -> Column {
   claim if succeeds { result.is_as_described(described, table, column) }
 
-  source = source_of(described, column.kind.value)
+  source = source_of(described, column)
   size: Count = match source {
-    :values(values) => values.count()
+    :values(own) => own.count()
     :parent(place) => described.tables[place.table].rows
   }
 
@@ -63,10 +63,15 @@ fn order_of(column: schema.Column) -> Order {
   }
 }
 
-fn source_of(described: Schema, kind: schema.Kind) -> Source {
-  match kind {
-    :serial(serial) => :values(:integers(serial.start, schema.max_number))
-    :integer(range) => :values(:integers(range.min, range.max))
+fn source_of(described: Schema, column: schema.Column) -> Source {
+  match column.kind.value {
+    :serial(serial) => :values(:integers(Span(serial.start, schema.max_number)))
+    :integer(range) => :values(:integers(Span(range.min, range.max)))
+    :decimal(range) => :values(values.decimals(range))
+    :boolean => :values(:listed(["false", "true"]))
+    :date(range) => :values(:dates(Span(range.min.day_number(), range.max.day_number())))
+    :timestamp(range) => :values(values.timestamps(range))
+    :choice(choice) => :values(values.choices(choice.values, column.unique))
     :reference(to) => :parent(find_key(described, to))
   }
 }

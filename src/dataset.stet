@@ -77,6 +77,8 @@ fn Dataset.refuse_circles(self) {
 }
 
 fn Dataset.has_value_within(self, column: Column, steps: Size) -> Bool {
+  decreases steps
+
   :parent(place) = column.source else return true
   steps > 0 and @has_value_within(@tables[place.table].columns[place.column], steps - 1)
 }
@@ -111,6 +113,7 @@ fn Dataset.write_cell(self, place: Place, row: Int, edit out: Text) {
   picked = column.pick.at(row)
   match column.source {
     :values(values) => values.write(picked, edit out)
+    // allow(may-not-terminate): Dataset.new refuses a chain that's longer than max_chain.
     :parent(parent) => @write_cell(parent, picked, edit out)
   }
 }

@@ -68,7 +68,7 @@ test "an integer column spreads evenly over its range, including both ends" {
 
 test "an empty range is refused" {
   expect refusal(table_of("t", 1, `{"name":"n","type":"integer","min":2,"max":1}`))
-    == `"tables[0].columns[0]": min can't be over max`
+    == "t.n: min can't be over max"
 }
 
 test "a column's values depend on the seed and its names, and not on what's around it" {
@@ -170,4 +170,54 @@ test "a grouped reference is exact in the largest tables" {
 test "a reference can't be both grouped and unique" {
   expect refusal(table_of("t", 1, "{id},{reference("p", "t", "id", grouped + unique)}"))
     == "t.p: it can't be both grouped and unique"
+}
+
+// Returns every possible value of a type that has exactly `count` of them, sorted as text.
+fn all_values(count: Int, type_and_options: Str) -> Text {
+  column = "\{\"name\":\"c\",\"unique\":true,\"type\":{type_and_options}}"
+  expect refusal(table_of("t", count + 1, column))
+    == "t.c: too few possible values: {count} for {count + 1} rows"
+  build(table_of("t", count, column)).cells(0, "c").sorted().join(" ")
+}
+
+fn type_refusal(type_and_options: Str) -> Text {
+  refusal(table_of("t", 1, "\{\"name\":\"c\",\"type\":{type_and_options}}"))
+}
+
+test "decimals keep their places and their sign" {
+  expect all_values(4, `"decimal","min":"-0.02","max":"0.01"`) == `"-0.01" "-0.02" "0.00" "0.01"`
+  expect all_values(2, `"decimal","min":"9.9","max":"10.0"`) == `"10.0" "9.9"`
+  expect all_values(1, `"decimal","min":"-9.99999999999999999","max":"-9.99999999999999999"`)
+    == `"-9.99999999999999999"`
+}
+
+test "a malformed decimal is refused" {
+  bad = each("", "1", "1.", ".5", "1.-5", "+1.5", "1.5e3", "0.000000000000000001")
+  expect type_refusal("\"decimal\",\"min\":\"{bad}\",\"max\":\"2.0\"")
+    == `t.c: min and max must look like "-12.50", with up to 18 digits`
+  expect type_refusal(`"decimal","min":"1.0","max":"2.00"`)
+    == "t.c: min and max must have the same number of places"
+}
+
+test "there are two booleans" { expect all_values(2, `"boolean"`) == "false true" }
+
+test "dates and times follow the calendar" {
+  expect all_values(3, `"date","min":"2024-02-28","max":"2024-03-01"`)
+    == `"2024-02-28" "2024-02-29" "2024-03-01"`
+  expect all_values(2, `"timestamp","min":"1969-12-31T23:59:59Z","max":"1970-01-01T01:00:00+01:00"`)
+    == `"1969-12-31T23:59:59Z" "1970-01-01T00:00:00Z"`
+  expect type_refusal(`"timestamp","min":"2024-01-01T00:00:00.5Z","max":"2025-01-01T00:00:00Z"`)
+    == "t.c: min and max must be whole seconds"
+}
+
+test "the first and last seconds of the calendar can be written" {
+  moment = each(`"0000-01-01T00:00:00Z"`, `"9999-12-31T23:59:59Z"`)
+  expect all_values(1, "\"timestamp\",\"min\":{moment},\"max\":{moment}") == moment
+}
+
+test "a choice that's listed twice is one possible value, and twice as likely" {
+  expect all_values(2, `"choice","values":["a","b\n\"","\u0061"]`) == `"a" "b\n\""`
+  column = `{"name":"c","type":"choice","values":["a","b","a"]}`
+  expect 1900 < build(table_of("t", 3000, column)).cells(0, "c").count(cell => cell == `"a"`) < 2100
+  expect type_refusal(`"choice","values":[]`) == "t.c: too few possible values: 0 for 1 rows"
 }

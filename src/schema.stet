@@ -1,6 +1,7 @@
 // A schema as the client writes it, in JSON. dataset.stet checks that its parts fit together.
 import format { Flat }
 import json { Json }
+import time { Date, Timestamp }
 import ./name { Name }
 
 // Numbers have up to 18 digits, so that the sum or difference of any two fits in an Int.
@@ -21,11 +22,26 @@ pub data Column is Json { name: Name, kind: Flat<Kind>, unique: Bool = false }
 
 pub fn Column.is_unique(self) -> Bool { @unique or @kind.value is :serial(_) }
 
-pub type Kind = serial(Serial) | integer(Integer) | reference(Reference)
+pub type Kind =
+  | serial(Serial)
+  | integer(Integers)
+  | decimal(Decimals)
+  | boolean
+  | date(Dates)
+  | timestamp(Timestamps)
+  | choice(Choice)
+  | reference(Reference)
+
 pub Kind is Json { tag = :member("type") }
 
+pub type ShortText = Text where it.size <= 1024
+
 pub data Serial { start: Number = 1 }
-pub data Integer { min: Number, max: Number } where min <= max, "min can't be over max"
+pub data Integers { min: Number, max: Number }
+pub data Decimals { min: Text, max: Text }  // They're text, such as "0.50", to keep their places.
+pub data Dates { min: Date, max: Date }
+pub data Timestamps { min: Timestamp, max: Timestamp }
+pub data Choice { values: List<ShortText> }
 pub data Reference { table: Name, column: Name, grouped: Bool = false }
 
 // Why a schema was refused. `message` is one line, for the person who wrote the schema.
