@@ -3,8 +3,10 @@
 import siphash
 import splitmix
 
+pub const max_count = 1 << 61
+
 // A number of possible values, or a position among them.
-pub type Count = Int where 0 <= it <= 1 << 61
+pub type Count = Int where 0 <= it <= max_count
 
 // A key comes from names and not from positions, so adding a column leaves the others as they were.
 pub fn column_key(seed: Int, table: Str, column: Str) -> u64 {

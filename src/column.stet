@@ -3,6 +3,7 @@ import ./chance { Count }
 import ./name { Name }
 import ./pick { Order, Pick }
 import ./schema { BadSchema, Place, Schema }
+import ./template
 import ./values { Span, Values }
 
 pub type Column { pub readonly name: Name, pub readonly pick: Pick, pub readonly source: Source }
@@ -72,6 +73,8 @@ fn source_of(described: Schema, column: schema.Column) -> Source {
     :date(range) => :values(:dates(Span(range.min.day_number(), range.max.day_number())))
     :timestamp(range) => :values(values.timestamps(range))
     :choice(choice) => :values(values.choices(choice.values, column.unique))
+    :pattern(text) => :values(:texts(template.pattern(text.pattern)))
+    :uuid => :values(:texts(template.uuid()))
     :reference(to) => :parent(find_key(described, to))
   }
 }

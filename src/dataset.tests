@@ -221,3 +221,8 @@ test "a choice that's listed twice is one possible value, and twice as likely" {
   expect 1900 < build(table_of("t", 3000, column)).cells(0, "c").count(cell => cell == `"a"`) < 2100
   expect type_refusal(`"choice","values":[]`) == "t.c: too few possible values: 0 for 1 rows"
 }
+
+test "a pattern has as many values as its slots allow" {
+  expect all_values(10, `"pattern","pattern":"A#"`)
+    == `"A0" "A1" "A2" "A3" "A4" "A5" "A6" "A7" "A8" "A9"`
+}

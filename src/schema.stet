@@ -30,6 +30,8 @@ pub type Kind =
   | date(Dates)
   | timestamp(Timestamps)
   | choice(Choice)
+  | pattern(Pattern)
+  | uuid
   | reference(Reference)
 
 pub Kind is Json { tag = :member("type") }
@@ -42,6 +44,7 @@ pub data Decimals { min: Text, max: Text }  // They're text, such as "0.50", to 
 pub data Dates { min: Date, max: Date }
 pub data Timestamps { min: Timestamp, max: Timestamp }
 pub data Choice { values: List<ShortText> }
+pub data Pattern { pattern: ShortText }
 pub data Reference { table: Name, column: Name, grouped: Bool = false }
 
 // Why a schema was refused. `message` is one line, for the person who wrote the schema.

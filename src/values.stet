@@ -4,6 +4,7 @@ import json
 import time { Date, Timestamp }
 import ./chance { Count }
 import ./schema { BadSchema, Number, ShortText }
+import ./template { Template }
 
 pub type Values =
   | integers(Span)
@@ -11,11 +12,13 @@ pub type Values =
   | dates(days: Span)
   | timestamps(seconds: Span)
   | listed(json_texts: List<Text>)
+  | texts(Template)
 
 pub fn Values.count(self) -> Count {
   match self {
     :integers(span) | :decimals(span, _) | :dates(span) | :timestamps(span) => span.count()
     :listed(texts) => texts.size
+    :texts(form) => form.count
   }
 }
 
@@ -29,6 +32,7 @@ pub fn Values.write(self, index: Count, edit out: Text) {
     :dates(days) => out.add("\"{Date.from_day_number(days.at(index))}\"")
     :timestamps(seconds) => out.add("\"{Timestamp.of(Moment.from_seconds(seconds.at(index)))}\"")
     :listed(texts) => out.add(texts[index])
+    :texts(form) => form.write(index, edit out)
   }
 }
 

@@ -1,0 +1,37 @@
+import uuid as uuids
+
+fn Template.text(self, index: Count) -> Text {
+  var out = ""
+  @write(index, edit out)
+  json.decode<Text>(out) catch _ { panic("it isn't a JSON string") }
+}
+
+fn Template.all_texts(self) -> List<Text> { List.filled_by(@count, i => @text(i)) }
+
+test "a pattern gives each of its texts once" {
+  var expected = List<Text>()
+  for letter in 'A'..='Z' {
+    for n in 0..100 { expected.push("{Char(u8(letter))}-{n.zero_pad(2)}") }
+  }
+
+  expect pattern("?-##").all_texts().sorted() == expected
+}
+
+test "a backslash makes a character ordinary" {
+  expect pattern(`\#\?\\"é` + "\n").all_texts() == [`#?\"é` + "\n"]
+  expect pattern(`\\#`).count == 10
+  expect pattern(`a\`) fails BadSchema { .. }
+}
+
+test "a long pattern has enough texts for any table, and varies to its end" {
+  long = pattern("#".repeat(100))
+  expect long.count > schema.max_number
+  expect Set.of(List.filled_by(100, i => copy long.text(i).last_bytes(8))).size == 100
+}
+
+test "different numbers give different version 4 UUIDs" (a: Count, b: Count) {
+  if a == b or max(a, b) == chance.max_count { return }  // The last index is one below the count.
+  text = uuid().text(a)
+  expect text != uuid().text(b)
+  expect uuids.parse(text) is not none and text[14] == '4' and "89ab".has(text[19])
+}
