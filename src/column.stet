@@ -75,6 +75,10 @@ fn source_of(described: Schema, column: schema.Column) -> Source {
     :choice(choice) => :values(values.choices(choice.values, column.unique))
     :pattern(text) => :values(:texts(template.pattern(text.pattern)))
     :uuid => :values(:texts(template.uuid()))
+    :first_name => :values(:texts(template.first_name()))
+    :last_name => :values(:texts(template.last_name()))
+    :full_name => :values(:texts(template.full_name()))
+    :email => :values(:texts(template.email()))
     :reference(to) => :parent(find_key(described, to))
   }
 }

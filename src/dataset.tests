@@ -226,3 +226,9 @@ test "a pattern has as many values as its slots allow" {
   expect all_values(10, `"pattern","pattern":"A#"`)
     == `"A0" "A1" "A2" "A3" "A4" "A5" "A6" "A7" "A8" "A9"`
 }
+
+test "a table can have more rows than there are names, unless they have to be unique" {
+  kind = each("first_name", "last_name")
+  expect Set.of(all_values(64, "\"{kind}\"").words().list()).size == 64
+  expect refusal(table_of("t", 65, "\{\"name\":\"c\",\"type\":\"{kind}\"}")) == ""
+}

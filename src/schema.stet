@@ -32,6 +32,10 @@ pub type Kind =
   | choice(Choice)
   | pattern(Pattern)
   | uuid
+  | first_name
+  | last_name
+  | full_name
+  | email
   | reference(Reference)
 
 pub Kind is Json { tag = :member("type") }

@@ -1,13 +1,24 @@
 // Text that's made of fixed parts and of slots, each of which is filled with one of its options.
 import json
 import ./chance { Count }
+import ./people
 import ./schema { BadSchema }
 
 // The text has to split into its slots in only one way, or two numbers could give the same text.
 pub type Template { parts: List<Part>, pub readonly count: Count }
 
 type Part = fixed(escaped: Text) | slot(Slot)
-type Slot = digit | letter | hex_digit | uuid_variant
+
+type Slot =
+  | digit
+  | letter
+  | hex_digit
+  | uuid_variant
+  | first_name
+  | last_name
+  | lower_first_name
+  | lower_last_name
+  | mail_domain
 
 const digits: List<Text> = characters("0123456789")
 const letters: List<Text> = characters("ABCDEFGHIJKLMNOPQRSTUVWXYZ")
@@ -22,6 +33,11 @@ fn Slot.options(self) -> [Text] {
     :letter => letters
     :hex_digit => hex_digits
     :uuid_variant => uuid_variants
+    :first_name => people.first_names
+    :last_name => people.last_names
+    :lower_first_name => people.lower_first_names
+    :lower_last_name => people.lower_last_names
+    :mail_domain => people.mail_domains
   }
 }
 
@@ -68,6 +84,19 @@ pub fn uuid() -> Template {
     'y' => Part.slot(:uuid_variant)
     else => fixed("{c}")
   }))
+}
+
+pub fn first_name() -> Template { Template([:slot(:first_name)]) }
+
+pub fn last_name() -> Template { Template([:slot(:last_name)]) }
+
+pub fn full_name() -> Template {
+  Template([:slot(:first_name), fixed(" "), :slot(:last_name)])
+}
+
+pub fn email() -> Template {
+  name: List<Part> = [:slot(:lower_first_name), fixed("."), :slot(:lower_last_name)]
+  Template(name + List.filled(5, Part.slot(:digit)) + [fixed("@"), :slot(:mail_domain)])
 }
 
 // Appends the text with the number `index`, as JSON. Each slot takes one digit of the index, in the

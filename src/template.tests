@@ -35,3 +35,22 @@ test "different numbers give different version 4 UUIDs" (a: Count, b: Count) {
   expect text != uuid().text(b)
   expect uuids.parse(text) is not none and text[14] == '4' and "89ab".has(text[19])
 }
+
+test "no slot has the same option twice" {
+  options = each(Slot.all).options()
+  expect Set.of(options).size == options.size
+}
+
+test "a name is only letters, so it's clear where it ends" {
+  expect (people.first_names + people.last_names).all(name => name.bytes.all(b => b.is_letter()))
+}
+
+test "every full name is different" { expect Set.of(full_name().all_texts()).size == 4096 }
+
+test "e-mail addresses are different, and can't reach anyone" (start: u16) {
+  form = email()
+  expect form.count == 1_228_800_000
+  addresses = List.filled_by(200, i => form.text(Int(start) + i * 4096))
+  expect Set.of(addresses).size == 200
+  expect addresses.all(address => address.contains("@example."))
+}
