@@ -15,14 +15,15 @@ pub type Source = values(Values) | parent(Place)
 pub fn Column.new(described: Schema, table: schema.Table, column: schema.Column) -> Column {
   claim if succeeds { result.is_as_described(described, table, column) }
 
-  source = source_of(described, column)
+  source = source_of(described, table, column)
   size: Count = match source {
     :values(own) => own.count()
     :parent(place) => described.tables[place.table].rows
   }
 
-  key = chance.column_key(described.seed, table.name, column.name)
-  pick = Pick.of(order_of(column), table.rows, size, key)
+  leader = leader_of(described, table, column)
+  key = chance.column_key(described.seed, table.name, leader.name)
+  pick = Pick.of(order_of(leader), table.rows, size, key)
     else fail BadSchema { message: "too few possible values: {size} for {table.rows} rows" }
   Column { name: column.name, pick, source }
 }
@@ -50,6 +51,14 @@ spec fn picks_a_row_of(pick: Pick, described: Schema, place: Place) -> Bool {
     and pick.size == described.tables[place.table].rows
 }
 
+// Returns the column whose choices this one makes. A lookup makes those of its reference, so that
+// it lands on the same row, and any other column makes its own.
+fn leader_of(described: Schema, table: schema.Table, column: schema.Column) -> read schema.Column {
+  :lookup(lookup) = column.kind.value else return column
+  if column.unique { fail BadSchema { message: "a lookup can't be unique" } }
+  described.column(described.find(table.name, lookup.via))
+}
+
 fn order_of(column: schema.Column) -> Order {
   match column.kind.value {
     :serial(_) => :in_order
@@ -64,7 +73,7 @@ fn order_of(column: schema.Column) -> Order {
   }
 }
 
-fn source_of(described: Schema, column: schema.Column) -> Source {
+fn source_of(described: Schema, table: schema.Table, column: schema.Column) -> Source {
   match column.kind.value {
     :serial(serial) => :values(:integers(Span(serial.start, schema.max_number)))
     :integer(range) => :values(:integers(Span(range.min, range.max)))
@@ -80,6 +89,11 @@ fn source_of(described: Schema, column: schema.Column) -> Source {
     :full_name => :values(:texts(template.full_name()))
     :email => :values(:texts(template.email()))
     :reference(to) => :parent(find_key(described, to))
+    :lookup(lookup) => {
+      :reference(to) = described.column(described.find(table.name, lookup.via)).kind.value
+        else fail BadSchema { message: "{lookup.via} isn't a reference" }
+      :parent(described.find(to.table, lookup.column))
+    }
   }
 }
 

@@ -232,3 +232,39 @@ test "a table can have more rows than there are names, unless they have to be un
   expect Set.of(all_values(64, "\"{kind}\"").words().list()).size == 64
   expect refusal(table_of("t", 65, "\{\"name\":\"c\",\"type\":\"{kind}\"}")) == ""
 }
+
+fn lookup(name: Str, via: Str, column: Str, options: Str = "") -> Text {
+  "\{\"name\":\"{name}\",\"type\":\"lookup\",\"via\":\"{via}\",\"column\":\"{column}\"{options}}"
+}
+
+// Checks that `copied` in the second table is `column` of the row that its "to" has the code of.
+fn Dataset.expect_lookup(self, copied: Str, column: Str) {
+  codes = @cells(0, "code")
+  originals = @cells(0, column)
+  expect @cells(1, copied)
+    == @cells(1, "to").map(to => originals[codes.find(to) else panic("lost")])
+}
+
+test "a lookup repeats a column of the row that its reference points to" (seed: Int) {
+  options = each("", unique, grouped)
+  parents = table_of("parent", 20, code + `,{"name":"who","type":"full_name"}`)
+  columns = "{lookup("who", "to", "who")},{reference("to", "parent", "code", options)}"
+  build("{parents},{table_of("child", 20, columns)}", seed).expect_lookup("who", "who")
+}
+
+test "a lookup can reach a grandparent" {
+  orders = table_of("orders", 20, "{code},{reference("customer", "customers", "id")}")
+  columns = "{reference("to", "orders", "code")},{lookup("customer", "to", "customer")}"
+  dataset = build("{orders},{table_of("lines", 50, columns)},{table_of("customers", 9, id)}")
+  dataset.expect_lookup("customer", "customer")
+}
+
+test "a lookup needs a reference, a column and an end, and can't be unique" {
+  start = "{id},{reference("to", "t", "id")},"
+  expect refusal(table_of("t", 1, start + lookup("c", "id", "id"))) == "t.c: id isn't a reference"
+  expect refusal(table_of("t", 1, start + lookup("c", "to", "x"))) == "t.c: t has no column named x"
+  expect refusal(table_of("t", 1, start + lookup("c", "to", "id", unique)))
+    == "t.c: a lookup can't be unique"
+  expect refusal(table_of("t", 1, start + lookup("c", "to", "c")))
+    == "t.c: its references go in a circle, or more than 32 deep"
+}

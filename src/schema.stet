@@ -37,6 +37,7 @@ pub type Kind =
   | full_name
   | email
   | reference(Reference)
+  | lookup(Lookup)
 
 pub Kind is Json { tag = :member("type") }
 
@@ -50,6 +51,9 @@ pub data Timestamps { min: Timestamp, max: Timestamp }
 pub data Choice { values: List<ShortText> }
 pub data Pattern { pattern: ShortText }
 pub data Reference { table: Name, column: Name, grouped: Bool = false }
+
+// Repeats `column` from the row that the reference `via`, in the same table, points to.
+pub data Lookup { via: Name, column: Name }
 
 // Why a schema was refused. `message` is one line, for the person who wrote the schema.
 pub data BadSchema { message: Text }
