@@ -2,15 +2,28 @@
 import ./chance { Count }
 import ./name { Name }
 import ./pick { Order, Pick }
-import ./schema { BadSchema, Place, Schema }
+import ./schema { BadSchema, Percent, Place, RowCount, Schema }
 import ./template
 import ./values { Span, Values }
 
-pub type Column { pub readonly name: Name, pub readonly pick: Pick, pub readonly source: Source }
+pub type Column {
+  pub readonly name: Name,
+  pub readonly pick: Pick,
+  pub readonly source: Source,
+  nulls: Nulls,
+}
   claim if @source is :values(own) { @pick.size == own.count() }
 
 // What a column picks from: values of its own, or the rows of the table that its parent is in.
 pub type Source = values(Values) | parent(Place)
+
+type Nulls { percent: Percent, key: u64 }
+
+pub fn Column.is_null(self, row: RowCount) -> Bool {
+  claim if @nulls.percent == 0 { not result }
+
+  @nulls.percent > 0 and chance.below(@nulls.key, row, 100) < @nulls.percent
+}
 
 pub fn Column.new(described: Schema, table: schema.Table, column: schema.Column) -> Column {
   claim if succeeds { result.is_as_described(described, table, column) }
@@ -25,7 +38,12 @@ pub fn Column.new(described: Schema, table: schema.Table, column: schema.Column)
   key = chance.column_key(described.seed, table.name, leader.name)
   pick = Pick.of(order_of(leader), table.rows, size, key)
     else fail BadSchema { message: "too few possible values: {size} for {table.rows} rows" }
-  Column { name: column.name, pick, source }
+  nulls = Nulls {
+    percent: leader.null_percent,
+    key: chance.column_key(described.seed, table.name, "{leader.name} is null"),
+  }
+
+  Column { name: column.name, pick, source, nulls }
 }
 
 pub spec fn Column.is_as_described(
@@ -42,6 +60,7 @@ pub spec fn Column.is_as_described(
       @source is :parent(place)
         and described.is_at(place, to.table, to.column)
         and described.column(place).is_unique()
+        and described.column(place).null_percent == 0
     })
 }
 
@@ -56,6 +75,10 @@ spec fn picks_a_row_of(pick: Pick, described: Schema, place: Place) -> Bool {
 fn leader_of(described: Schema, table: schema.Table, column: schema.Column) -> read schema.Column {
   :lookup(lookup) = column.kind.value else return column
   if column.unique { fail BadSchema { message: "a lookup can't be unique" } }
+  if column.null_percent > 0 {
+    fail BadSchema { message: "a lookup can't have nulls of its own" }
+  }
+
   described.column(described.find(table.name, lookup.via))
 }
 
@@ -102,6 +125,10 @@ fn find_key(described: Schema, to: schema.Reference) -> Place {
   place = described.find(to.table, to.column)
   if not described.column(place).is_unique() {
     fail BadSchema { message: "it refers to {to.table}.{to.column}, which isn't unique" }
+  }
+
+  if described.column(place).null_percent > 0 {
+    fail BadSchema { message: "it refers to {to.table}.{to.column}, which can be null" }
   }
 
   place

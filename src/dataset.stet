@@ -110,6 +110,7 @@ fn Dataset.write_cell(self, place: Place, row: Int, edit out: Text) {
   proved require 0 <= row < @tables[place.table].rows
 
   column = @tables[place.table].columns[place.column]
+  if column.is_null(row) { return out.add("null") }
   picked = column.pick.at(row)
   match column.source {
     :values(values) => values.write(picked, edit out)

@@ -268,3 +268,28 @@ test "a lookup needs a reference, a column and an end, and can't be unique" {
   expect refusal(table_of("t", 1, start + lookup("c", "to", "c")))
     == "t.c: its references go in a circle, or more than 32 deep"
 }
+
+fn nullable_die(percent: Int) -> Text { die.replace("}", ",\"null_percent\":{percent}}") }
+
+test "a share of a column can be null, and the rest keeps its values" {
+  rolls = build(table_of("t", 4000, die)).cells(0, "die")
+  some_null = build(table_of("t", 4000, nullable_die(25))).cells(0, "die")
+  expect 900 < some_null.count(cell => cell == "null") < 1100
+  expect Set.of(some_null).size == 7
+  for row, cell in some_null { expect cell == "null" or cell == rolls[row] }
+  expect build(table_of("t", 500, nullable_die(100))).cells(0, "die").all(cell => cell == "null")
+}
+
+test "a lookup is null wherever its reference is" {
+  columns = "{id},{reference("to", "t", "id", `,"null_percent":50`)},{lookup("again", "to", "id")}"
+  dataset = build(table_of("t", 40, columns))
+  expect dataset.cells(0, "to").has("null")
+  expect dataset.cells(0, "again") == dataset.cells(0, "to")
+  expect refusal(table_of("t", 1, "{columns},{lookup("c", "to", "id", `,"null_percent":1`)}"))
+    == "t.c: a lookup can't have nulls of its own"
+}
+
+test "a reference to a column that can be null is refused" {
+  columns = `{"name":"id","type":"serial","null_percent":1},` + reference("to", "t", "id")
+  expect refusal(table_of("t", 1, columns)) == "t.to: it refers to t.id, which can be null"
+}

@@ -9,6 +9,7 @@ pub const max_number = 999_999_999_999_999_999
 
 pub type Number = Int where -max_number <= it <= max_number
 pub type RowCount = Int where 0 <= it <= max_number
+pub type Percent = Int where 0 <= it <= 100
 
 pub data Schema is Json { seed: Int, tables: List<Table> where it.size <= 1000 }
 
@@ -18,7 +19,12 @@ pub data Table is Json {
   columns: List<Column> where 1 <= it.size <= 1000,
 }
 
-pub data Column is Json { name: Name, kind: Flat<Kind>, unique: Bool = false }
+pub data Column is Json {
+  name: Name,
+  kind: Flat<Kind>,
+  unique: Bool = false,
+  null_percent: Percent = 0,
+}
 
 pub fn Column.is_unique(self) -> Bool { @unique or @kind.value is :serial(_) }
 
