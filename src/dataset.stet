@@ -66,9 +66,9 @@ fn refuse_repeats(what: Str, names: [Name]) {
 }
 
 fn Dataset.refuse_circles(self) {
-  for table in @tables {
-    for column in table.columns {
-      if not @has_value_within(column, max_chain) {
+  for t, table in @tables {
+    for c, column in table.columns {
+      if not @reaches_a_value(Place { table: t, column: c }) {
         reason = "its references go in a circle, or more than {max_chain} deep"
         fail BadSchema { message: "{table.name}.{column.name}: {reason}" }
       }
@@ -76,11 +76,14 @@ fn Dataset.refuse_circles(self) {
   }
 }
 
-fn Dataset.has_value_within(self, column: Column, steps: Size) -> Bool {
-  decreases steps
+fn Dataset.reaches_a_value(self, start: Place) -> Bool {
+  var place = start
+  for _ in 0..=max_chain {
+    :parent(parent) = @tables[place.table].columns[place.column].source else return true
+    place = parent
+  }
 
-  :parent(place) = column.source else return true
-  steps > 0 and @has_value_within(@tables[place.table].columns[place.column], steps - 1)
+  false
 }
 
 pub fn Dataset.find_table(self, name: Str) -> Size? {
