@@ -145,3 +145,58 @@ test "a client that closes its sending side still gets the rows that it granted"
     expect client.next() is none
   })
 }
+
+const shop_file: [u8] = embed "../examples/shop.json"
+
+fn shop() -> Text { shop_file.utf8_lossy().replace("\n", "") }
+
+// Users rely on getting the same rows from every release. If this fails, mend the code.
+test "the example's rows never change" {
+  (table, row, expected) = each(
+    (
+      "customers",
+      0,
+      `{"id":1,"name":"Kofi Baker","email":"priya.silva83473@example.org","born":"2004-05-23","subscribed":false}`,
+    ),
+    (
+      "customers",
+      9,
+      `{"id":10,"name":"Farah Petrov","email":"chloe.smith31105@example.org","born":null,"subscribed":false}`,
+    ),
+    ("products", 5, `{"sku":"KG-5112","price":"113.12"}`),
+    (
+      "orders",
+      2,
+      `{"id":"cb9726d5-2a2c-407c-8c3d-220229f304b4","customer_id":359045,"placed":"2026-12-28T18:50:20Z","status":"shipped"}`,
+    ),
+    (
+      "order_lines",
+      5,
+      `{"id":6,"order_id":"cb9726d5-2a2c-407c-8c3d-220229f304b4","sku":"GQ-0096","price":"1.95","quantity":2}`,
+    ),
+  )
+  with_server(() => {
+    expect send("a", "{shop()}\nopen x {table} {row} 1\ncredit x 1\n")
+      == "ready\nopened x 1\nrow x {row} {expected}\nend x\n"
+  })
+}
+
+fn rows_in(reply: Str) -> List<Text> {
+  reply.lines().filter(line => line.starts_with("row ")).map(line => copy line)
+}
+
+// `simulate` runs this many times, with the server's tasks in different orders.
+test "clients that read parts of a table at once get the rows that one reader would" {
+  with_server(() => {
+    whole = rows_in(send("whole", "{shop()}\nopen x order_lines 1000 30\ncredit x 30\n"))
+    parts = simulate(only: [], () => tasks.map_index(3, i => {
+      streams = "open stalled orders\nopen x order_lines {1000 + 10 * i} 10\n"
+      rows_in(
+        send("part-{i}", "{shop()}\n{streams}credit x 3\n") + send("part-{i}", "credit x 7\n")
+      )
+    }))
+
+    expect whole.size == 30
+    expect parts[0] + parts[1] + parts[2] == whole
+  })
+}
