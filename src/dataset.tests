@@ -293,3 +293,58 @@ test "a reference to a column that can be null is refused" {
   columns = `{"name":"id","type":"serial","null_percent":1},` + reference("to", "t", "id")
   expect refusal(table_of("t", 1, columns)) == "t.to: it refers to t.id, which can be null"
 }
+
+type Letter = a | b | c
+type Few = Int where 0 <= it <= 12
+
+// Any column, with so few names to choose from that references often find something.
+type Sketch { kind: SketchKind, is_unique: Bool, has_nulls: Bool }
+
+type SketchKind =
+  | serial
+  | integer(Few)
+  | choice(List<Letter>)
+  | reference(table: Bool, Letter, grouped: Bool)
+  | lookup(via: Letter, Letter)
+
+fn Sketch.json(self, name: Str) -> Text {
+  options = ",\"unique\":{@is_unique},\"null_percent\":{if @has_nulls { 30 } else { 0 }}"
+  own = match @kind {
+    :serial => `"serial"`
+    :integer(max) => "\"integer\",\"min\":0,\"max\":{max}"
+    :choice(letters) =>
+      "\"choice\",\"values\":{json.encode(letters.map(letter => "{letter.name}"))}"
+    :reference(table, column, is_grouped) =>
+      return reference(name, "{table}", column.name, "{options},\"grouped\":{is_grouped}")
+    :lookup(via, column) => return lookup(name, via.name, column.name)
+  }
+
+  "\{\"name\":\"{name}\",\"type\":{own}{options}}"
+}
+
+test "any schema is either refused or keeps its promises" (
+  seed: Int,
+  rows: [Few; 2],
+  sketches: [[Sketch; 2]; 2],
+) {
+  tables = List.filled_by(2, t => {
+    columns =
+      `{"name":"a","type":"serial"},` + "{sketches[t][0].json("b")},{sketches[t][1].json("c")}"
+    table_of("{t == 1}", rows[t], columns)
+  })
+
+  dataset = build(tables.join(","), seed) catch _ { return }
+  for t in 0..2 {
+    for c, sketch in sketches[t] {
+      cells = dataset.cells(t, ["b", "c"][c]).filter(cell => cell != "null")
+      if sketch.is_unique and sketch.kind is not :lookup(_, _) {
+        expect Set.of(cells).size == cells.size
+      }
+
+      if sketch.kind is :reference(table, column, _) {
+        keys = dataset.cells(Int(table), column.name)
+        expect cells.all(cell => keys.count(key => key == cell) == 1)
+      }
+    }
+  }
+}

@@ -53,3 +53,77 @@ test "a malformed command isn't parsed" {
     is none
   expect parse_command("credit a " + each("", "-1", "+1", "1.5", "9223372036854775808")) is none
 }
+
+type StreamName = a | b | c
+type Small = Int where 0 <= it <= 6
+
+type Step =
+  | open(StreamName, first: Small, count: Small)
+  | credit(StreamName, Small)
+  | close(StreamName)
+
+// A plain model of a stream, written from README.md: the rows that it has left, and its credit.
+type Owed { rows: List<Int>, credit: Int = 0 }
+
+// Returns the command for a step, and the lines that should follow it.
+fn model_step(edit owed: Map<StreamName, Owed>, step: Step) -> (Text, Text) {
+  match step {
+    :open(id, first, count) => {
+      command = "open {id.name} five {first} {count}"
+      if first > 5 { return (command, "refused {id.name} past_the_end\n") }
+      if owed.has(id) { return (command, "refused {id.name} already_open\n") }
+      rows = [0, 1, 2, 3, 4].filter(row => first <= row < first + count)
+      owed[id] = Owed { rows }
+      (
+        command,
+        "opened {id.name} {rows.size}\n{if rows.is_empty() { "end {id.name}\n" } else { "" }}",
+      )
+    }
+    :credit(id, amount) => {
+      command = "credit {id.name} {amount}"
+      edit debt = owed.get(id) else return (command, "refused {id.name} not_open\n")
+      debt.credit += amount
+      var lines = ""
+      while debt.credit > 0 and not debt.rows.is_empty() {
+        row = debt.rows.remove(0)
+        debt.credit -= 1
+        lines.add("row {id.name} {row} \{\"id\":{row + 1}}\n")
+        if debt.rows.is_empty() { lines.add("end {id.name}\n") }
+      }
+
+      (command, lines)
+    }
+    :close(id) => {
+      was_open = owed.swap_remove(id) is not none
+      (
+        "close {id.name}",
+        if was_open { "closed {id.name}\n" } else { "refused {id.name} not_open\n" },
+      )
+    }
+  }
+}
+
+test "a session answers as the model does" (steps: List<Step>) {
+  var session = started(), owed = Map<StreamName, Owed>()
+  for step in steps {
+    (command, expected) = model_step(edit owed, step)
+    expect session.answer(command) == expected
+    expect not session.has_rows_to_send()
+  }
+}
+
+test "busy streams share the connection evenly, and lose no row between turns" {
+  long =
+    `{"seed":1,"tables":[{"name":"t","rows":1000000,"columns":[{"name":"id","type":"serial"}]}]}`
+  var session = Session(Dataset(schema.parse(long)))
+  out = session.answer("open a t, open stalled t, open b t, credit a 1000000, credit b 1000000")
+  of_a = out.lines().filter(line => line.starts_with("row a "))
+  of_b = out.lines().filter(line => line.starts_with("row b "))
+  expect of_a.size > 10_000 and (of_a.size - of_b.size).abs() < 500
+  for row, line in of_a { expect line == "row a {row} \{\"id\":{row + 1}}" }
+}
+
+test "any line is parsed or refused, without a panic" (line: List<u8>, words: List<Text>) {
+  _ = parse_command(line)
+  _ = parse_command("open " + words.join(" "))
+}
