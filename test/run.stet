@@ -1,12 +1,90 @@
-// Checks the built server for what a simulation can't show: real sockets and many clients.
+// Checks the built server for what a simulation can't show: real sockets, many clients, and the
+// largest inputs under its real limits on memory and time.
 //
 // It runs in an empty folder, with the program's path in PROGRAM and a free port in PORT.
 import exec
 import net
 import settings
+import tasks
 
-const schema =
-  `{"seed":1,"tables":[{"name":"t","rows":5,"columns":[{"name":"id","type":"serial"}]}]}`
+const max_schema_size = 256 << 10
+const most_rows = 999_999_999_999_999_999
+const id = `{"name":"id","type":"serial"}`
+
+fn schema_of(rows: Int, columns: Str) -> Text {
+  "\{\"seed\":1,\"tables\":[\{\"name\":\"t\",\"rows\":{rows},\"columns\":[{columns}]}]}"
+}
+
+// Connects, and sends a schema that has to be accepted.
+fn connect(port: net.Port, schema: Str) -> net.Conn {
+  client = net.connect("127.0.0.1", port)
+  _ = ask(client, "{schema}\n", "ready\n")
+  client
+}
+
+// Sends text, and reads until `wanted` has arrived. Returns how many lines it read.
+fn ask(client: net.Conn, text: Str, wanted: Str) -> Int {
+  tasks.limit_waits(60s, () => {
+    client.add(text.bytes)
+    var recent = List<u8>(), line_count = 0
+    while not recent.contains(wanted) {
+      chunk = client.next() else panic("it closed after {recent.utf8_lossy().last_bytes(200)}")
+      line_count += chunk.count(byte => byte == '\n')
+      recent = concat([recent.last_items(wanted.size), chunk])
+    }
+
+    line_count
+  })
+}
+
+fn many_clients(port: net.Port) {
+  _ = tasks.map_index(100, i => {
+    client = connect(port, schema_of(most_rows, id))
+    lines = ask(client, "open s t {i * 20_000} 20000\ncredit s 20000\n", "end s\n")
+    if lines != 20_002 { panic("a client got {lines} lines") }
+  })
+}
+
+fn many_busy_streams(port: net.Port) {
+  client = connect(port, schema_of(most_rows, id))
+  var commands = ""
+  for i in 1..1000 { commands.add("open s{i} t\ncredit s{i} {most_rows}\n") }
+  commands.add("open last t {most_rows - 1}\ncredit last 1\n")
+  _ = ask(client, commands, "\{\"id\":{most_rows}}\nend last\n")
+}
+
+// The server has to keep reading while it can't write, or each side would wait for the other.
+fn commands_without_reading(port: net.Port) {
+  client = connect(port, schema_of(most_rows, id))
+  _ = ask(client, "open s t\n{"credit s 9\n".repeat(350_000)}close s\n", "closed s\n")
+}
+
+// Fills a schema's line with copies of `item`, in the place of the * in `columns`.
+fn largest_schema(columns: Str, item: Str) -> Text {
+  room = max_schema_size - schema_of(10, columns).size
+  schema_of(10, columns.replace("*", item.repeat(room / item.size))).pad_end(max_schema_size)
+}
+
+fn largest_schemas(port: net.Port) {
+  choices = largest_schema(`{"name":"c","type":"choice","values":[*""]}`, `"",`)
+
+  var patterns: Text = id
+  for i in 0..245 {
+    patterns.add(",\{\"name\":\"c{i}\",\"type\":\"pattern\",\"pattern\":\"{"#x".repeat(512)}\"}")
+  }
+
+  // Each of 1,000 cells is the longest text there can be, with every character escaped.
+  var widest = "\{\"name\":\"c\",\"type\":\"choice\",\"values\":[\"{`\u0001`.repeat(1024)}\"]},{id}"
+  widest.add(`,{"name":"r","type":"reference","table":"t","column":"id"}`)
+  for i in 3..1000 {
+    widest.add(",\{\"name\":\"c{i}\",\"type\":\"lookup\",\"via\":\"r\",\"column\":\"c\"}")
+  }
+
+  for schema in [choices, schema_of(10, patterns), schema_of(10, widest)] {
+    lines = ask(connect(port, schema), "open s t\ncredit s 10\n", "end s\n")
+    if lines != 12 { panic("a large schema gave {lines} lines") }
+  }
+}
 
 fn main() {
   program = Env.get("PROGRAM") else panic("PROGRAM isn't set")
@@ -16,12 +94,14 @@ fn main() {
     else panic("the server didn't start")
   if Exec.stream(server, :output)?.next() is none { panic("the server didn't start") }
 
-  var clients = List<net.Conn>()
-  for _ in 0..100 { clients.push(net.connect("127.0.0.1", port)) }
-  for client in clients { client.add("{schema}\n".bytes) }
-  for client in clients {
-    if (client.next() else []) != "ready\n" { panic("the schema wasn't accepted") }
-  }
+  // This client never reads its rows, which mustn't hold up the others or the shutdown.
+  stuck = connect(port, schema_of(most_rows, id))
+  stuck.add("open s t\ncredit s {most_rows}\n".bytes)
+
+  many_clients(port)
+  many_busy_streams(port)
+  commands_without_reading(port)
+  largest_schemas(port)
 
   if exec.stop(server, :term, 10s) is not :exited(0) { panic("the server didn't stop cleanly") }
 }

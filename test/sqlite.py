@@ -1,0 +1,92 @@
+#!/usr/bin/env python3
+"""Fills a real database from the built server, and lets SQLite judge the keys and references.
+
+It uses the example shop at a tenth of its size. Each table is read as two streams, the second of
+which starts in the middle, all on one connection beside a stream that never gets credit.
+"""
+import json
+import os
+import pathlib
+import socket
+import sqlite3
+import subprocess
+
+WINDOW = 1000
+
+TABLES = """
+create table customers (id integer primary key, name not null, email not null unique, born,
+                        subscribed not null);
+create table products (sku text primary key, price text not null, unique (sku, price));
+create table orders (id text primary key, customer_id integer not null references customers,
+                     placed not null, status not null);
+create table order_lines (id integer primary key, order_id text not null references orders,
+                          sku text not null, price text not null, quantity check (quantity between 1 and 5),
+                          foreign key (sku, price) references products (sku, price));
+"""
+
+
+def load(database, shop, port):
+    connection = socket.create_connection(("127.0.0.1", port), timeout=60)
+    connection.setsockopt(socket.IPPROTO_TCP, socket.TCP_NODELAY, 1)
+
+    def send(line):
+        connection.sendall(line.encode() + b"\n")
+
+    send(json.dumps(shop))
+    send("open stalled orders")
+    table_of, next_row, credit = {}, {}, {}
+    for table in shop["tables"]:
+        middle = table["rows"] // 3
+        for first, count in (0, middle), (middle, table["rows"] - middle):
+            stream = f"{table['name']}-{first}"
+            table_of[stream], next_row[stream], credit[stream] = table["name"], first, WINDOW
+            send(f"open {stream} {table['name']} {first} {count}")
+            send(f"credit {stream} {WINDOW}")
+
+    lines = connection.makefile(encoding="utf-8")
+    while table_of:
+        match lines.readline().rstrip("\n").split(" ", 3):
+            case ["row", stream, number, text]:
+                assert int(number) == next_row[stream]
+                next_row[stream] += 1
+                cells = list(json.loads(text).values())
+                holes = ",".join("?" * len(cells))
+                database.execute(f"insert into {table_of[stream]} values ({holes})", cells)
+                credit[stream] -= 1
+                if credit[stream] == 0:
+                    credit[stream] = WINDOW
+                    send(f"credit {stream} {WINDOW}")
+            case ["end", stream]:
+                del table_of[stream]
+            case ["ready"] | ["opened", _, _]:
+                pass
+            case other:
+                raise AssertionError(other)
+
+
+def main():
+    shop = json.loads((pathlib.Path(__file__).parent / "../examples/shop.json").read_text())
+    for table in shop["tables"]:
+        table["rows"] //= 10
+
+    database = sqlite3.connect(":memory:")
+    database.executescript(TABLES)
+    port = int(os.environ["PORT"])
+    command = [os.environ["PROGRAM"], "--listen", f"127.0.0.1:{port}"]
+    with subprocess.Popen(command, stdout=subprocess.PIPE) as server:
+        try:
+            assert server.stdout.readline().startswith(b"listening")
+            load(database, shop, port)
+        finally:
+            server.terminate()
+
+    def count(rows):
+        return database.execute(f"select count(*) from {rows}").fetchone()[0]
+
+    for table in shop["tables"]:
+        assert count(table["name"]) == table["rows"]
+    assert count("pragma_foreign_key_check") == 0
+    assert count("orders where id not in (select order_id from order_lines)") == 0
+
+
+main()
