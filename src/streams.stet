@@ -29,11 +29,17 @@ pub fn Streams.grant(edit self, name: Str, credit: Credit) fails Refusal {
     if (old @line)[i].name != name { identical(@line[i], (old @line)[i]) }
   }
 
+  claim if (old @line).find_where(stream => stream.name == name) is some(i) {
+    @line[i].allowed == min((old @line)[i].allowed + credit, @line[i].end)
+  }
+
   at = @find(name) else fail :not_open
   @line[at].grant(credit)
 }
 
 pub fn Streams.close(edit self, name: Str) fails Refusal {
+  claim every stream in old @line { stream.name == name or @line.any(s => identical(s, stream)) }
+
   at = @find(name) else fail :not_open
   _ = @line.remove(at)
 }
