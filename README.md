@@ -1,6 +1,90 @@
 # Test Rows on Credit
 
-A TCP server that streams related tables of made-up records, at each reader's pace.
+A TCP server that streams related tables of made-up records, for filling a test database. You describe the tables and give a seed. Then you open streams, starting at any row, and the server sends a stream's rows only as you grant it credit. It stores nothing: each row is worked out from its number, at about a million rows a second on one connection.
 
     stet build
     tmp/main --listen 127.0.0.1:7070
+
+There's no sign-in, so listen only where you trust the callers.
+
+## Try it
+[examples/shop.json](examples/shop.json) has a million customers, two million orders and five million order lines. In bash:
+
+    exec 3<>/dev/tcp/127.0.0.1/7070
+    tr -d '\n' <examples/shop.json >&3
+    printf '\nopen o orders 2\nopen l order_lines 5\ncredit o 1\ncredit l 1\n' >&3
+    head -n 5 <&3
+
+prints an order, and one of its lines:
+
+    ready
+    opened o 1999998
+    opened l 4999995
+    row o 2 {"id":"cb9726d5-2a2c-407c-8c3d-220229f304b4","customer_id":359045,"placed":"2026-12-28T18:50:20Z","status":"shipped"}
+    row l 5 {"id":6,"order_id":"cb9726d5-2a2c-407c-8c3d-220229f304b4","sku":"GQ-0096","price":"1.95","quantity":2}
+
+[test/sqlite.py](test/sqlite.py) has a whole client, which loads the shop into SQLite.
+
+## The protocol
+Both sides send lines of UTF-8. Your first line is the schema, and the server answers `ready`. The rest are commands, which you can send without waiting for replies.
+
+| You send | The server sends | |
+|-|-|-|
+| `open STREAM TABLE [FIRST [COUNT]]` | `opened STREAM ROWS` | Opens a stream with no credit, under a name of your choice. Rows are numbered from 0. It stops after COUNT rows or at the table's end, and ROWS says how many that is. |
+| `credit STREAM N` | `row STREAM NUMBER JSON` for each row, and `end STREAM` after the last | Permits N more rows. Credit adds up. |
+| `close STREAM` | `closed STREAM` | Frees the name. None of the stream's rows follow the reply. |
+
+Streams that have credit take turns, and one that has none is skipped. To resume after a lost connection, send the same schema, and open a stream at the next row's number.
+
+`refused STREAM REASON` means that a command did nothing. The reasons are `no_such_table`, `past_the_end`, `already_open`, `too_many_streams` and `not_open`.
+
+`error REASON MESSAGE` ends the connection. The reasons are `bad_schema`, `bad_command`, `too_long`, `idle`, `full` and `shutting_down`.
+
+## The schema
+A schema is one line of JSON, `{"seed": 42, "tables": […]}`. A table has a `name`, a number of `rows` and its `columns`. A column has a `name`, a `type` and that type's options.
+
+| Type | Options | Values |
+|-|-|-|
+| `serial` | `start`, by default 1 | 1, 2, 3 and so on. It's always unique. |
+| `integer` | `min`, `max` | Ranges include both ends. |
+| `decimal` | `min`, `max`, as in `"0.99"` | Strings, with the same number of places |
+| `boolean` | | |
+| `date` | `min`, `max`, as in `"2026-01-31"` | |
+| `timestamp` | `min`, `max`, as in `"2026-01-31T09:00:00Z"` | Whole seconds, in UTC |
+| `choice` | `values`, a list of strings | Listing one twice makes it twice as likely. |
+| `pattern` | `pattern`, as in `"??-####"` | `#` is a digit, `?` is a capital letter, and `\` makes the next character ordinary. |
+| `uuid` | | Version 4 |
+| `first_name`, `last_name`, `full_name` | | 64, 64 and 4,096 names |
+| `email` | | 1.2 billion addresses, at example.com, .net and .org |
+| `reference` | `table`, `column`, `grouped` | That column's value in some row. The column has to be unique and never null. With `"grouped": true`, the rows are shared evenly among the parents in order, so each parent gets some if there are enough. |
+| `lookup` | `via`, `column` | That column of the row that this table's reference `via` points to, such as a product's price. |
+
+Any column but a lookup can also have these:
+- `"unique": true` gives each row a different value. The schema is refused if there are fewer possible values than rows. On a reference, it makes the relationship one to one, and can't be combined with `grouped`.
+- `"null_percent": 20` makes about that share of the rows null.
+
+## Limits
+A name is 1 to 64 letters, digits, `_` or `-`. Numbers in columns, and counts of rows, have up to 18 digits. A schema can have 256 KiB, 1,000 tables, 1,000 columns in each, 1,024 bytes in a choice or a pattern, and chains of 32 references. A connection can have 1,000 open streams, and a command 256 bytes.
+
+A connection ends if it's idle for an hour, or for a minute before its schema or partway through a line. It also ends if you leave rows that you've granted unread for a minute, so to pause, withhold credit.
+
+## What's proved, and what's tested
+Proved, for every input:
+- Every reference points to a row that exists, in the table and column that the schema names.
+- A unique column gives each row a different one of its numbered values, and one with fewer values than rows is never accepted. That the values are counted correctly, and that different numbers are written differently, is only tested.
+- Sharing rows among parents, as `grouped` does, leaves no parent out if there are at least as many rows as parents.
+- A stream never hands out more rows than it has been granted, and hands them out in order, with none skipped or repeated.
+- If any stream has credit and rows left, such a stream gets the next turn, and each of the others moves up the line.
+
+The compiler checks that writing a row uses no clock, random source or other outside input, and can't change the schema. That a stream asks only for rows in its table is checked on every row.
+
+Only tested: that a seed gives the same rows on every connection and in every release, lookups, nulls, the refusal of circular references, parsing, and the connection's loop, which carries commands to the streams and their rows to the socket. The built server is also tested against SQLite's own constraints, and at the limits on size.
+
+## The source
+| In src/ | |
+|-|-|
+| main, talk | Listening, and each connection's reads and writes |
+| session, streams, stream | Commands, turns and credit |
+| schema, dataset, column | Reading and checking a schema, and writing rows |
+| pick, shuffle, chance | Choosing a value's number from a row's number |
+| values, template, people | Writing the value that has that number |
