@@ -74,7 +74,7 @@ Proved, for every input:
 - A unique column gives each row a different one of its numbered values, and one with fewer values than rows is never accepted. That the values are counted correctly, and that different numbers are written differently, is only tested.
 - Sharing rows among parents, as `grouped` does, leaves no parent out if there are at least as many rows as parents.
 - A stream never hands out more rows than it has been granted, and hands them out in order, with none skipped or repeated.
-- If any stream has credit and rows left, such a stream gets the next turn, and each of the others moves up the line.
+- If any stream has credit and rows left, such a stream gets the next turn, and every other such stream moves up the line.
 
 The compiler checks that writing a row uses no clock, random source or other outside input, and can't change the schema. That a stream asks only for rows in its table is checked on every row.
 

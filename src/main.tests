@@ -114,6 +114,16 @@ test "a stalled stream can wait for up to an hour" {
   })
 }
 
+test "a client has a minute to send its schema, or the rest of a line" {
+  with_server(() => {
+    _ = send("a", each("", "\{", "{numbers}\nopen x"))
+    wait(55s)
+    expect not write_bytes("a", "", 1s).is_closed()
+    wait(10s)
+    expect last_reply("a", "") == "error idle nothing arrived for too long\n"
+  })
+}
+
 test "a shutdown doesn't wait for a stalled stream" {
   with_server(() => {
     _ = send("a", "{numbers}\nopen x t\n")

@@ -86,6 +86,16 @@ fn largest_schemas(port: net.Port) {
   }
 }
 
+fn most_tables(port: net.Port) {
+  to_last = `{"name":"r","type":"reference","table":"t999","column":"id","unique":true}`
+  tables = List.filled_by(1000, i => {
+    "\{\"name\":\"t{i}\",\"rows\":{most_rows},\"columns\":[{id},{to_last}]}"
+  })
+
+  client = connect(port, "\{\"seed\":1,\"tables\":[{tables.join(",")}]}")
+  _ = ask(client, "open s t500 {most_rows - 1}\ncredit s 1\n", "end s\n")
+}
+
 fn main() {
   program = Env.get("PROGRAM") else panic("PROGRAM isn't set")
   port = settings.port("PORT") else panic("PORT isn't set")
@@ -102,6 +112,7 @@ fn main() {
   many_busy_streams(port)
   commands_without_reading(port)
   largest_schemas(port)
+  most_tables(port)
 
   if exec.stop(server, :term, 10s) is not :exited(0) { panic("the server didn't stop cleanly") }
 }
