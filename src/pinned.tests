@@ -1,0 +1,54 @@
+// Users rely on getting the same rows from every release. If a test here fails, mend the code, and
+// never the rows. They were read from the first release's server.
+import codec
+import sha256
+import ./dataset { Dataset }
+import ./schema
+
+// These have every type, with and without each option that changes its values, and every name.
+const tables: [u8] = embed "pinned/tables.json"
+
+// Each line has a table, a row's number and the row.
+const rows: [u8] = embed "pinned/rows.txt"
+
+fn with_seed(seed: Int) -> Dataset {
+  Dataset(schema.parse("\{\"seed\":{seed},\"tables\":[{tables.utf8_lossy()}]}"))
+}
+
+test "the rows of a negative seed never change" {
+  dataset = with_seed(-7)
+  var out = ""
+  for line in rows.utf8_lossy().lines() {
+    words = line.words().list()
+    table = dataset.find_table(words[0]) else panic("there's no such table")
+    out.add("{words[0]} {words[1]} ")
+    dataset.write_row(table, words[1].to_int() else panic("there's no row number"), edit out)
+    out.push('\n')
+  }
+
+  expect out.lines().size == 82
+  expect out == rows.utf8_lossy()
+}
+
+test "the first and last 200 rows of each table never change, even with the largest seeds" {
+  (seed, digest) = each(
+    (0, "a022c2ef34414c67036ce2bc03900543"),
+    (42, "623176a8a34937675ee31a065facf65a"),
+    (-42, "9f2c277744e49347d166c3e524fb6fa2"),
+    (Int.max_value(), "3e520bff5d0c710acc26502648c98ac4"),
+    (Int.min_value(), "ee1a0be5d864d92014b7297bf9960649"),
+  )
+  dataset = with_seed(seed)
+  var out = ""
+  for table in 0..5 {
+    count = min(dataset.row_count(table), 200)
+    for first in [0, dataset.row_count(table) - count] {
+      for row in first..first + count {
+        dataset.write_row(table, row, edit out)
+        out.push('\n')
+      }
+    }
+  }
+
+  expect codec.hex(sha256.sha256(out)[..16]) == digest
+}
