@@ -294,7 +294,7 @@ test "a reference to a column that can be null is refused" {
   expect refusal(table_of("t", 1, columns)) == "t.to: it refers to t.id, which can be null"
 }
 
-type Letter = a | b | c
+type Letter = a | b | c | d
 type Few = Int where 0 <= it <= 12
 
 // Any column, with so few names to choose from that references often find something.
@@ -307,6 +307,8 @@ type SketchKind =
   | reference(table: Bool, Letter, grouped: Bool)
   | lookup(via: Letter, Letter)
 
+const serial_sketch = Sketch { kind: :serial, is_unique: false, has_nulls: false }
+
 fn Sketch.json(self, name: Str) -> Text {
   options = ",\"unique\":{@is_unique},\"null_percent\":{if @has_nulls { 30 } else { 0 }}"
   own = match @kind {
@@ -316,35 +318,133 @@ fn Sketch.json(self, name: Str) -> Text {
       "\"choice\",\"values\":{json.encode(letters.map(letter => "{letter.name}"))}"
     :reference(table, column, is_grouped) =>
       return reference(name, "{table}", column.name, "{options},\"grouped\":{is_grouped}")
-    :lookup(via, column) => return lookup(name, via.name, column.name)
+    :lookup(via, column) => return lookup(name, via.name, column.name, options)
   }
 
   "\{\"name\":\"{name}\",\"type\":{own}{options}}"
 }
 
-test "any schema is either refused or keeps its promises" (
-  seed: Int,
-  rows: [Few; 2],
-  sketches: [[Sketch; 2]; 2],
-) {
-  tables = List.filled_by(2, t => {
-    columns =
-      `{"name":"a","type":"serial"},` + "{sketches[t][0].json("b")},{sketches[t][1].json("c")}"
-    table_of("{t == 1}", rows[t], columns)
-  })
+fn Sketch.never_repeats(self) -> Bool { @is_unique or @kind is :serial }
 
-  dataset = build(tables.join(","), seed) catch _ { return }
+// Two tables, named false and true, whose columns are named a to d.
+type Plan { rows: [Few; 2], columns: [[Sketch; 4]; 2] }
+
+fn Plan.json(self) -> Text {
+  List
+    .filled_by(2, t => {
+      columns = Letter.all.map(letter => @columns[t][Int(letter)].json(letter.name))
+      table_of("{t == 1}", @rows[t], columns.join(","))
+    })
+    .join(",")
+}
+
+// A plain model of which columns are allowed, written from README.md and NOTES.md. A chain of more
+// than eight columns has gone in a circle.
+fn Plan.allows(self, t: Int, letter: Letter, steps: Int = 0) -> Bool {
+  if steps == 8 { return false }
+  sketch = @columns[t][Int(letter)]
+  needed = if sketch.is_unique { @rows[t] } else { min(@rows[t], 1) }
+  match sketch.kind {
+    :serial => true
+    :integer(max) => max + 1 >= needed
+    :choice(letters) => Set.of(letters).size >= needed
+    :reference(table, column, is_grouped) => {
+      key = @columns[Int(table)][Int(column)]
+      key.never_repeats()
+        and not key.has_nulls
+        and not (is_grouped and sketch.is_unique)
+        and @rows[Int(table)] >= needed
+        and @allows(Int(table), column, steps + 1)
+    }
+    :lookup(via, column) => not sketch.is_unique
+      and not sketch.has_nulls
+      and @columns[t][Int(via)].kind is :reference(table, _, _)
+      and @allows(Int(table), column, steps + 1)
+  }
+}
+
+fn Plan.first_fault(self) -> (Int, Letter)? {
   for t in 0..2 {
-    for c, sketch in sketches[t] {
-      cells = dataset.cells(t, ["b", "c"][c]).filter(cell => cell != "null")
-      if sketch.is_unique and sketch.kind is not :lookup(_, _) {
-        expect Set.of(cells).size == cells.size
+    for letter in Letter.all {
+      if not @allows(t, letter) { return (t, letter) }
+    }
+  }
+
+  none
+}
+
+fn Plan.expect_promises(self, dataset: Dataset, t: Int, letter: Letter) {
+  sketch = @columns[t][Int(letter)]
+  cells = dataset.cells(t, letter.name)
+  filled = cells.filter(cell => cell != "null")
+  if sketch.never_repeats() { expect Set.of(filled).size == filled.size }
+  if not sketch.has_nulls and sketch.kind is not :lookup(_, _) { expect filled == cells }
+
+  match sketch.kind {
+    :serial => for row, cell in cells { expect cell == "{row + 1}" or cell == "null" }
+    :integer(max) => expect filled.all(cell => cell.to_int() is some(n) and 0 <= n <= max)
+    :choice(letters) => expect filled.all(cell => letters.any(one => cell == "\"{one.name}\""))
+    :reference(table, column, is_grouped) => {
+      keys = dataset.cells(Int(table), column.name)
+      expect filled.all(cell => keys.count(key => key == cell) == 1)
+      if is_grouped {
+        expect filled.map(cell => keys.find(cell) else panic("lost")).is_sorted()
       }
 
-      if sketch.kind is :reference(table, column, _) {
-        keys = dataset.cells(Int(table), column.name)
-        expect cells.all(cell => keys.count(key => key == cell) == 1)
+      if is_grouped and not sketch.has_nulls and keys.size > 0 {
+        shares = keys.map(key => cells.count(cell => cell == key))
+        expect shares.all(
+          share => cells.size / keys.size <= share <= cells.size.ceil_div(keys.size)
+        )
+      }
+    }
+    :lookup(via, column) => {
+      :reference(table, key, _) = @columns[t][Int(via)].kind else panic("it isn't a reference")
+      keys = dataset.cells(Int(table), key.name)
+      originals = dataset.cells(Int(table), column.name)
+      for row, to in dataset.cells(t, via.name) {
+        if to == "null" {
+          expect cells[row] == "null"
+        } else {
+          expect cells[row] == originals[keys.find(to) else panic("lost")]
+        }
       }
     }
   }
+}
+
+// Most plans have faults. Each is replaced in turn, so that every plan ends in one that's accepted.
+fn Plan.expect_refusals_then_promises(take self, seed: Int) {
+  while @first_fault() is some((t, letter)) {
+    expect build(@json(), seed) fails BadSchema { .. }
+    @columns[t][Int(letter)] = serial_sketch
+  }
+
+  dataset = build(@json(), seed)
+  for t in 0..2 {
+    for letter in Letter.all { @expect_promises(dataset, t, letter) }
+  }
+}
+
+test "a schema is accepted just when it's valid, and then keeps its promises" (
+  seed: Int,
+  plan: Plan,
+) {
+  plan.expect_refusals_then_promises(seed)
+}
+
+// Generated plans seldom have a valid lookup, so this gives each plan one.
+test "a lookup keeps its promise, whatever its reference and its column are like" (
+  seed: Int,
+  plan: Plan,
+  table: Bool,
+  column: Letter,
+) {
+  var linked = plan
+  is_grouped = each(false, true)
+  linked.columns[0][0] = serial_sketch
+  linked.columns[1][0] = serial_sketch
+  linked.columns[0][1].kind = :reference(table, :a, is_grouped)
+  linked.columns[0][2] = Sketch { ..serial_sketch, kind: :lookup(:b, column) }
+  linked.expect_refusals_then_promises(seed)
 }
