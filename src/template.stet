@@ -1,11 +1,13 @@
 // Text that's made of fixed parts and of slots, each of which is filled with one of its options.
+part proofs/template
+
 import json
 import ./chance { Count }
 import ./people
 import ./schema { BadSchema }
 
-// The text has to split into its slots in only one way, or two numbers could give the same text.
 pub type Template { parts: List<Part>, pub readonly count: Count }
+  claim @count == min(combinations(@parts), chance.max_count)
 
 type Part = fixed(escaped: Text) | slot(Slot)
 
@@ -20,6 +22,14 @@ type Slot =
   | lower_last_name
   | mail_domain
 
+// No option begins with another, so a text splits into its slots in only one way. With both Ann and
+// Anna, two numbers could give the same text.
+spec fn prefix_free(texts: [Text]) -> Bool {
+  every i in 0..texts.size {
+    every j in 0..texts.size { i == j or not texts[j].starts_with(texts[i]) }
+  }
+}
+
 const digits: List<Text> = characters("0123456789")
 const letters: List<Text> = characters("ABCDEFGHIJKLMNOPQRSTUVWXYZ")
 const hex_digits: List<Text> = characters("0123456789abcdef")
@@ -28,6 +38,8 @@ const uuid_variants: List<Text> = characters("89ab")
 fn characters(text: Str) -> List<Text> { text.char_list().map(c => "{c}") }
 
 fn Slot.options(self) -> [Text] {
+  claim result.size == @choices() and prefix_free(result)
+
   match self {
     :digit => digits
     :letter => letters
@@ -41,11 +53,38 @@ fn Slot.options(self) -> [Text] {
   }
 }
 
+spec fn Slot.choices(self) -> Int {
+  match self {
+    :digit => 10
+    :letter => 26
+    :hex_digit => 16
+    :uuid_variant => 4
+    :first_name | :last_name | :lower_first_name | :lower_last_name => 64
+    :mail_domain => 3
+  }
+}
+
+// How many ways there are to fill the slots.
+spec fn combinations(parts: [Part]) -> Int {
+  claim result >= 1
+
+  first = parts.first() else return 1
+  if first is :slot(slot) {
+    slot.choices() * combinations(parts[1..])
+  } else {
+    combinations(parts[1..])
+  }
+}
+
 // A template with more texts than a Count can hold uses only that many, which is still more than
 // any table has rows.
 fn Template.new(take parts: List<Part>) -> Template {
+  claim identical(result.parts, old parts)
+
   var count: Count = 1
-  for part in parts {
+  for at, part in reverse parts {
+    invariant count == min(combinations(parts[at..]), chance.max_count)
+
     if part is :slot(slot) {
       count = Int(min(i128(count) * i128(slot.options().size), chance.max_count))
     }
@@ -57,8 +96,16 @@ fn Template.new(take parts: List<Part>) -> Template {
 // In a pattern, # is a digit, ? is a capital letter, and \ makes the next character an ordinary
 // one.
 pub fn pattern(text: Str) -> Template {
+  spec texts = pattern_texts(text.char_list(), false)
+  claim succeeds == (texts > 0)
+  claim if succeeds { result.count == min(texts, chance.max_count) }
+
+  chars = text.char_list()
   var parts = List<Part>(), is_escaped = false
-  for c in text.chars {
+  for at, c in chars {
+    invariant combinations(parts) * pattern_texts(chars[at..], is_escaped) == texts
+
+    spec before = parts
     match c {
       '#' if not is_escaped => parts.push(:slot(:digit))
       '?' if not is_escaped => parts.push(:slot(:letter))
@@ -66,6 +113,7 @@ pub fn pattern(text: Str) -> Template {
       else => parts.push(fixed("{c}"))
     }
 
+    proof joined(before, parts[before.size..])
     is_escaped = c == '\\' and not is_escaped
   }
 
@@ -73,28 +121,60 @@ pub fn pattern(text: Str) -> Template {
   Template(parts)
 }
 
+// How many texts fit a pattern, or 0 if it ends in a lone \.
+pub spec fn pattern_texts(chars: [Char], is_escaped: Bool) -> Int {
+  claim result >= 0
+
+  first = chars.first() else return if is_escaped { 0 } else { 1 }
+  if is_escaped { return pattern_texts(chars[1..], false) }
+  match first {
+    '#' => 10 * pattern_texts(chars[1..], false)
+    '?' => 26 * pattern_texts(chars[1..], false)
+    else => pattern_texts(chars[1..], first == '\\')
+  }
+}
+
 fn fixed(text: Str) -> Part {
+  claim result is :fixed(_)
+
   quoted = json.quote(text)
   :fixed(quoted[1..quoted.size - 1])
 }
 
+// As a constant, it's counted when the program is built, which is too long a loop for a proof.
+const uuid_template = Template("xxxxxxxx-xxxx-4xxx-yxxx-xxxxxxxxxxxx".char_list().map(c => match c {
+  'x' => Part.slot(:hex_digit)
+  'y' => Part.slot(:uuid_variant)
+  else => fixed("{c}")
+}))
+
 pub fn uuid() -> Template {
-  Template("xxxxxxxx-xxxx-4xxx-yxxx-xxxxxxxxxxxx".char_list().map(c => match c {
-    'x' => Part.slot(:hex_digit)
-    'y' => Part.slot(:uuid_variant)
-    else => fixed("{c}")
-  }))
+  claim result.count == chance.max_count
+
+  uuid_template
 }
 
-pub fn first_name() -> Template { Template([:slot(:first_name)]) }
+pub fn first_name() -> Template {
+  claim result.count == 64
 
-pub fn last_name() -> Template { Template([:slot(:last_name)]) }
+  Template([:slot(:first_name)])
+}
+
+pub fn last_name() -> Template {
+  claim result.count == 64
+
+  Template([:slot(:last_name)])
+}
 
 pub fn full_name() -> Template {
+  claim result.count == 4096
+
   Template([:slot(:first_name), fixed(" "), :slot(:last_name)])
 }
 
 pub fn email() -> Template {
+  claim result.count == 1_228_800_000
+
   name: List<Part> = [:slot(:lower_first_name), fixed("."), :slot(:lower_last_name)]
   Template(name + List.filled(5, Part.slot(:digit)) + [fixed("@"), :slot(:mail_domain)])
 }
@@ -105,10 +185,14 @@ pub fn email() -> Template {
 // digit in which they differ, so their texts differ in that slot.
 pub fn Template.write(self, index: Count, edit out: Text) {
   require index < @count
+  claim out == old out + @json(index)
 
   var rest = index, hash: u64 = 0
   out.push('"')
-  for part in @parts {
+  for at, part in @parts {
+    invariant 0 <= rest <= index
+    invariant out + filled(@parts[at..], rest, hash) == old out + "\"" + filled(@parts, index, 0)
+
     match part {
       :fixed(escaped) => out.add(escaped)
       :slot(slot) => {
@@ -122,4 +206,29 @@ pub fn Template.write(self, index: Count, edit out: Text) {
   }
 
   out.push('"')
+}
+
+// What `write` appends.
+pub spec fn Template.json(self, index: Count) -> [u8] { "\"" + filled(@parts, index, 0) + "\"" }
+
+spec fn filled(parts: [Part], index: Int, hash: u64) -> [u8] {
+  first = parts.first() else return []
+  match first {
+    :fixed(escaped) => escaped + filled(parts[1..], index, hash)
+    :slot(slot) => {
+      digit = index.floor_mod(slot.choices())
+      slot.options()[(digit + chance.below(hash, 0, slot.choices())) % slot.choices()]
+        + filled(parts[1..], index / slot.choices(), chance.bits(hash, digit + 1))
+    }
+  }
+}
+
+// No two numbers give the same text.
+pub proof fn never_repeats(form: Template, a: Count, b: Count) {
+  require a < form.count, b < form.count, a != b
+  claim form.json(a) != form.json(b)
+
+  fillings_differ(form.parts, a, b, 0)
+  prove form.json(a)[1..form.json(a).size - 1] == filled(form.parts, a, 0)
+  prove form.json(b)[1..form.json(b).size - 1] == filled(form.parts, b, 0)
 }
