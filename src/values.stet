@@ -1,5 +1,7 @@
 // The possible values of a column, numbered from 0. A unique column is a shuffle of those numbers,
 // so it relies on different numbers giving different values.
+part proofs/values
+
 import json
 import time { Date, Timestamp }
 import ./chance { Count }
@@ -9,14 +11,16 @@ import ./template { Template }
 pub type Values =
   | integers(Span)
   | decimals(units: Span, places: Places)
-  | dates(days: Span)
-  | timestamps(seconds: Span)
+  | dates(Days)
+  | timestamps(Seconds)
   | listed(json_texts: List<Text>)
   | texts(Template)
 
 pub fn Values.count(self) -> Count {
   match self {
-    :integers(span) | :decimals(span, _) | :dates(span) | :timestamps(span) => span.count()
+    :integers(span) | :decimals(span, _) => span.count()
+    :dates(days) => days.count()
+    :timestamps(seconds) => seconds.count()
     :listed(texts) => texts.size
     :texts(form) => form.count
   }
@@ -25,14 +29,47 @@ pub fn Values.count(self) -> Count {
 // Appends the value with the number `index`, as JSON.
 pub fn Values.write(self, index: Count, edit out: Text) {
   require index < @count()
+  claim out == old out + @json(index)
 
   match self {
     :integers(span) => out.add_int(span.at(index))
     :decimals(units, places) => write_decimal(units.at(index), places, edit out)
     :dates(days) => out.add("\"{Date.from_day_number(days.at(index))}\"")
-    :timestamps(seconds) => out.add("\"{Timestamp.of(Moment.from_seconds(seconds.at(index)))}\"")
+    :timestamps(seconds) => write_timestamp(seconds.at(index), edit out)
     :listed(texts) => out.add(texts[index])
     :texts(form) => form.write(index, edit out)
+  }
+}
+
+// What `write` appends.
+pub spec fn Values.json(self, index: Count) -> [u8] {
+  if index >= @count() { return [] }
+  match self {
+    :integers(span) => signed_decimal(span.min + index)
+    :decimals(units, places) => decimal_json(units.min + index, places)
+    :dates(days) => "\"" + time.date_text(time.date_of_epoch_day(days.min + index)) + "\""
+    :timestamps(seconds) => timestamp_json(seconds.min + index)
+    :listed(texts) => texts[index]
+    :texts(form) => form.json(index)
+  }
+}
+
+// Only a list can have a value twice.
+pub spec fn Values.are_all_different(self) -> Bool {
+  if self is :listed(texts) { texts.all_distinct(text => text) }
+}
+
+// No two numbers are written in the same way.
+pub proof fn never_repeats(values: Values, a: Count, b: Count) {
+  require values.are_all_different(), a < values.count(), b < values.count(), a != b
+  claim values.json(a) != values.json(b)
+
+  match values {
+    :integers(_) | :listed(_) => {}
+    :decimals(units, places) => decimals_differ(units.min + a, units.min + b, places)
+    :dates(days) => dates_differ(days.min + a, days.min + b)
+    :timestamps(seconds) => timestamps_differ(seconds.min + a, seconds.min + b)
+    :texts(form) => template.never_repeats(form, a, b)
   }
 }
 
@@ -52,6 +89,14 @@ fn Span.at(self, index: Count) -> Number {
 
   @min + index
 }
+
+// These count from the start of 1970, and stay within the years 0 to 9999.
+pub type Days = Span where first_day <= it.min and it.max <= last_day
+pub type Seconds = Span where first_day * day <= it.min and it.max < (last_day + 1) * day
+
+const first_day = -719_528
+const last_day = 2_932_896
+const day = 86_400  // in seconds
 
 pub type Places = Int where 1 <= it <= 17
 
@@ -81,11 +126,52 @@ fn parse_decimal(text: Str) -> (Number, Places) {
 
 // A decimal is sent as a string, since many readers of JSON would round a number.
 fn write_decimal(units: Number, places: Places, edit out: Text) {
+  claim out == old out + decimal_json(units, places)
+
   one = 10.pow(places)
   out.add(if units < 0 { "\"-" } else { "\"" })
   out.add("{units.abs() / one}.")
   out.add_padded(units.abs() % one, places)
   out.push('"')
+}
+
+spec fn decimal_json(units: Int, places: Places) -> [u8] {
+  one = 10.power(places)
+  size = if units < 0 { -units } else { units }
+  (if units < 0 { "\"-" } else { "\"" })
+    + signed_decimal(size / one)
+    + "."
+    + zero_padded(size % one, places)
+    + "\""
+}
+
+spec fn timestamp_json(seconds: Int) -> [u8] {
+  date = time.date_text(time.date_of_epoch_day(seconds.floor_div(day)))
+  clock = seconds.floor_mod(day)
+  "\""
+    + date
+    + "T"
+    + zero_padded(clock / 3600, 2)
+    + ":"
+    + zero_padded(clock / 60 % 60, 2)
+    + ":"
+    + zero_padded(clock % 60, 2)
+    + "Z\""
+}
+
+// Timestamp's own `text` is the same, but has no claims for a proof to use.
+fn write_timestamp(seconds: Int, edit out: Text) {
+  require first_day * day <= seconds < (last_day + 1) * day
+  claim out == old out + timestamp_json(seconds)
+
+  clock = seconds.floor_mod(day)
+  out.add("\"{Date.from_day_number(seconds.floor_div(day))}T")
+  out.add_padded(clock / 3600, 2)
+  out.push(':')
+  out.add_padded(clock / 60 % 60, 2)
+  out.push(':')
+  out.add_padded(clock % 60, 2)
+  out.add("Z\"")
 }
 
 pub fn timestamps(range: schema.Timestamps) -> Values {
@@ -103,6 +189,15 @@ fn whole_seconds(timestamp: Timestamp) -> Number {
 
 // Listing a choice twice makes it twice as likely, but gives a unique column no more to use.
 pub fn choices(texts: [ShortText], is_unique: Bool) -> Values {
-  quoted = texts.map(text => json.quote(text))
-  :listed(if is_unique { Set.of(quoted).keys() } else { quoted })
+  claim result.count() == if is_unique { Set.of(texts).size } else { texts.size }
+  claim if is_unique { result.are_all_different() }
+
+  if is_unique { :listed(quote_all(Set.of(texts).keys())) } else { :listed(quote_all(texts)) }
+}
+
+fn quote_all(texts: [ShortText]) -> List<Text> {
+  claim result.size == texts.size
+  claim if texts.all_distinct(text => text) { result.all_distinct(text => text) }
+
+  texts.map(text => json.quote(text))
 }
