@@ -54,7 +54,17 @@ pub spec fn Column.is_as_described(
 ) -> Bool {
   @name == column.name
     and @pick.rows == table.rows
-    and (if column.unique or column.kind.value is :serial(_) { @pick.is_unique() })
+    and (if column.unique or column.kind.value is :serial(_) {
+      @pick.is_unique() and match @source {
+        :values(own) => own.are_all_different()
+        :parent(_) => column.kind.value is :reference(_)
+      }
+    })
+    and (if column.kind.value is :lookup(_) {
+      not column.unique
+    } else {
+      @nulls.percent == column.null_percent
+    })
     and (if @source is :parent(place) { picks_a_row_of(@pick, described, place) })
     and (if column.kind.value is :reference(to) {
       @source is :parent(place)
@@ -65,9 +75,7 @@ pub spec fn Column.is_as_described(
 }
 
 spec fn picks_a_row_of(pick: Pick, described: Schema, place: Place) -> Bool {
-  place.table < described.tables.size
-    and place.column < described.tables[place.table].columns.size
-    and pick.size == described.tables[place.table].rows
+  described.has(place) and pick.size == described.tables[place.table].rows
 }
 
 // Returns the column whose choices this one makes. A lookup makes those of its reference, so that

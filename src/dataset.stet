@@ -1,8 +1,12 @@
 // A schema that has been checked, and the rows that it stands for. No row is stored: each is worked
 // out from its number alone.
+part proofs/dataset
+
 import ./column { Column }
 import ./name { Name }
 import ./schema { BadSchema, Place, RowCount, Schema }
+import ./pick
+import ./values
 
 // The most references that may be followed to work out one cell.
 const max_chain = 32
@@ -19,21 +23,24 @@ pub type Dataset { tables: List<Table> }
     }
   }
 
+  // No references go in a circle.
+  claim has_no_circles(@tables)
+
 type Table { name: Name, rows: RowCount, columns: List<Column> }
   claim every column in @columns { column.pick.rows == @rows }
 
 pub fn Dataset.new(described: Schema) -> Dataset {
-  claim if succeeds { result.tables.size == described.tables.size }
-  claim if succeeds {
-    every t in 0..result.tables.size {
-      result.tables[t].is_as_described(described, described.tables[t])
-    }
-  }
+  claim if succeeds { result.is_as_described(described) }
 
   refuse_repeats("tables", described.tables.map(table => table.name))
-  dataset = Dataset { tables: described.tables.map(table => Table(described, table)) }
-  dataset.refuse_circles()
-  dataset
+  tables = described.tables.map(table => Table(described, table))
+  refuse_circles(tables)
+  Dataset { tables }
+}
+
+pub spec fn Dataset.is_as_described(self, described: Schema) -> Bool {
+  @tables.size == described.tables.size
+    and every t in 0..@tables.size { @tables[t].is_as_described(described, described.tables[t]) }
 }
 
 fn Table.new(described: Schema, table: schema.Table) -> Table {
@@ -65,10 +72,12 @@ fn refuse_repeats(what: Str, names: [Name]) {
   }
 }
 
-fn Dataset.refuse_circles(self) {
-  for t, table in @tables {
+fn refuse_circles(tables: [Table]) {
+  claim succeeds == has_no_circles(tables)
+
+  for t, table in tables {
     for c, column in table.columns {
-      if not @reaches_a_value(Place { table: t, column: c }) {
+      if not reaches_a_value(tables, Place { table: t, column: c }) {
         reason = "its references go in a circle, or more than {max_chain} deep"
         fail BadSchema { message: "{table.name}.{column.name}: {reason}" }
       }
@@ -76,15 +85,43 @@ fn Dataset.refuse_circles(self) {
   }
 }
 
-fn Dataset.reaches_a_value(self, start: Place) -> Bool {
+fn reaches_a_value(tables: [Table], start: Place) -> Bool {
+  claim result == ends_within(tables, start, max_chain)
+
   var place = start
-  for _ in 0..=max_chain {
-    :parent(parent) = @tables[place.table].columns[place.column].source else return true
+  for followed in 0..max_chain + 1 {
+    invariant ends_within(tables, start, max_chain)
+      == ends_within(tables, place, max_chain - followed)
+
+    :parent(parent) = tables[place.table].columns[place.column].source else return true
     place = parent
   }
 
   false
 }
+
+spec fn has_no_circles(tables: [Table]) -> Bool {
+  every t in 0..tables.size {
+    every c in 0..tables[t].columns.size {
+      ends_within(tables, Place { table: t, column: c }, max_chain)
+    }
+  }
+}
+
+// Whether following at most `steps` references leads to a column with values of its own.
+spec fn ends_within(tables: [Table], place: Place, steps: Int) -> Bool {
+  decreases steps + 1
+
+  if steps < 0 or not has_column(tables, place) { return false }
+  :parent(parent) = tables[place.table].columns[place.column].source else return true
+  ends_within(tables, parent, steps - 1)
+}
+
+spec fn has_column(tables: [Table], place: Place) -> Bool {
+  place.table < tables.size and place.column < tables[place.table].columns.size
+}
+
+fn Dataset.column(self, place: Place) -> read Column { @tables[place.table].columns[place.column] }
 
 pub fn Dataset.find_table(self, name: Str) -> Size? {
   @tables.find_where(table => table.name == name)
@@ -95,9 +132,12 @@ pub fn Dataset.row_count(self, table: Size) -> RowCount { @tables[table].rows }
 // Appends a row as a JSON object, with no line break in it.
 pub fn Dataset.write_row(self, table: Size, row: RowCount, edit out: Text) uses nothing {
   require table < @tables.size, row < @tables[table].rows
+  claim out == old out + @row_json(table, row)
 
   out.push('{')
   for at, column in @tables[table].columns {
+    invariant out == old out + "\{" + @members(table, row, at)
+
     if at > 0 { out.push(',') }
     out.add("\"{column.name}\":")
     @write_cell(Place { table, column: at }, row, edit out)
@@ -111,13 +151,68 @@ fn Dataset.write_cell(self, place: Place, row: Int, edit out: Text) {
   // Every reference points to a row that exists.
   proved require place.table < @tables.size and place.column < @tables[place.table].columns.size
   proved require 0 <= row < @tables[place.table].rows
+  claim out == old out + @cell(place, row)
 
-  column = @tables[place.table].columns[place.column]
+  proof cell_follows_parent(self, place, row)
+  column = @column(place)
   if column.is_null(row) { return out.add("null") }
   picked = column.pick.at(row)
   match column.source {
     :values(values) => values.write(picked, edit out)
     // allow(may-not-terminate): Dataset.new refuses a chain that's longer than max_chain.
     :parent(parent) => @write_cell(parent, picked, edit out)
+  }
+}
+
+// What `write_row` appends.
+pub spec fn Dataset.row_json(self, table: Size, row: Int) -> [u8] {
+  if table >= @tables.size { return [] }
+  "\{" + @members(table, row, @tables[table].columns.size) + "}"
+}
+
+// The names and cells of a row's first `count` columns.
+spec fn Dataset.members(self, table: Size, row: Int, count: Int) -> [u8] {
+  if table >= @tables.size or not (0 < count <= @tables[table].columns.size) { return [] }
+  place = Place { table, column: count - 1 }
+  member = "\"" + @column(place).name + "\":" + @cell(place, row)
+  @members(table, row, count - 1) + (if count > 1 { "," } else { "" }) + member
+}
+
+// The JSON of one column in one row.
+pub spec fn Dataset.cell(self, place: Place, row: Int) -> [u8] {
+  @cell_within(place, row, max_chain)
+}
+
+spec fn Dataset.cell_within(self, place: Place, row: Int, steps: Int) -> [u8] {
+  decreases steps + 1
+
+  if steps < 0 or not has_column(@tables, place) { return [] }
+  column = @column(place)
+  if not (0 <= row < column.pick.rows) { return [] }
+  if column.is_null(row) { return "null" }
+  match column.source {
+    :values(own) => own.json(column.pick.at(row))
+    :parent(parent) => @cell_within(parent, column.pick.at(row), steps - 1)
+  }
+}
+
+// Two rows of a unique column are written differently, unless both are null.
+pub proof fn unique_cells_differ(
+  dataset: Dataset,
+  described: Schema,
+  place: Place,
+  a: RowCount,
+  b: RowCount,
+) {
+  require dataset.is_as_described(described), described.has(place)
+  require described.column(place).unique or described.column(place).kind.value is :serial(_)
+  require a < described.tables[place.table].rows, b < described.tables[place.table].rows, a != b
+  claim if dataset.cell(place, a) == dataset.cell(place, b) {
+    dataset.cell(place, a) == "null" and described.column(place).null_percent > 0
+  }
+
+  column_is_as_described(dataset, described, place)
+  if not dataset.column(place).is_null(a) and not dataset.column(place).is_null(b) {
+    chain_keeps_apart(dataset, described, place, a, b, max_chain)
   }
 }

@@ -81,9 +81,12 @@ pub fn Schema.find(self, table_name: Name, column_name: Name) -> Place {
   Place { table, column }
 }
 
+pub spec fn Schema.has(self, place: Place) -> Bool {
+  place.table < @tables.size and place.column < @tables[place.table].columns.size
+}
+
 pub spec fn Schema.is_at(self, place: Place, table_name: Name, column_name: Name) -> Bool {
-  place.table < @tables.size
-    and place.column < @tables[place.table].columns.size
+  @has(place)
     and @tables[place.table].name == table_name
     and @tables[place.table].columns[place.column].name == column_name
 }

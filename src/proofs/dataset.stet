@@ -1,0 +1,65 @@
+part of dataset
+
+proof fn cell_follows_parent(dataset: Dataset, place: Place, row: Int) {
+  require has_column(dataset.tables, place), 0 <= row < dataset.row_count(place.table)
+
+  spec column = dataset.column(place)
+  claim if column.source is :parent(parent) and not column.is_null(row) {
+    dataset.cell(place, row) == dataset.cell(parent, column.pick.at(row))
+  }
+
+  if column.source is :parent(parent) {
+    spare_steps(dataset, parent, column.pick.at(row), max_chain - 1)
+  }
+}
+
+// Allowing more steps than a chain has makes no difference to its cell.
+proof fn spare_steps(dataset: Dataset, place: Place, row: Int, steps: Int) {
+  require ends_within(dataset.tables, place, steps)
+  claim ends_within(dataset.tables, place, steps + 1)
+  claim dataset.cell_within(place, row, steps + 1) == dataset.cell_within(place, row, steps)
+
+  column = dataset.column(place)
+  if column.source is :parent(parent) {
+    spare_steps(
+      dataset,
+      parent,
+      if 0 <= row < column.pick.rows { column.pick.at(row) } else { 0 },
+      steps - 1,
+    )
+  }
+}
+
+proof fn chain_keeps_apart(
+  dataset: Dataset,
+  described: Schema,
+  place: Place,
+  a: RowCount,
+  b: RowCount,
+  steps: Int,
+) {
+  require dataset.is_as_described(described), ends_within(dataset.tables, place, steps)
+  require described.column(place).is_unique()
+  require a < dataset.row_count(place.table), b < dataset.row_count(place.table), a != b
+  require not dataset.column(place).is_null(a), not dataset.column(place).is_null(b)
+  claim dataset.cell_within(place, a, steps) != dataset.cell_within(place, b, steps)
+
+  column = dataset.column(place)
+  column_is_as_described(dataset, described, place)
+  pick.unique_never_repeats(column.pick, a, b)
+  match column.source {
+    :values(own) => values.never_repeats(own, column.pick.at(a), column.pick.at(b))
+    :parent(parent) => {
+      column_is_as_described(dataset, described, parent)
+      chain_keeps_apart(dataset, described, parent, column.pick.at(a), column.pick.at(b), steps - 1)
+    }
+  }
+}
+
+proof fn column_is_as_described(dataset: Dataset, described: Schema, place: Place) {
+  require dataset.is_as_described(described), has_column(dataset.tables, place)
+  claim described.has(place)
+  claim dataset.row_count(place.table) == described.tables[place.table].rows
+  claim dataset.column(place)
+    .is_as_described(described, described.tables[place.table], described.column(place))
+}
