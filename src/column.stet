@@ -35,15 +35,25 @@ pub fn Column.new(described: Schema, table: schema.Table, column: schema.Column)
   }
 
   leader = leader_of(described, table, column)
+  Column {
+    name: column.name,
+    pick: pick_for(described, table, leader, size),
+    source,
+    nulls: nulls_for(described, table, leader),
+  }
+}
+
+fn pick_for(described: Schema, table: schema.Table, leader: schema.Column, size: Count) -> Pick {
   key = chance.column_key(described.seed, table.name, leader.name)
-  pick = Pick.of(order_of(leader), table.rows, size, key)
+  Pick.of(order_of(leader), table.rows, size, key)
     else fail BadSchema { message: "too few possible values: {size} for {table.rows} rows" }
-  nulls = Nulls {
+}
+
+fn nulls_for(described: Schema, table: schema.Table, leader: schema.Column) -> Nulls {
+  Nulls {
     percent: leader.null_percent,
     key: chance.column_key(described.seed, table.name, "{leader.name} is null"),
   }
-
-  Column { name: column.name, pick, source, nulls }
 }
 
 pub spec fn Column.is_as_described(
@@ -71,7 +81,28 @@ pub spec fn Column.is_as_described(
         and described.is_at(place, to.table, to.column)
         and described.column(place).is_unique()
         and described.column(place).null_percent == 0
+        and @pick.is_grouped() == to.grouped
+        and @chooses_as(described, table, column)
     })
+    and (if column.kind.value is :lookup(lookup) {
+      described.find(table.name, lookup.via) returns via
+        and described.column(via).kind.value is :reference(to)
+        and @source is :parent(place)
+        and described.is_at(place, to.table, lookup.column)
+        and @chooses_as(described, table, described.column(via))
+    })
+}
+
+// Two columns of the same size and leader pick the same rows, and are null together.
+spec fn Column.chooses_as(
+  self,
+  described: Schema,
+  table: schema.Table,
+  leader: schema.Column,
+) -> Bool {
+  pick_for(described, table, leader, @pick.size) returns pick
+    and identical(pick, @pick)
+    and nulls_for(described, table, leader) == @nulls
 }
 
 spec fn picks_a_row_of(pick: Pick, described: Schema, place: Place) -> Bool {

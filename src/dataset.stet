@@ -39,12 +39,14 @@ pub fn Dataset.new(described: Schema) -> Dataset {
 }
 
 pub spec fn Dataset.is_as_described(self, described: Schema) -> Bool {
-  @tables.size == described.tables.size
+  described.has_distinct_names()
+    and @tables.size == described.tables.size
     and every t in 0..@tables.size { @tables[t].is_as_described(described, described.tables[t]) }
 }
 
 fn Table.new(described: Schema, table: schema.Table) -> Table {
   claim if succeeds { result.is_as_described(described, table) }
+  claim if succeeds { table.columns.all_distinct(column => column.name) }
 
   refuse_repeats("columns of {table.name}", table.columns.map(column => column.name))
   columns = table.columns.map(column => {
@@ -66,6 +68,8 @@ spec fn Table.is_as_described(self, described: Schema, table: schema.Table) -> B
 }
 
 fn refuse_repeats(what: Str, names: [Name]) {
+  claim succeeds == names.all_distinct(name => name)
+
   var seen = Set<Text>()
   for name in names {
     if not seen.add(name) { fail BadSchema { message: "two {what} are named {name}" } }
@@ -215,4 +219,82 @@ pub proof fn unique_cells_differ(
   if not dataset.column(place).is_null(a) and not dataset.column(place).is_null(b) {
     chain_keeps_apart(dataset, described, place, a, b, max_chain)
   }
+}
+
+// A reference is written just as the column that it names is in some row, unless it's null.
+pub proof fn references_find_a_row(
+  dataset: Dataset,
+  described: Schema,
+  place: Place,
+  key: Place,
+  row: RowCount,
+) {
+  require dataset.is_as_described(described), described.refers(place, key)
+  require row < described.tables[place.table].rows
+  claim (dataset.cell(place, row) == "null" and described.column(place).null_percent > 0)
+    or any parent in 0..described.tables[key.table].rows {
+      dataset.cell(place, row) == dataset.cell(key, parent)
+    }
+
+  reference_has_parent(dataset, described, place, key)
+  cell_follows_parent(dataset, place, row)
+}
+
+// With enough rows and no nulls, a grouped reference points to every parent.
+pub proof fn every_parent_gets_a_row(
+  dataset: Dataset,
+  described: Schema,
+  place: Place,
+  key: Place,
+  parent: RowCount,
+) {
+  require dataset.is_as_described(described), described.refers(place, key)
+  require described.column(place).kind.value is :reference(to) and to.grouped
+  require described.column(place).null_percent == 0
+  require parent < described.tables[key.table].rows <= described.tables[place.table].rows
+  claim any row in 0..described.tables[place.table].rows {
+    dataset.cell(place, row) == dataset.cell(key, parent)
+  }
+
+  reference_has_parent(dataset, described, place, key)
+  choices = dataset.column(place).pick
+  pick.grouped_leaves_none_out(choices, parent)
+  prove every row in 0..choices.rows {
+    dataset.cell(place, row) == dataset.cell(key, choices.at(row))
+  } by {
+    cell_follows_parent(dataset, place, row)
+  }
+}
+
+// A lookup repeats `original` from the very row whose key its reference has, or both are null.
+pub proof fn lookups_follow_their_reference(
+  dataset: Dataset,
+  described: Schema,
+  place: Place,
+  via: Place,
+  key: Place,
+  original: Place,
+  row: RowCount,
+) {
+  require dataset.is_as_described(described), described.refers(via, key), described.has(place)
+  require described.column(place).kind.value is :lookup(lookup)
+    and described.is_at(via, described.tables[place.table].name, lookup.via)
+    and described.is_at(original, described.tables[key.table].name, lookup.column)
+  require row < described.tables[place.table].rows
+  claim (dataset.cell(via, row) == "null"
+      and dataset.cell(place, row) == "null"
+      and described.column(via).null_percent > 0)
+    or any parent in 0..described.tables[key.table].rows {
+      dataset.cell(via, row) == dataset.cell(key, parent)
+        and dataset.cell(place, row) == dataset.cell(original, parent)
+    }
+
+  reference_has_parent(dataset, described, via, key)
+  column_is_as_described(dataset, described, place)
+  prove via.table == place.table and original.table == key.table
+  prove dataset.column(place).source == :parent(original)
+  prove identical(dataset.column(place).pick, dataset.column(via).pick)
+  prove dataset.column(place).is_null(row) == dataset.column(via).is_null(row)
+  cell_follows_parent(dataset, via, row)
+  cell_follows_parent(dataset, place, row)
 }

@@ -23,6 +23,7 @@ pub fn Pick.of(order: Order, rows: RowCount, size: Count, key: u64) -> Pick? {
   claim (result is none) == (size < if order is :grouped | :random { min(rows, 1) } else { rows })
   claim if result is some(pick) { pick.rows == rows and pick.size == size }
   claim if result is some(pick) { pick.is_unique() == (order is :in_order | :shuffled) }
+  claim if result is some(pick) { pick.is_grouped() == (order is :grouped) }
 
   if rows > 0 and size == 0 { return none }
   if order is :in_order | :shuffled and rows > size { return none }
@@ -37,6 +38,8 @@ pub fn Pick.of(order: Order, rows: RowCount, size: Count, key: u64) -> Pick? {
 }
 
 pub fn Pick.is_unique(self) -> Bool { @method is :in_order | :shuffled(_) }
+
+pub spec fn Pick.is_grouped(self) -> Bool { @method is :grouped }
 
 pub fn Pick.at(self, row: RowCount) -> Count {
   require row < @rows
@@ -59,7 +62,7 @@ pub proof fn unique_never_repeats(pick: Pick, a: RowCount, b: RowCount) {
 
 // With enough rows, a grouped pick leaves no value out, so that every order has a line.
 pub proof fn grouped_leaves_none_out(pick: Pick, value: Count) {
-  require pick.method is :grouped, value < pick.size <= pick.rows
+  require pick.is_grouped(), value < pick.size <= pick.rows
   claim any row in 0..pick.rows { pick.at(row) == value }
 
   spec first = (value * pick.rows + pick.size - 1) / pick.size

@@ -91,6 +91,17 @@ pub spec fn Schema.is_at(self, place: Place, table_name: Name, column_name: Name
     and @tables[place.table].columns[place.column].name == column_name
 }
 
+// Whether the column at `place` is a reference that names the column at `key`.
+pub spec fn Schema.refers(self, place: Place, key: Place) -> Bool {
+  @has(place) and @column(place).kind.value is :reference(to) and @is_at(key, to.table, to.column)
+}
+
+// No two tables have the same name, and nor do two columns of a table.
+pub spec fn Schema.has_distinct_names(self) -> Bool {
+  @tables.all_distinct(table => table.name)
+    and every table in @tables { table.columns.all_distinct(column => column.name) }
+}
+
 pub fn Schema.column(self, place: Place) -> read Column {
   @tables[place.table].columns[place.column]
 }

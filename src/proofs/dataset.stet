@@ -63,3 +63,13 @@ proof fn column_is_as_described(dataset: Dataset, described: Schema, place: Plac
   claim dataset.column(place)
     .is_as_described(described, described.tables[place.table], described.column(place))
 }
+
+proof fn reference_has_parent(dataset: Dataset, described: Schema, place: Place, key: Place) {
+  require dataset.is_as_described(described), described.refers(place, key)
+  claim has_column(dataset.tables, place) and has_column(dataset.tables, key)
+  claim dataset.column(place).source == :parent(key)
+  claim dataset.column(place)
+    .is_as_described(described, described.tables[place.table], described.column(place))
+
+  column_is_as_described(dataset, described, place)
+}
