@@ -4,6 +4,7 @@ import ./name { Name }
 import ./pick { Order, Pick }
 import ./schema { BadSchema, Percent, Place, RowCount, Schema }
 import ./template
+import ./valid
 import ./values { Span, Values }
 
 pub type Column {
@@ -17,6 +18,17 @@ pub type Column {
 // What a column picks from: values of its own, or the rows of the table that its parent is in.
 pub type Source = values(Values) | parent(Place)
 
+fn Source.size(self, described: Schema) -> Count {
+  match self {
+    :values(own) => own.count()
+    :parent(place) => described.tables[place.table].rows
+  }
+}
+
+pub spec fn Source.parent_place(self) -> Place? {
+  if self is :parent(place) { place } else { none }
+}
+
 type Nulls { percent: Percent, key: u64 }
 
 pub fn Column.is_null(self, row: RowCount) -> Bool {
@@ -26,24 +38,22 @@ pub fn Column.is_null(self, row: RowCount) -> Bool {
 }
 
 pub fn Column.new(described: Schema, table: schema.Table, column: schema.Column) -> Column {
+  claim succeeds == valid.is_valid_column(described, table, column)
   claim if succeeds { result.is_as_described(described, table, column) }
 
   source = source_of(described, table, column)
-  size: Count = match source {
-    :values(own) => own.count()
-    :parent(place) => described.tables[place.table].rows
-  }
-
   leader = leader_of(described, table, column)
   Column {
     name: column.name,
-    pick: pick_for(described, table, leader, size),
+    pick: pick_for(described, table, leader, source.size(described)),
     source,
     nulls: nulls_for(described, table, leader),
   }
 }
 
 fn pick_for(described: Schema, table: schema.Table, leader: schema.Column, size: Count) -> Pick {
+  claim succeeds == valid.can_fill(leader, table.rows, size)
+
   key = chance.column_key(described.seed, table.name, leader.name)
   Pick.of(order_of(leader), table.rows, size, key)
     else fail BadSchema { message: "too few possible values: {size} for {table.rows} rows" }
@@ -64,6 +74,8 @@ pub spec fn Column.is_as_described(
 ) -> Bool {
   @name == column.name
     and @pick.rows == table.rows
+    and valid.possible_values(described, table, column) == some(@pick.size)
+    and valid.parent_of(described, table, column) == @source.parent_place()
     and (if column.unique or column.kind.value is :serial(_) {
       @pick.is_unique() and match @source {
         :values(own) => own.are_all_different()
@@ -136,6 +148,15 @@ fn order_of(column: schema.Column) -> Order {
 }
 
 fn source_of(described: Schema, table: schema.Table, column: schema.Column) -> Source {
+  claim succeeds == (valid.possible_values(described, table, column) is not none)
+  claim if succeeds {
+    valid.parent_of(described, table, column) == result.parent_place()
+  }
+
+  claim if succeeds {
+    valid.possible_values(described, table, column) == some(result.size(described))
+  }
+
   match column.kind.value {
     :serial(serial) => :values(:integers(Span(serial.start, schema.max_number)))
     :integer(range) => :values(:integers(Span(range.min, range.max)))

@@ -6,6 +6,7 @@ import ./column { Column }
 import ./name { Name }
 import ./schema { BadSchema, Place, RowCount, Schema }
 import ./pick
+import ./valid
 import ./values
 
 // The most references that may be followed to work out one cell.
@@ -30,10 +31,12 @@ type Table { name: Name, rows: RowCount, columns: List<Column> }
   claim every column in @columns { column.pick.rows == @rows }
 
 pub fn Dataset.new(described: Schema) -> Dataset {
+  claim succeeds == valid.is_valid(described)
   claim if succeeds { result.is_as_described(described) }
 
   refuse_repeats("tables", described.tables.map(table => table.name))
   tables = described.tables.map(table => Table(described, table))
+  proof circles_are_the_schemas(tables, described)
   refuse_circles(tables)
   Dataset { tables }
 }
@@ -46,7 +49,9 @@ pub spec fn Dataset.is_as_described(self, described: Schema) -> Bool {
 
 fn Table.new(described: Schema, table: schema.Table) -> Table {
   claim if succeeds { result.is_as_described(described, table) }
-  claim if succeeds { table.columns.all_distinct(column => column.name) }
+  claim succeeds
+    == (table.columns.all_distinct(column => column.name)
+      and every column in table.columns { valid.is_valid_column(described, table, column) })
 
   refuse_repeats("columns of {table.name}", table.columns.map(column => column.name))
   columns = table.columns.map(column => {

@@ -73,12 +73,20 @@ pub data Place { table: Size, column: Size }
 
 pub fn Schema.find(self, table_name: Name, column_name: Name) -> Place {
   claim if succeeds { @is_at(result, table_name, column_name) }
+  claim @locate(table_name, column_name) == if succeeds { some(result) } else { none }
 
   table = @tables.find_where(each => each.name == table_name)
     else fail BadSchema { message: "there's no table named {table_name}" }
   column = @tables[table].columns.find_where(each => each.name == column_name)
     else fail BadSchema { message: "{table_name} has no column named {column_name}" }
   Place { table, column }
+}
+
+pub spec fn Schema.locate(self, table_name: Name, column_name: Name) -> Place? {
+  claim if result is some(place) { @is_at(place, table_name, column_name) }
+
+  table = try @tables.find_where(each => each.name == table_name)
+  Place { table, column: try @tables[table].columns.find_where(each => each.name == column_name) }
 }
 
 pub spec fn Schema.has(self, place: Place) -> Bool {

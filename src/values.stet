@@ -111,7 +111,7 @@ pub fn decimals(range: schema.Decimals) -> Values {
 }
 
 // Returns the number in units of its last place, and how many places it has.
-fn parse_decimal(text: Str) -> (Number, Places) {
+pub fn parse_decimal(text: Str) -> (Number, Places) {
   (whole, after_point) = text.trim_prefix("-").cut('.')
   if after_point is some(fraction)
       and whole.size > 0

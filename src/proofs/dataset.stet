@@ -73,3 +73,28 @@ proof fn reference_has_parent(dataset: Dataset, described: Schema, place: Place,
 
   column_is_as_described(dataset, described, place)
 }
+
+proof fn circles_are_the_schemas(tables: [Table], described: Schema) {
+  require tables.size == described.tables.size
+  require every t in 0..tables.size { tables[t].is_as_described(described, described.tables[t]) }
+  claim has_no_circles(tables) == valid.chains_end(described)
+
+  prove every place: Place {
+    ends_within(tables, place, max_chain) == valid.chain_ends(described, place, max_chain)
+  } by {
+    chain_is_the_schemas(tables, described, place, max_chain)
+  }
+}
+
+proof fn chain_is_the_schemas(tables: [Table], described: Schema, place: Place, steps: Int) {
+  require tables.size == described.tables.size
+  require every t in 0..tables.size { tables[t].is_as_described(described, described.tables[t]) }
+  claim ends_within(tables, place, steps) == valid.chain_ends(described, place, steps)
+  decreases steps + 1
+
+  if steps >= 0
+      and has_column(tables, place)
+      and tables[place.table].columns[place.column].source is :parent(parent) {
+    chain_is_the_schemas(tables, described, parent, steps - 1)
+  }
+}
