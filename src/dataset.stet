@@ -13,24 +13,25 @@ import ./values
 const max_chain = 32
 
 pub type Dataset { tables: List<Table> }
-  // A column with a parent picks among exactly the rows of its parent's table.
-  claim every table in @tables {
+  claim have_their_parents(@tables)
+  claim has_no_circles(@tables)
+
+// A column with a parent picks among exactly the rows of its parent's table.
+spec fn have_their_parents(tables: [Table]) -> Bool {
+  every table in tables {
     every column in table.columns {
       if column.source is :parent(place) {
-        place.table < @tables.size
-          and place.column < @tables[place.table].columns.size
-          and column.pick.size == @tables[place.table].rows
+        has_column(tables, place) and column.pick.size == tables[place.table].rows
       }
     }
   }
-
-  // No references go in a circle.
-  claim has_no_circles(@tables)
+}
 
 type Table { name: Name, rows: RowCount, columns: List<Column> }
   claim every column in @columns { column.pick.rows == @rows }
 
 pub fn Dataset.new(described: Schema) -> Dataset {
+  claim never panics
   claim succeeds == valid.is_valid(described)
   claim if succeeds { result.is_as_described(described) }
 
@@ -82,6 +83,8 @@ fn refuse_repeats(what: Str, names: [Name]) {
 }
 
 fn refuse_circles(tables: [Table]) {
+  proved require have_their_parents(tables)
+  claim never panics
   claim succeeds == has_no_circles(tables)
 
   for t, table in tables {
@@ -95,10 +98,13 @@ fn refuse_circles(tables: [Table]) {
 }
 
 fn reaches_a_value(tables: [Table], start: Place) -> Bool {
+  proved require have_their_parents(tables) and has_column(tables, start)
+  claim never panics
   claim result == ends_within(tables, start, max_chain)
 
   var place = start
   for followed in 0..max_chain + 1 {
+    invariant has_column(tables, place)
     invariant ends_within(tables, start, max_chain)
       == ends_within(tables, place, max_chain - followed)
 
@@ -141,6 +147,7 @@ pub fn Dataset.row_count(self, table: Size) -> RowCount { @tables[table].rows }
 // Appends a row as a JSON object, with no line break in it.
 pub fn Dataset.write_row(self, table: Size, row: RowCount, edit out: Text) uses nothing {
   require table < @tables.size, row < @tables[table].rows
+  claim never panics except ["deep recursion"]
   claim out == old out + @row_json(table, row)
 
   out.push('{')

@@ -117,7 +117,7 @@ pub fn parse_decimal(text: Str) -> (Number, Places) {
       and whole.size > 0
       and fraction.size > 0
       and whole.size + fraction.size <= 18
-      and "{whole}{fraction}".parse_digits(10) is some(units) {
+      and "{whole}{fraction}".parse_digits_max(10, schema.max_number) is some(units) {
     return (if text.starts_with("-") { -units } else { units }, fraction.size)
   }
 
