@@ -31,6 +31,7 @@ pub fn Stream.new(name: Name, table: Size, first: RowCount, end: RowCount) -> St
   claim result.name == name and result.table == table
   claim result.first == first and result.end == end
   claim result.grants.size == 0 and result.sent.size == 0
+  claim result.next == first and result.allowed == first
 
   Stream { name, table, first, end, next: first, allowed: first }
 }
@@ -42,6 +43,12 @@ pub fn Stream.grant(edit self, credit: Credit) {
 
   @allowed += min(credit, @end - @allowed)
   @grants = proof_only(@grants + [credit])
+}
+
+// Whether this is `before` with `credit` more, and no other change.
+pub spec fn Stream.is_granted(self, before: Stream, credit: Credit) -> Bool {
+  @grants == before.grants + [credit]
+    and identical(self, Stream { ..before, grants: @grants, allowed: @allowed })
 }
 
 // Returns whether the stream has a row left, and credit to send it.

@@ -3,7 +3,8 @@ import ./stream { Credit, Stream }
 
 const max_streams = 1000
 
-pub type Streams { line: List<Stream> = [] }
+pub type Streams { pub readonly line: List<Stream> = [] }
+  claim @line.all_distinct(stream => stream.name)
 
 pub fn Streams.new() -> Streams { Streams {} }
 
@@ -31,6 +32,7 @@ pub fn Streams.grant(edit self, name: Str, credit: Credit) fails Refusal {
 
   claim if (old @line).find_where(stream => stream.name == name) is some(i) {
     @line[i].allowed == min((old @line)[i].allowed + credit, @line[i].end)
+      and @line[i].is_granted((old @line)[i], credit)
   }
 
   at = @find(name) else fail :not_open
@@ -38,6 +40,11 @@ pub fn Streams.grant(edit self, name: Str, credit: Credit) fails Refusal {
 }
 
 pub fn Streams.close(edit self, name: Str) fails Refusal {
+  claim fails == not (old @line).any(stream => stream.name == name)
+
+  // A closed stream is gone, and the others keep their places in line.
+  claim every stream in @line { stream.name != name }
+  claim identical(@line, (old @line).filter(stream => stream.name != name))
   claim every stream in old @line { stream.name == name or @line.any(s => identical(s, stream)) }
 
   at = @find(name) else fail :not_open
