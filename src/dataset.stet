@@ -139,7 +139,18 @@ spec fn has_column(tables: [Table], place: Place) -> Bool {
 fn Dataset.column(self, place: Place) -> read Column { @tables[place.table].columns[place.column] }
 
 pub fn Dataset.find_table(self, name: Str) -> Size? {
+  claim if result is some(table) { table < @table_count() and @table_name(table) == name }
+  claim if result is none {
+    every table in 0..@table_count() { @table_name(table) != name }
+  }
+
   @tables.find_where(table => table.name == name)
+}
+
+pub spec fn Dataset.table_count(self) -> Int { @tables.size }
+
+pub spec fn Dataset.table_name(self, table: Int) -> [u8] {
+  if 0 <= table < @tables.size { @tables[table].name } else { [] }
 }
 
 pub fn Dataset.row_count(self, table: Size) -> RowCount { @tables[table].rows }
@@ -147,6 +158,7 @@ pub fn Dataset.row_count(self, table: Size) -> RowCount { @tables[table].rows }
 // Appends a row as a JSON object, with no line break in it.
 pub fn Dataset.write_row(self, table: Size, row: RowCount, edit out: Text) uses nothing {
   require table < @tables.size, row < @tables[table].rows
+  proved require table < @table_count() and row < @row_count(table)
   claim never panics except ["deep recursion"]
   claim out == old out + @row_json(table, row)
 

@@ -1,4 +1,6 @@
 // The protocol after the schema: commands come in, and replies and rows go out. Nothing here waits.
+part session_rules
+
 import ./dataset { Dataset }
 import ./name { Name }
 import ./stream { Credit, Stream }
@@ -9,11 +11,17 @@ import ./streams { Refusal, Streams }
 const turn_size = 8 << 10
 
 pub type Session { dataset: Dataset, streams: Streams }
+  claim every stream in @streams.line { is_inside(@dataset, stream) }
 
-pub fn Session.new(take dataset: Dataset) -> Session { Session { dataset, streams: Streams() } }
+pub fn Session.new(take dataset: Dataset) -> Session {
+  claim identical(result.dataset, old dataset) and result.streams.line.size == 0
+
+  Session { dataset, streams: Streams() }
+}
 
 pub data Command { stream: Name, action: Action }
-pub type Action = open(table: Text, first: Int, count: Int?) | credit(Credit) | close
+pub type Action = open(table: Text, first: Natural, count: Natural?) | credit(Credit) | close
+type Natural = Int where 0 <= it
 
 pub fn parse_command(line: [u8]) -> Command? {
   words = (try line.utf8()).words().list()
@@ -29,10 +37,19 @@ pub fn parse_command(line: [u8]) -> Command? {
   Command { stream: try Name.of(words[1]), action }
 }
 
-fn parse_count(word: Str) -> Credit? { Credit.of(try word.parse_digits(10)) }
+fn parse_count(word: Str) -> Natural? { Natural.of(try word.parse_digits(10)) }
 
 // Carries out a command, and appends its reply. Credit has none, unless it's refused.
 pub fn Session.run(edit self, command: Command, edit out: Text) {
+  spec before = old @streams.line
+  claim identical(@dataset, old @dataset)
+  claim out.starts_with(old out)
+  claim if (old self).allows(command) {
+    @has_done(before, command, out[(old out).size..])
+  } else {
+    identical(@streams.line, before) and is_refusal(out[(old out).size..], command.stream)
+  }
+
   name = command.stream
   {
     match command.action {
@@ -48,8 +65,14 @@ pub fn Session.run(edit self, command: Command, edit out: Text) {
   }
 }
 
-fn Session.open(edit self, name: Name, table_name: Str, first: Int, count: Int?, edit out: Text)
-    fails Refusal {
+fn Session.open(
+  edit self,
+  name: Name,
+  table_name: Str,
+  first: Natural,
+  count: Natural?,
+  edit out: Text,
+) fails Refusal {
   table = @dataset.find_table(table_name) else fail :no_such_table
   rows_left = @dataset.row_count(table) - first
   if rows_left < 0 { fail :past_the_end }
@@ -60,18 +83,55 @@ fn Session.open(edit self, name: Name, table_name: Str, first: Int, count: Int?,
   if size == 0 { out.add("end {name}\n") }
 }
 
-pub fn Session.has_rows_to_send(self) -> Bool { @streams.any_ready() }
+pub fn Session.has_rows_to_send(self) -> Bool {
+  claim result == @streams.line.any(stream => stream.is_ready())
+
+  @streams.any_ready()
+}
 
 // Appends rows until `out` has reached `size` bytes at the end of a turn, or no stream is ready.
 pub fn Session.write_rows(edit self, size: Size, edit out: Text) {
+  claim out.starts_with(old out)
+  claim out.size >= size or not @has_rows_to_send()
+
   while out.size < size {
-    if not @streams.give_turn(stream => write_turn(@dataset, edit stream, edit out)) { return }
+    if not @write_next_turn(edit out) { return }
   }
 }
 
+// The first stream that's ready sends at least one row, and goes to the back. The rest don't
+// change.
+fn Session.write_next_turn(edit self, edit out: Text) -> Bool {
+  spec before = old @streams.line
+  claim identical(@dataset, old @dataset)
+  claim if before.find_where(stream => stream.is_ready()) is some(at) {
+    result
+      and @streams.line.last() is some(stream)
+      and stream.has_sent_more(before[at])
+      and identical(@streams.line, before.without(at) + [stream])
+      and out == old out + row_lines(@dataset, before[at], stream.next)
+  } else {
+    not result and identical(@streams.line, before) and out == old out
+  }
+
+  @streams.give_turn(stream => write_turn(@dataset, edit stream, edit out))
+}
+
 fn write_turn(dataset: Dataset, edit stream: Stream, edit out: Text) {
+  proved require is_inside(dataset, stream)
+  claim if (old stream).is_ready() {
+    stream.has_sent_more(old stream)
+  } else {
+    identical(stream, old stream)
+  }
+
+  claim out == old out + row_lines(dataset, old stream, stream.next)
+
   start = out.size
   while out.size - start < turn_size and stream.take_row() is some(row) {
+    invariant identical(stream, old stream) or stream.has_sent_more(old stream)
+    invariant out == old out + row_lines(dataset, old stream, stream.next)
+
     out.add("row {stream.name} {row} ")
     dataset.write_row(stream.table, row, edit out)
     out.push('\n')

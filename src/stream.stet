@@ -60,6 +60,11 @@ pub fn Stream.is_ready(self) -> Bool {
 
 pub fn Stream.is_finished(self) -> Bool { @next == @end }
 
+// Whether this is `before` after it has sent some rows, with no other change.
+pub spec fn Stream.has_sent_more(self, before: Stream) -> Bool {
+  @next > before.next and identical(self, Stream { ..before, sent: @sent, next: @next })
+}
+
 // Spends one credit, and returns the number of the row to send.
 pub fn Stream.take_row(edit self) -> RowCount? {
   claim (result is not none) == (old self).is_ready()

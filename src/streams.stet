@@ -25,6 +25,7 @@ pub fn Streams.open(edit self, take stream: Stream) fails Refusal {
 pub fn Streams.grant(edit self, name: Str, credit: Credit) fails Refusal {
   // Credit for one stream does nothing to the others, and nobody loses their place in line.
   claim fails == not (old @line).any(stream => stream.name == name)
+  claim if fails { identical(@line, old @line) }
   claim @line.size == old @line.size
   claim every i in 0..@line.size {
     if (old @line)[i].name != name { identical(@line[i], (old @line)[i]) }
@@ -66,6 +67,10 @@ fn Streams.move_first_ready_to_back(edit self) -> Bool {
   claim result == (old @line).any(stream => stream.is_ready())
   claim @line.size == old @line.size
   claim if result { @line[@line.size - 1].is_ready() } else { identical(@line, old @line) }
+
+  claim if (old @line).find_where(stream => stream.is_ready()) is some(at) {
+    identical(@line, (old @line).without(at) + [(old @line)[at]])
+  }
 
   // Every ready stream either gets this turn or moves one place forward, so none waits for more
   // turns than it has streams ahead of it.
