@@ -56,12 +56,12 @@ A schema is one line of JSON, `{"seed": 42, "tables": […]}`. A table has a `na
 | `uuid` | | Version 4 |
 | `first_name`, `last_name`, `full_name` | | 64, 64 and 4,096 names |
 | `email` | | 1.2 billion addresses, at example.com, .net and .org |
-| `reference` | `table`, `column`, `grouped` | That column's value in some row. The column has to be unique and never null. With `"grouped": true`, the rows are shared evenly among the parents in order, so each parent gets some if there are enough. |
+| `reference` | `table`, `column`, `grouped` | That column's value in some row. The column has to be unique and never null. With `"grouped": true`, the rows are shared evenly among the parents in order, so each parent gets some if there are at least as many rows as parents, and the reference has no `null_percent`. |
 | `lookup` | `via`, `column` | That column of the row that this table's reference `via` points to, such as a product's price. |
 
 Any column but a lookup can also have these:
 - `"unique": true` gives each row a different value. The schema is refused if there are fewer possible values than rows. On a reference, it makes the relationship one to one, and can't be combined with `grouped`.
-- `"null_percent": 20` makes about that share of the rows null.
+- `"null_percent": 20` makes about that share of the rows null. On a grouped reference, the rows are shared out first and then made null, so a parent can be left with none. With 20%, 2,500 rows and 1,000 parents, about 24 are.
 
 ## Limits
 A name is 1 to 64 letters, digits, `_` or `-`. Numbers in columns, and counts of rows, have up to 18 digits. A schema can have 256 KiB, 1,000 tables, 1,000 columns in each, 1,024 bytes in a choice or a pattern, and chains of 32 references. A connection can have 1,000 open streams, and a command 256 bytes.

@@ -167,6 +167,18 @@ test "a grouped reference is exact in the largest tables" {
   expect dataset.row_text(1, schema.max_number - 1) == `{"order":999999999999999998}`
 }
 
+test "nulls take the place of a grouped reference's rows, so they can leave a parent with none" {
+  orders = table_of("orders", 1000, id)
+  whole = table_of("lines", 2500, reference("order", "orders", "id", grouped))
+  gapped =
+    table_of("lines", 2500, reference("order", "orders", "id", grouped + `,"null_percent":20`))
+  shared = build("{orders},{whole}").cells(1, "order")
+  some_null = build("{orders},{gapped}").cells(1, "order")
+  for row, cell in some_null { expect cell == "null" or cell == shared[row] }
+  expect Set.of(shared).size == 1000
+  expect 950 < Set.of(some_null.filter(cell => cell != "null")).size < 1000
+}
+
 test "a reference can't be both grouped and unique" {
   expect refusal(table_of("t", 1, "{id},{reference("p", "t", "id", grouped + unique)}"))
     == "t.p: it can't be both grouped and unique"
