@@ -156,6 +156,87 @@ test "a client that closes its sending side still gets the rows that it granted"
   })
 }
 
+// Reads until the connection ends, cleanly or not.
+fn read_to_end(client: net.Conn) -> Text {
+  var received = List<u8>()
+  while (tasks.limit_waits(5s, () => client.next()) catch _ { none }) is some(chunk) {
+    received.extend(chunk)
+  }
+
+  received.utf8_lossy()
+}
+
+// Connects, and leaves the server waiting to send more rows than the socket can hold.
+fn connect_without_reading() -> net.Conn {
+  client = connect()
+  client.add("{endless}\nopen x t\ncredit x 20000\n".bytes)
+  wait(1s)
+  client
+}
+
+// Returns `size` bytes of commands that have no replies.
+fn idle_commands(size: Size) -> Text { ("credit x 0".pad_end(255) + "\n").repeat(size / 256) }
+
+test "a client that isn't reading can send 4 MiB of commands" {
+  with_server(() => {
+    client = connect_without_reading()
+    tasks.limit_waits(10s, () => client.add(idle_commands(4 << 20).bytes))
+    expect arrives(client, "", "row x 19999 ")
+    expect arrives(client, "close x\n", "closed x\n")
+  })
+}
+
+test "a client that sends more than that is stuck for a minute, and then disconnected" {
+  with_server(() => {
+    since = checkpoint()
+    client = connect_without_reading()
+
+    // By default, the client's own write would give up after 30 seconds. With longer, it finishes
+    // when the server ends the connection, and discards the rest of its input.
+    tasks.idle_write_timeout(5m, () => client.add(idle_commands(5 << 20).bytes))
+    expect 60_000 <= checkpoint().at - since.at < 70_000
+    rest = read_to_end(client)
+    expect not rest.contains("row x 19999 ") and not rest.contains("error")
+    expect send("b", "{numbers}\n") == "ready\n"
+  })
+}
+
+test "a client can leave its rows unread for up to a minute" {
+  (pause, is_kept) = each((55s, true), (70s, false))
+  with_server(() => {
+    client = connect_without_reading()
+    wait(pause)
+    expect read_to_end(client).contains("row x 19999 ") == is_kept
+  })
+}
+
+test "at a shutdown, a client that's reading gets whole rows in order, and then the reason" {
+  with_server(() => {
+    client = connect()
+    client.add("{endless}\nopen x t\ncredit x 1000000000000\n".bytes)
+    wait(1s)
+    (received, _) = tasks.all(
+      () => {
+        wait(500ms)
+        read_to_end(client)
+      },
+      () => send_sigterm(),
+    )
+    lines = received.lines()
+    expect lines.size > 100 and received.ends_with("\nerror shutting_down the server is stopping\n")
+    for row, line in lines[2..lines.size - 1] { expect line == "row x {row} \{\"id\":{row + 1}}" }
+  })
+}
+
+test "a command can have 256 bytes, and no more" {
+  ending = each("\n", "\r\n")
+  with_server(() => {
+    expect send("a", "{numbers}\n{"open x t".pad_end(256)}{ending}") == "ready\nopened x 5\n"
+    expect last_reply("a", "close x".pad_end(257) + ending)
+      == "error too_long the line is over the limit\n"
+  })
+}
+
 const shop_file: [u8] = embed "../examples/shop.json"
 
 fn shop() -> Text { shop_file.utf8_lossy().replace("\n", "") }
