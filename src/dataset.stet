@@ -104,7 +104,6 @@ fn reaches_a_value(tables: [Table], start: Place) -> Bool {
 
   var place = start
   for followed in 0..max_chain + 1 {
-    invariant has_column(tables, place)
     invariant ends_within(tables, start, max_chain)
       == ends_within(tables, place, max_chain - followed)
 
@@ -164,8 +163,6 @@ pub fn Dataset.write_row(self, table: Size, row: RowCount, edit out: Text) uses 
 
   out.push('{')
   for at, column in @tables[table].columns {
-    invariant out == old out + "\{" + @members(table, row, at)
-
     if at > 0 { out.push(',') }
     out.add("\"{column.name}\":")
     @write_cell(Place { table, column: at }, row, edit out)
@@ -239,7 +236,6 @@ pub proof fn unique_cells_differ(
     dataset.cell(place, a) == "null" and described.column(place).null_percent > 0
   }
 
-  column_is_as_described(dataset, described, place)
   if not dataset.column(place).is_null(a) and not dataset.column(place).is_null(b) {
     chain_keeps_apart(dataset, described, place, a, b, max_chain)
   }
@@ -260,7 +256,6 @@ pub proof fn references_find_a_row(
       dataset.cell(place, row) == dataset.cell(key, parent)
     }
 
-  reference_has_parent(dataset, described, place, key)
   cell_follows_parent(dataset, place, row)
 }
 

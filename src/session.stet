@@ -129,7 +129,6 @@ fn write_turn(dataset: Dataset, edit stream: Stream, edit out: Text) {
 
   start = out.size
   while out.size - start < turn_size and stream.take_row() is some(row) {
-    invariant identical(stream, old stream) or stream.has_sent_more(old stream)
     invariant out == old out + row_lines(dataset, old stream, stream.next)
 
     out.add("row {stream.name} {row} ")

@@ -83,6 +83,7 @@ fn Template.new(take parts: List<Part>) -> Template {
 
   var count: Count = 1
   for at, part in reverse parts {
+    // It counts from the last part, as `combinations` does.
     invariant count == min(combinations(parts[at..]), chance.max_count)
 
     if part is :slot(slot) {
@@ -229,6 +230,4 @@ pub proof fn never_repeats(form: Template, a: Count, b: Count) {
   claim form.json(a) != form.json(b)
 
   fillings_differ(form.parts, a, b, 0)
-  prove form.json(a)[1..form.json(a).size - 1] == filled(form.parts, a, 0)
-  prove form.json(b)[1..form.json(b).size - 1] == filled(form.parts, b, 0)
 }

@@ -45,14 +45,11 @@ proof fn chain_keeps_apart(
   claim dataset.cell_within(place, a, steps) != dataset.cell_within(place, b, steps)
 
   column = dataset.column(place)
-  column_is_as_described(dataset, described, place)
   pick.unique_never_repeats(column.pick, a, b)
   match column.source {
     :values(own) => values.never_repeats(own, column.pick.at(a), column.pick.at(b))
-    :parent(parent) => {
-      column_is_as_described(dataset, described, parent)
+    :parent(parent) =>
       chain_keeps_apart(dataset, described, parent, column.pick.at(a), column.pick.at(b), steps - 1)
-    }
   }
 }
 

@@ -11,6 +11,7 @@ proof fn dates_differ(a: Int, b: Int) {
   claim time.date_text(time.date_of_epoch_day(a)).size == 10
   claim time.date_text(time.date_of_epoch_day(b)).size == 10
 
+  // A day can be read back from its date, and a date from its text.
   time.date_round_trip_from_day(a)
   time.date_round_trip_from_day(b)
   time.date_text_round_trip(time.date_of_epoch_day(a), [])
@@ -24,6 +25,8 @@ proof fn timestamps_differ(a: Int, b: Int) {
 
   timestamp_reads_back(a)
   timestamp_reads_back(b)
+
+  // Either their dates differ, or some part of their clocks does.
   if a.floor_div(day) != b.floor_div(day) { dates_differ(a.floor_div(day), b.floor_div(day)) }
 }
 
@@ -35,6 +38,4 @@ proof fn timestamp_reads_back(seconds: Int) {
   claim text[12..14] == zero_padded(clock / 3600, 2)
   claim text[15..17] == zero_padded(clock / 60 % 60, 2)
   claim text[18..20] == zero_padded(clock % 60, 2)
-
-  time.date_text_round_trip(time.date_of_epoch_day(seconds.floor_div(day)), [])
 }
