@@ -197,6 +197,7 @@ pub fn choices(texts: [ShortText], is_unique: Bool) -> Values {
 
 fn quote_all(texts: [ShortText]) -> List<Text> {
   claim result.size == texts.size
+  claim every i in 0..texts.size { json.text_at(result[i], 0) == some(texts[i].bytes) }
   claim if texts.all_distinct(text => text) { result.all_distinct(text => text) }
 
   texts.map(text => json.quote(text))
