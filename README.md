@@ -71,16 +71,35 @@ A connection ends if it's idle for an hour, or for a minute before its schema or
 While the server waits for you to read, it takes in up to 4 MiB of your commands, or less if it's short of memory. After that your writes block too. So a client that sends `credit s 1` a million times before it reads is stuck for that minute, and then disconnected. Read as you send, or grant the credit in one command.
 
 ## What's proved, and what's tested
-Proved, for every input:
-- Every reference points to a row that exists, in the table and column that the schema names.
-- A unique column gives each row a different one of its numbered values, and one with fewer values than rows is never accepted. That the values are counted correctly, and that different numbers are written differently, is only tested.
-- Sharing rows among parents, as `grouped` does, leaves no parent out if there are at least as many rows as parents.
-- A stream never hands out more rows than it has been granted, and hands them out in order, with none skipped or repeated.
-- If any stream has credit and rows left, such a stream gets the next turn, and every other such stream moves up the line.
+### Proved, for every input
+Of a schema, once its JSON has been parsed:
+- It's accepted if it's valid, and refused if it isn't. [src/valid.stet](src/valid.stet) says what valid means: names aren't used twice, options make sense, references name a unique column that's never null, chains end within 32 steps, and each column has enough possible values.
+- Possible values are counted rightly for every type, so a unique column is refused just when it has too few. A UUID or a long pattern counts as having 2^61, which is more than any table has rows. Reading the digits of a decimal's `min` and `max` is only tested.
+- Checking it never panics. Nor does writing one of its rows, given the stack for 32 references.
 
-The compiler checks that writing a row uses no clock, random source or other outside input, and can't change the schema. That a stream asks only for rows in its table is checked on every row.
+Of the text of its rows:
+- A row's text follows from the schema, the seed and the row's number. The compiler also checks that writing it uses no clock, random source or other outside input.
+- Two rows of a unique column are written differently, unless both are null. That holds for every type, and through any chain of unique references.
+- A reference that isn't null is written just as the column that it names is, in a row that exists.
+- A grouped reference with no `null_percent` leaves no parent out, if there are at least as many rows as parents.
+- A lookup repeats its column from the very row that its reference points to, and is null where `null_percent` has made that reference null.
 
-Only tested: that a seed gives the same rows on every connection and in every release, lookups, nulls, the refusal of circular references, parsing, and the connection's loop, which carries commands to the streams and their rows to the socket. The built server is also tested against SQLite's own constraints, and at the limits on size.
+Of a command, once it has been parsed, and of the streams:
+- A valid command is carried out, and any other is refused and changes nothing. Which reason is given is only tested.
+- `open` starts a stream with no credit, on the table and range that it named. `credit` reaches that stream and no other. After `close` the stream is gone, and the others keep their places.
+- A stream never hands out more rows than it has been granted, or one that's outside its table. It hands them out in order, with none skipped or repeated.
+- A turn writes just the rows that it takes, from its stream's table, under its stream's name, with `end` after the stream's last. It changes no other stream.
+- If any stream has credit and rows left, such a stream gets the next turn and sends at least one row, and every other such stream moves up the line.
+
+The proofs stop at the text that's handed to the connection. They take the standard library's claims as given, and that memory and time don't run out.
+
+### Only tested
+- That a seed gives the same rows in every release. [src/pinned/](src/pinned) has rows of every type and all 128 names, and digests cover about 1,300 rows for each of five more seeds.
+- That a value looks as its type says and lies within `min` and `max`, that values are spread evenly, that grouped shares are even and in order, and that the share of nulls is about right.
+- Parsing schemas and commands, the limits on their sizes, and the wording of refusals.
+- The connection's loop, which carries commands to the streams and joins their turns into batches for the socket. That includes its timeouts, the 4 MiB limit, shutdowns, and that one client can't hold up another.
+
+Generated schemas and commands are also compared with plain models. The built server is tested against SQLite's own constraints, and at the limits on size. No test reaches `error full`.
 
 ## The source
 | In src/ | |
@@ -90,3 +109,4 @@ Only tested: that a seed gives the same rows on every connection and in every re
 | schema, dataset, column | Reading and checking a schema, and writing rows |
 | pick, shuffle, chance | Choosing a value's number from a row's number |
 | values, template, people | Writing the value that has that number |
+| valid, session_rules, proofs/ | The terms that claims use, and lemmas. None of it is built. |
