@@ -78,7 +78,7 @@ Of a schema, once its JSON has been parsed:
 - Checking it never panics. Nor does writing one of its rows, given the stack for 32 references.
 
 Of the text of its rows:
-- A row's text follows from the schema, the seed and the row's number. The compiler also checks that writing it uses no clock, random source or other outside input.
+- A row's text follows from the schema, the seed and the row's number. The compiler also checks that neither checking the schema nor writing the row uses a clock, a random source or other outside input.
 - Two rows of a unique column are written differently, unless both are null. That holds for every type, and through any chain of unique references.
 - A reference that isn't null is written just as the column that it names is, in a row that exists.
 - A grouped reference with no `null_percent` leaves no parent out, if there are at least as many rows as parents.

@@ -30,7 +30,7 @@ spec fn have_their_parents(tables: [Table]) -> Bool {
 type Table { name: Name, rows: RowCount, columns: List<Column> }
   claim every column in @columns { column.pick.rows == @rows }
 
-pub fn Dataset.new(described: Schema) -> Dataset {
+pub fn Dataset.new(described: Schema) -> Dataset uses nothing {
   claim never panics
   claim succeeds == valid.is_valid(described)
   claim if succeeds { result.is_as_described(described) }
