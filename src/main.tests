@@ -210,6 +210,31 @@ test "a client can leave its rows unread for up to a minute" {
   })
 }
 
+test "a client that takes two minutes over each read gets all of its rows" {
+  with_server(() => {
+    client = connect_without_reading()
+    for _ in 0..3 {
+      _ = client.next()
+      wait(2m)
+    }
+
+    expect arrives(client, "", "row x 19999 ")
+  })
+}
+
+test "a client that's reading isn't idle, though its last command is only partly sent" {
+  with_server(() => {
+    client = connect()
+    client.add("{endless}\nopen x t\ncredit x 30000\nclo".bytes)
+    for _ in 0..6 {
+      _ = client.next()
+      wait(30s)
+    }
+
+    expect arrives(client, "se x\n", "closed x\n")
+  })
+}
+
 test "at a shutdown, a client that's reading gets whole rows in order, and then the reason" {
   with_server(() => {
     client = connect()
