@@ -156,12 +156,15 @@ test "a client that closes its sending side still gets the rows that it granted"
   })
 }
 
+// Returns none if the connection has ended, or nothing arrives.
+fn read_once(client: net.Conn) -> List<u8>? {
+  tasks.limit_waits(5s, () => client.next()) catch _ { none }
+}
+
 // Reads until the connection ends, cleanly or not.
 fn read_to_end(client: net.Conn) -> Text {
   var received = List<u8>()
-  while (tasks.limit_waits(5s, () => client.next()) catch _ { none }) is some(chunk) {
-    received.extend(chunk)
-  }
+  while read_once(client) is some(chunk) { received.extend(chunk) }
 
   received.utf8_lossy()
 }
@@ -232,6 +235,32 @@ test "a client that's reading isn't idle, though its last command is only partly
     }
 
     expect arrives(client, "se x\n", "closed x\n")
+  })
+}
+
+// A client sends a few bytes of its commands, reads once, and then is busy with other work.
+type Stride { bytes: Int where 1 <= it <= 40, busy_minutes: Int where 0 <= it <= 58 }
+type Pace = List<Stride> where it.size <= 6
+
+test "at any pace, a client that's never away for an hour gets just what it asked for" (
+  pace: Pace,
+) {
+  rows = List.filled_by(6000, row => "row x {row} \{\"id\":{row + 1}}\n").join("")
+  with_server(() => {
+    client = connect()
+    client.add("{endless}\n".bytes)
+    var unsent: Str = "open x t\ncredit x 5000\ncredit x 999\ncredit x 1\n", received = ""
+    for stride in pace {
+      part = unsent.first_bytes(stride.bytes)
+      client.add(if part.is_empty() { "credit x 0\n".bytes } else { part.bytes })
+      unsent = unsent[part.size..]
+      if read_once(client) is some(chunk) { received.add(chunk.utf8_lossy()) }
+      wait(1m * stride.busy_minutes)
+    }
+
+    client.add(unsent.bytes)
+    Net.shutdown(client)
+    expect received + read_to_end(client) == "ready\nopened x 1000000000000\n{rows}"
   })
 }
 
