@@ -66,9 +66,9 @@ Any column but a lookup can also have these:
 ## Limits
 A name is 1 to 64 letters, digits, `_` or `-`. Numbers in columns, and counts of rows, have up to 18 digits. A schema can have 256 KiB, 1,000 tables, 1,000 columns in each, 1,024 bytes in a choice or a pattern, and chains of 32 references. A connection can have 1,000 open streams, and a command 256 bytes.
 
-A connection ends if it's idle for an hour, or for a minute before its schema or partway through a line. It also ends if you leave rows that you've granted unread for a minute, so to pause, withhold credit. No `error` is sent then, and the last row may be cut off, so discard a line that has no line break.
+A connection ends if it's silent for a minute before its schema has arrived. After that, it ends if it's idle for an hour, or leaves a command half sent for that long. It also ends if the server has waited an hour for you to read, which TCP only reports in steps of up to about 360 KB. No `error` is sent then, and the last row may be cut off, so discard a line that has no line break.
 
-While the server waits for you to read, it takes in up to 4 MiB of your commands, or less if it's short of memory. After that your writes block too. So a client that sends `credit s 1` a million times before it reads is stuck for that minute, and then disconnected. Read as you send, or grant the credit in one command.
+While the server waits for you to read, it takes in up to 4 MiB of your commands, or less if it's short of memory. After that your writes block too. So a client that sends `credit s 1` a million times before it reads is stuck for that hour, and then disconnected. Read as you send, or grant the credit in one command.
 
 ## What's proved, and what's tested
 ### Proved, for every input

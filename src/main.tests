@@ -114,12 +114,22 @@ test "a stalled stream can wait for up to an hour" {
   })
 }
 
-test "a client has a minute to send its schema, or the rest of a line" {
+test "a client has a minute to send its schema" {
   with_server(() => {
-    _ = send("a", each("", "\{", "{numbers}\nopen x"))
+    _ = send("a", each("", "\{"))
     wait(55s)
     expect not write_bytes("a", "", 1s).is_closed()
     wait(10s)
+    expect last_reply("a", "") == "error idle nothing arrived for too long\n"
+  })
+}
+
+test "a client has an hour to send the rest of a command" {
+  with_server(() => {
+    _ = send("a", "{numbers}\nopen x")
+    wait(59m)
+    expect not write_bytes("a", "", 1s).is_closed()
+    wait(2m)
     expect last_reply("a", "") == "error idle nothing arrived for too long\n"
   })
 }
@@ -189,23 +199,23 @@ test "a client that isn't reading can send 4 MiB of commands" {
   })
 }
 
-test "a client that sends more than that is stuck for a minute, and then disconnected" {
+test "a client that sends more than that is stuck for an hour, and then disconnected" {
   with_server(() => {
     since = checkpoint()
     client = connect_without_reading()
 
     // By default, the client's own write would give up after 30 seconds. With longer, it finishes
     // when the server ends the connection, and discards the rest of its input.
-    tasks.idle_write_timeout(5m, () => client.add(idle_commands(5 << 20).bytes))
-    expect 60_000 <= checkpoint().at - since.at < 70_000
+    tasks.idle_write_timeout(2h, () => client.add(idle_commands(5 << 20).bytes))
+    expect 3_600_000 <= checkpoint().at - since.at < 3_610_000
     rest = read_to_end(client)
     expect not rest.contains("row x 19999 ") and not rest.contains("error")
     expect send("b", "{numbers}\n") == "ready\n"
   })
 }
 
-test "a client can leave its rows unread for up to a minute" {
-  (pause, is_kept) = each((55s, true), (70s, false))
+test "a client can leave its rows unread for up to an hour" {
+  (pause, is_kept) = each((1h - 5s, true), (1h + 10s, false))
   with_server(() => {
     client = connect_without_reading()
     wait(pause)

@@ -10,7 +10,9 @@ const max_schema_size = 256 << 10
 const max_command_size = 256
 const batch_size = 64 << 10  // Commands are looked for again after this many bytes of rows.
 
-// A client that's sent rows may be slow to ask for more, as while it builds an index.
+// A client that's sent rows may be slow to read them or to ask for more, as while it builds an
+// index. Even one that reads steadily can seem to stop for minutes, since TCP reports progress in
+// large steps.
 const patience = 1h
 
 // A client may send this many bytes of commands while it isn't reading.
@@ -20,7 +22,8 @@ const max_unread_commands = 4 << 20
 const never_woken = tasks.Notify.new()
 
 pub const options: listener.Options = listener.Options {
-  read_timeout: 60s,
+  idle_timeout: 60s,  // until the schema has arrived
+  write_timeout: patience,
   shutdown_timeout: 4s,
   limits: tasks.Limits { cpu: :per_slice(10s), memory: 64 << 20 },
   files_per_connection: 0,
