@@ -6,6 +6,7 @@ import settings
 import tasks
 
 const full = "error full the server has no room for this connection\n"
+const id = `{"name":"id","type":"serial"}`
 
 fn schema_of(columns: [Text]) -> Text {
   "\{\"seed\":1,\"tables\":[\{\"name\":\"t\",\"rows\":1000000,\"columns\":[{columns.join(",")}]}]}\n"
@@ -16,6 +17,17 @@ fn heavy_schema() -> Text {
   schema_of(List.filled_by(244, i => {
     "\{\"name\":\"c{i}\",\"type\":\"pattern\",\"pattern\":\"{"x".repeat(1024)}\"}"
   }))
+}
+
+// Each of its rows is 6 MB.
+fn wide_schema() -> Text {
+  choice = "\{\"name\":\"c\",\"type\":\"choice\",\"values\":[\"{`\u0001`.repeat(1024)}\"]}"
+  first: List<Text> = [id, choice, `{"name":"r","type":"reference","table":"t","column":"id"}`]
+  schema_of(
+    first + List.filled_by(997, i => {
+      "\{\"name\":\"c{i}\",\"type\":\"lookup\",\"via\":\"r\",\"column\":\"c\"}"
+    })
+  )
 }
 
 type Outcome = served | refused
@@ -46,6 +58,67 @@ fn use_up_memory(port: net.Port) {
   if not outcomes.has(:refused) { panic("memory didn't run out") }
 }
 
+fn with_open_stream(port: net.Port, schema: Str) -> net.Conn {
+  client = net.connect("127.0.0.1", port)
+  if ask(client, "{schema}open s t\n", "opened s 1000000\n") is :refused {
+    panic("it's full too soon")
+  }
+
+  client
+}
+
+fn expect_whole_table(client: net.Conn) {
+  if ask(client, "credit s 1000000\n", "end s\n") is :refused {
+    panic("a modest client was refused")
+  }
+}
+
+// Tries each way for a connection to need more memory, while others have used it up.
+fn needs_in_a_shortage(port: net.Port) {
+  wide = with_open_stream(port, wide_schema())
+  chatty = with_open_stream(port, schema_of([id]))
+  modest = with_open_stream(port, schema_of([id]))
+
+  // While its rows are unread, the server takes in commands whose replies come to 7 MB.
+  chatty.add("credit s 1000000\n".bytes)
+  _ = tasks.sleep(1s)
+  chatty.add("close a\n".repeat(375_000).bytes)
+
+  _ = tasks.all(
+    () => use_up_memory(port),
+    () => {
+      _ = tasks.sleep(5s)
+
+      // Those that need little are still served, whether or not they were there first.
+      expect_whole_table(modest)
+      expect_whole_table(with_open_stream(port, schema_of([id])))
+
+      _ = tasks.all(
+        () => ask(chatty, "close s\n", "closed s\n"),
+        () => ask(wide, "open w t 0 3\ncredit w 3\n", "end w\n"),
+      )
+    },
+  )
+}
+
+// Half of the memory makes room for 64 connections.
+fn too_many_connections(port: net.Port) {
+  var clients = List<net.Conn>()
+  while clients.size < 100 {
+    client = net.connect("127.0.0.1", port)
+    if ask(client, schema_of([id]), "ready\n") is :refused { break }
+    clients.push(client)
+  }
+
+  if clients.size != 64 { panic("{clients.size} clients were let in") }
+
+  // Each is seen out, so that its place is free again.
+  for client in clients {
+    Net.shutdown(client)
+    if client.next() is not none { panic("a client was sent too much") }
+  }
+}
+
 fn main() {
   program = Env.get("PROGRAM") else panic("PROGRAM isn't set")
   port = settings.port("PORT") else panic("PORT isn't set")
@@ -59,7 +132,8 @@ fn main() {
 
   if Exec.stream(server, :output)?.next() is none { panic("the server didn't start") }
 
-  use_up_memory(port)
+  too_many_connections(port)
+  needs_in_a_shortage(port)
 
   if exec.stop(server, :term, 10s) is not :exited(0) { panic("the server didn't stop cleanly") }
 }
