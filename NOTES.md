@@ -13,7 +13,7 @@
 4. I'm never sent a row that I haven't granted credit for.
 5. A stream gives me the rows that I asked for in order, with none skipped or sent twice.
 6. A stalled stream never holds up another.
-7. I can read and send at my own pace. Once my schema is accepted, no timeout is shorter than an hour.
+7. I can read and send at my own pace. Once my schema is accepted, no timeout is shorter than an hour, unless the server is short of memory or stopping.
 
 ## Other rules
 - A column's values follow from the seed, its table's name, its own name and its options. Adding or reordering tables and columns changes no other column, and renaming changes the values.

@@ -70,6 +70,8 @@ A connection ends if it's silent for a minute before its schema has arrived. Aft
 
 While the server waits for you to read, it takes in up to 4 MiB of your commands, or less if it's short of memory. After that your writes block too. So a client that sends `credit s 1` a million times before it reads is stuck for that hour, and then disconnected. Read as you send, or grant the credit in one command.
 
+The server takes at most one connection for each 2 MiB of its memory, which you can limit with `STET_MEMORY=2G`, and tells any more `error full`. The largest schemas and rows need over 10 MB. If memory is short, they wait for up to half a minute, and then get `error full`. A client whose rows may be over about 350 KB then has only a few seconds to read them, and one that has megabytes of commands waiting may be disconnected too.
+
 ## What's proved, and what's tested
 ### Proved, for every input
 Of a schema, once its JSON has been parsed:
@@ -99,7 +101,7 @@ The proofs stop at the text that's handed to the connection. They take the stand
 - Parsing schemas and commands, the limits on their sizes, and the wording of refusals.
 - The connection's loop, which carries commands to the streams and joins their turns into batches for the socket. That includes its timeouts, the 4 MiB limit, shutdowns, and that one client can't hold up another.
 
-Generated schemas and commands are also compared with plain models. The built server is tested against SQLite's own constraints, and at the limits on size. No test reaches `error full`.
+Generated schemas and commands are also compared with plain models. The built server is tested against SQLite's own constraints, at the limits on size, and when it's short of memory or has too many connections.
 
 ## The source
 | In src/ | |

@@ -154,6 +154,20 @@ pub spec fn Dataset.table_name(self, table: Int) -> [u8] {
 
 pub fn Dataset.row_count(self, table: Size) -> RowCount { @tables[table].rows }
 
+// No row's text is longer than this. It's generous, since it takes each cell to be the longest of
+// any column.
+pub fn Dataset.max_row_size(self) -> Int {
+  var cell: Int = "null".size
+  for table in @tables {
+    for column in table.columns {
+      if column.source is :values(own) { cell = max(cell, own.max_size()) }
+    }
+  }
+
+  sizes = @tables.map(table => table.columns.sum(column => column.name.size + `"":,`.size + cell))
+  `{}`.size + (sizes.max() else 0)
+}
+
 // Appends a row as a JSON object, with no line break in it.
 pub fn Dataset.write_row(self, table: Size, row: RowCount, edit out: Text) uses nothing {
   require table < @tables.size, row < @tables[table].rows

@@ -17,6 +17,7 @@ fn refusal(tables: Str) -> Text {
 fn Dataset.row_text(self, table: Size, row: RowCount) -> Text {
   var out = ""
   @write_row(table, row, edit out)
+  expect out.size <= @max_row_size()
   out
 }
 

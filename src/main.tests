@@ -199,7 +199,20 @@ test "a client that isn't reading can send 4 MiB of commands" {
   })
 }
 
-test "a client that sends more than that is stuck for an hour, and then disconnected" {
+test "a backlog of commands is answered in order, over several batches" {
+  names = List.filled_by(9000, i => "s{i}")
+  with_server(() => {
+    client = connect_without_reading()
+    client.add(names.map(name => "close {name}\n").join("").bytes)
+    Net.shutdown(client)
+    reply = read_to_end(client)
+    expect rows_in(reply).size == 20_000
+    expect reply.lines().filter(line => line.starts_with("refused ")).join("\n")
+      == names.map(name => "refused {name} not_open").join("\n")
+  })
+}
+
+test "a client that sends more than 4 MiB is stuck for an hour, and then disconnected" {
   with_server(() => {
     since = checkpoint()
     client = connect_without_reading()

@@ -10,13 +10,14 @@ import ./streams { Refusal, Streams }
 // the connection than any other.
 const turn_size = 8 << 10
 
-pub type Session { dataset: Dataset, streams: Streams }
+pub type Session { dataset: Dataset, streams: Streams, pub readonly max_row_size: Int }
   claim every stream in @streams.line { is_inside(@dataset, stream) }
 
 pub fn Session.new(take dataset: Dataset) -> Session {
   claim identical(result.dataset, old dataset) and result.streams.line.size == 0
 
-  Session { dataset, streams: Streams() }
+  max_row_size = dataset.max_row_size()
+  Session { dataset, streams: Streams(), max_row_size }
 }
 
 pub data Command { stream: Name, action: Action }

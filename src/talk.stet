@@ -8,7 +8,7 @@ import ./session { Session, parse_command }
 
 const max_schema_size = 256 << 10
 const max_command_size = 256
-const batch_size = 64 << 10  // Commands are looked for again after this many bytes of rows.
+const batch_size = 64 << 10  // Replies and rows take turns, of about this many bytes.
 
 // A client that's sent rows may be slow to read them or to ask for more, as while it builds an
 // index. Even one that reads steadily can seem to stop for minutes, since TCP reports progress in
@@ -17,6 +17,9 @@ const patience = 1h
 
 // A client may send this many bytes of commands while it isn't reading.
 const max_unread_commands = 4 << 20
+
+// Patterns take the most, at about 45 bytes for each character.
+const memory_per_schema_byte = 64
 
 // Only the client can make a stream ready, so nothing else ever has to wake a connection.
 const never_woken = tasks.Notify.new()
@@ -33,6 +36,7 @@ pub const options: listener.Options = listener.Options {
 pub fn handle_connection(edit connection: listener.Connection) {
   connection.mark_idle()
   line = connection.read_line(max_schema_size)
+  wait_for_memory(edit connection, line.size * memory_per_schema_byte)
   dataset = Dataset(schema.parse(line)) catch e {
     return connection.send("error bad_schema {e.message}\n")
   }
@@ -59,7 +63,7 @@ fn serve_commands(edit connection: listener.Connection, edit session: Session) {
     }
 
     var replies = ""
-    while has_line(connection) {
+    while replies.size < batch_size and has_line(connection) {
       line = connection.read_line(max_command_size) catch :too_long {
         send_lines(edit connection, replies)
         fail listener.EndReason.too_long
@@ -89,9 +93,17 @@ fn wait_for_commands(edit connection: listener.Connection, has_rows_to_send: Boo
 }
 
 fn send_batch(edit connection: listener.Connection, edit session: Session, take out: Text) {
+  // A text can take three times its size as it grows.
+  if session.has_rows_to_send() { wait_for_memory(edit connection, 3 * session.max_row_size) }
   session.write_rows(out.size + batch_size, edit out)
   send_lines(edit connection, out)
   if listener.is_draining() { fail listener.EndReason.draining }
+}
+
+// Call this before work that takes `bytes`. If there's no room, the client is told that the server
+// is full, where running out would reset it. The listener has already allowed for some of them.
+fn wait_for_memory(edit connection: listener.Connection, bytes: Int) {
+  connection.reserve_memory(bytes - options.memory_per_connection)
 }
 
 // Sends whole lines, so that the connection can end cleanly after them, with a goodbye.

@@ -180,6 +180,15 @@ pub fn email() -> Template {
   Template(name + List.filled(5, Part.slot(:digit)) + [fixed("@"), :slot(:mail_domain)])
 }
 
+// `write` never appends more bytes than this.
+pub fn Template.max_size(self) -> Int {
+  `""`.size + @parts.sum(part => match part {
+    :fixed(escaped) => escaped.size
+    :slot(slot) =>
+      slot.options().max_by(option => option.size)?.size else panic("a slot has no options")
+  })
+}
+
 // Appends the text with the number `index`, as JSON. Each slot takes one digit of the index, in the
 // base of its options. The digit is rotated by a hash of those before it, so that a long template
 // looks random even after the index has run out. Two indexes have the same hash up to the first

@@ -3,6 +3,7 @@ import uuid as uuids
 fn Template.text(self, index: Count) -> Text {
   var out = ""
   @write(index, edit out)
+  expect out.size <= @max_size()
   json.decode<Text>(out) catch _ { panic("it isn't a JSON string") }
 }
 

@@ -26,6 +26,16 @@ pub fn Values.count(self) -> Count {
   }
 }
 
+// `write` never appends more bytes than this.
+pub fn Values.max_size(self) -> Int {
+  match self {
+    :integers(_) | :decimals(_, _) => `"-0.12345678901234567"`.size
+    :dates(_) | :timestamps(_) => `"2026-01-31T09:00:00Z"`.size
+    :listed(texts) => texts.map(text => text.size).max() else 0
+    :texts(form) => form.max_size()
+  }
+}
+
 // Appends the value with the number `index`, as JSON.
 pub fn Values.write(self, index: Count, edit out: Text) {
   require index < @count()

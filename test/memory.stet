@@ -123,11 +123,16 @@ fn main() {
   program = Env.get("PROGRAM") else panic("PROGRAM isn't set")
   port = settings.port("PORT") else panic("PORT isn't set")
   command = exec.any_program(program, ["--listen", "127.0.0.1:{port}"])
-  limit = exec.EnvVar { name: "STET_MEMORY", value: "128M" }
+
+  // With several cores, a few more connections may be let in.
+  limits: List<exec.EnvVar> = [
+    exec.EnvVar { name: "STET_MEMORY", value: "128M" },
+    exec.EnvVar { name: "STET_CORES", value: "1" },
+  ]
   :started(server) = exec.start(command, exec.Start {
     output: :pipe,
     error: :inherit,
-    settings: [limit],
+    settings: limits,
   }) else panic("the server didn't start")
 
   if Exec.stream(server, :output)?.next() is none { panic("the server didn't start") }
