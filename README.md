@@ -82,6 +82,7 @@ Of a schema, once its JSON has been parsed:
 Of the text of its rows:
 - A row's text follows from the schema, the seed and the row's number. The compiler also checks that neither checking the schema nor writing the row uses a clock, a random source or other outside input.
 - Two rows of a unique column are written differently, unless both are null. That holds for every type, and through any chain of unique references.
+- Unless it's null, an integer, a decimal, a date or a timestamp lies within its `min` and `max`, and a serial is its `start` plus the row's number.
 - A reference that isn't null is written just as the column that it names is, in a row that exists.
 - A grouped reference with no `null_percent` leaves no parent out, if there are at least as many rows as parents.
 - A lookup repeats its column from the very row that its reference points to, and is null where `null_percent` has made that reference null.
@@ -97,7 +98,7 @@ The proofs stop at the text that's handed to the connection. They take the stand
 
 ### Only tested
 - That a seed gives the same rows in every release. [src/pinned/](src/pinned) has rows of every type and all 128 names, and digests cover about 1,300 rows for each of five more seeds.
-- That a value looks as its type says and lies within `min` and `max`, that values are spread evenly, that grouped shares are even and in order, and that the share of nulls is about right.
+- That a value of any other type looks as its type says, that values are spread evenly, that grouped shares are even and in order, and that the share of nulls is about right.
 - Parsing schemas and commands, the limits on their sizes, and the wording of refusals.
 - The connection's loop, which carries commands to the streams and joins their turns into batches for the socket. That includes its timeouts, the 4 MiB limit, shutdowns, and that one client can't hold up another.
 

@@ -76,6 +76,8 @@ pub spec fn Column.is_as_described(
     and @pick.rows == table.rows
     and valid.possible_values(described, table, column) == some(@pick.size)
     and valid.parent_of(described, table, column) == @source.parent_place()
+    and (if @source is :values(own) { own.start_as(column.kind.value) })
+    and (if column.kind.value is :serial(_) { @pick.is_in_order() })
     and (if column.unique or column.kind.value is :serial(_) {
       @pick.is_unique() and match @source {
         :values(own) => own.are_all_different()
@@ -156,6 +158,8 @@ fn source_of(described: Schema, table: schema.Table, column: schema.Column) -> S
   claim if succeeds {
     valid.possible_values(described, table, column) == some(result.size(described))
   }
+
+  claim if succeeds and result is :values(own) { own.start_as(column.kind.value) }
 
   match column.kind.value {
     :serial(serial) => :values(:integers(Span(serial.start, schema.max_number)))

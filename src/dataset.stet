@@ -255,6 +255,28 @@ pub proof fn unique_cells_differ(
   }
 }
 
+// A value lies within its column's `min` and `max`, and a serial counts up from its `start`.
+pub proof fn cells_keep_to_their_range(
+  dataset: Dataset,
+  described: Schema,
+  place: Place,
+  row: RowCount,
+) {
+  require dataset.is_as_described(described), described.has(place)
+  require row < described.tables[place.table].rows
+
+  spec cell = dataset.cell(place, row)
+  spec kind = described.column(place).kind.value
+  claim (cell == "null" and described.column(place).null_percent > 0)
+    or if kind is :serial(serial) {
+      cell == signed_decimal(serial.start + row)
+    } else {
+      values.is_in_range(kind, cell)
+    }
+
+  column_is_as_described(dataset, described, place)
+}
+
 // A reference is written just as the column that it names is in some row, unless it's null.
 pub proof fn references_find_a_row(
   dataset: Dataset,

@@ -24,6 +24,7 @@ pub fn Pick.of(order: Order, rows: RowCount, size: Count, key: u64) -> Pick? {
   claim if result is some(pick) { pick.rows == rows and pick.size == size }
   claim if result is some(pick) { pick.is_unique() == (order is :in_order | :shuffled) }
   claim if result is some(pick) { pick.is_grouped() == (order is :grouped) }
+  claim if result is some(pick) { pick.is_in_order() == (order is :in_order) }
 
   if rows > 0 and size == 0 { return none }
   if order is :in_order | :shuffled and rows > size { return none }
@@ -40,6 +41,8 @@ pub fn Pick.of(order: Order, rows: RowCount, size: Count, key: u64) -> Pick? {
 pub fn Pick.is_unique(self) -> Bool { @method is :in_order | :shuffled(_) }
 
 pub spec fn Pick.is_grouped(self) -> Bool { @method is :grouped }
+
+pub spec fn Pick.is_in_order(self) -> Bool { @method is :in_order }
 
 pub fn Pick.at(self, row: RowCount) -> Count {
   require row < @rows

@@ -64,6 +64,37 @@ pub spec fn Values.json(self, index: Count) -> [u8] {
   }
 }
 
+// Whether `text` is a value from the column's `min` to its `max`, if its type has those.
+pub spec fn is_in_range(kind: schema.Kind, text: [u8]) -> Bool {
+  match kind {
+    :integer(range) => any n in range.min..=range.max { text == signed_decimal(n) }
+    :decimal(range) => parse_decimal(range.min) returns low
+      and parse_decimal(range.max) returns high
+      and any units in low.0..=high.0 { text == decimal_json(units, low.1) }
+    :date(range) => any n in time.epoch_day(range.min)..=time.epoch_day(range.max) {
+      text == "\"" + time.date_text(time.date_of_epoch_day(n)) + "\""
+    }
+    :timestamp(range) => any seconds in range.min.to_parts().0..=range.max.to_parts().0 {
+      text == timestamp_json(seconds)
+    }
+    else => true
+  }
+}
+
+// Whether these have the type and the first value that a column asks for, if it asks for one.
+pub spec fn Values.start_as(self, kind: schema.Kind) -> Bool {
+  match kind {
+    :serial(serial) => self is :integers(span) and span.min == serial.start
+    :integer(range) => self is :integers(span) and span.min == range.min
+    :decimal(range) => self is :decimals(units, places)
+      and parse_decimal(range.min) returns low
+      and low == (units.min, places)
+    :date(range) => self is :dates(days) and days.min == time.epoch_day(range.min)
+    :timestamp(range) => self is :timestamps(seconds) and seconds.min == range.min.to_parts().0
+    else => true
+  }
+}
+
 // Only a list can have a value twice.
 pub spec fn Values.are_all_different(self) -> Bool {
   if self is :listed(texts) { texts.all_distinct(text => text) }
