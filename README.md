@@ -92,6 +92,7 @@ Of a command, once it has been parsed, and of the streams:
 - `open` starts a stream with no credit, on the table and range that it named. `credit` reaches that stream and no other. After `close` the stream is gone, and the others keep their places.
 - A stream never hands out more rows than it has been granted, or one that's outside its table. It hands them out in order, with none skipped or repeated.
 - A turn writes just the rows that it takes, from its stream's table, under its stream's name, with `end` after the stream's last. It changes no other stream.
+- When turns are joined into a batch, every row that they took is in its text. That the batch has nothing else, and keeps their order, is only tested.
 - If any stream has credit and rows left, such a stream gets the next turn and sends at least one row, and every other such stream moves up the line.
 
 The proofs stop at the text that's handed to the connection. They take the standard library's claims as given, and that memory and time don't run out.
@@ -100,7 +101,7 @@ The proofs stop at the text that's handed to the connection. They take the stand
 - That a seed gives the same rows in every release. [src/pinned/](src/pinned) has rows of every type and all 128 names, and digests cover about 1,300 rows for each of five more seeds.
 - That a value of any other type looks as its type says, that values are spread evenly, that grouped shares are even and in order, and that the share of nulls is about right.
 - Parsing schemas and commands, the limits on their sizes, and the wording of refusals.
-- The connection's loop, which carries commands to the streams and joins their turns into batches for the socket. That includes its timeouts, the 4 MiB limit, shutdowns, and that one client can't hold up another.
+- The connection's loop, which carries commands to the streams and batches to the socket. That includes its timeouts, the 4 MiB limit, shutdowns, and that one client can't hold up another.
 
 Generated schemas and commands are also compared with plain models. The built server is tested against SQLite's own constraints, at the limits on size, and when it's short of memory or has too many connections.
 

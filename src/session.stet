@@ -94,8 +94,13 @@ pub fn Session.has_rows_to_send(self) -> Bool {
 pub fn Session.write_rows(edit self, size: Size, edit out: Text) {
   claim out.starts_with(old out)
   claim out.size >= size or not @has_rows_to_send()
+  claim identical(@dataset, old @dataset)
+  claim @has_lost_no_rows(old @streams.line, out)
 
   while out.size < size {
+    invariant identical(@dataset, old @dataset)
+    invariant @has_lost_no_rows(old @streams.line, out)
+
     if not @write_next_turn(edit out) { return }
   }
 }
@@ -111,6 +116,9 @@ fn Session.write_next_turn(edit self, edit out: Text) -> Bool {
       and stream.has_sent_more(before[at])
       and identical(@streams.line, before.without(at) + [stream])
       and out == old out + row_lines(@dataset, before[at], stream.next)
+      and every row in before[at].next..stream.next {
+        out.contains(row_line(@dataset, stream.name, stream.table, row))
+      }
   } else {
     not result and identical(@streams.line, before) and out == old out
   }
@@ -127,6 +135,9 @@ fn write_turn(dataset: Dataset, edit stream: Stream, edit out: Text) {
   }
 
   claim out == old out + row_lines(dataset, old stream, stream.next)
+  claim every row in (old stream).next..stream.next {
+    out.contains(row_line(dataset, stream.name, stream.table, row))
+  }
 
   start = out.size
   while out.size - start < turn_size and stream.take_row() is some(row) {

@@ -47,13 +47,30 @@ spec fn is_refusal(reply: [u8], name: Name) -> Bool {
   any refusal: Refusal { reply == "refused {name} {refusal.name}\n" }
 }
 
+// Every row that a stream has moved past since `before` is in `text`.
+spec fn Session.has_lost_no_rows(self, before: [Stream], text: [u8]) -> Bool {
+  every earlier in before {
+    every stream in @streams.line {
+      if stream.name == earlier.name {
+        stream.table == earlier.table and every row in earlier.next..stream.next {
+          text.contains(row_line(@dataset, stream.name, stream.table, row))
+        }
+      }
+    }
+  }
+}
+
+spec fn row_line(dataset: Dataset, name: Name, table: Size, row: Int) -> [u8] {
+  "row {name} {row} " + dataset.row_json(table, row) + "\n"
+}
+
 // The lines for a stream's rows, from its next one up to `stop`.
 spec fn row_lines(dataset: Dataset, stream: Stream, stop: Int) -> [u8] {
   decreases stop - stream.next
 
   if stop <= stream.next { return [] }
   row = stop - 1
-  line = "row {stream.name} {row} " + dataset.row_json(stream.table, row) + "\n"
+  line = row_line(dataset, stream.name, stream.table, row)
   ending = if stop == stream.end { "end {stream.name}\n" } else { "" }
   row_lines(dataset, stream, row) + line + ending
 }
