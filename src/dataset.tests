@@ -307,6 +307,29 @@ test "a reference to a column that can be null is refused" {
   expect refusal(table_of("t", 1, columns)) == "t.to: it refers to t.id, which can be null"
 }
 
+const every_type: [u8] = embed "pinned/tables.json"
+
+test "a damaged schema is refused in one line, or gives rows of one line" (
+  at: u16,
+  removed: Few,
+  added: Text,
+) {
+  cut = Int(at) % (every_type.size - removed)
+  line =
+    concat([`{"seed":1,"tables":[`, every_type[..cut], added, every_type[cut + removed..], "]}"])
+  dataset = Dataset(schema.parse(line)) catch e {
+    expect not e.message.is_empty() and not e.message.has('\n') and not e.message.has('\r')
+    return
+  }
+
+  for t, table in dataset.tables {
+    if table.rows == 0 { continue }
+    row = dataset.row_text(t, table.rows - 1)
+    expect not row.has('\n') and not row.has('\r')
+    _ = json.parse(row)
+  }
+}
+
 type Letter = a | b | c | d
 type Few = Int where 0 <= it <= 12
 

@@ -24,6 +24,16 @@ test "a backslash makes a character ordinary" {
   expect pattern(`a\`) fails BadSchema { .. }
 }
 
+fn expect_written_as_is(text: Str) {
+  form = pattern(text.char_list().map(c => "\\{c}").join(""))
+  expect form.all_texts() == [text]
+}
+
+// `text` reads the JSON back, which fails if it has a raw line break.
+test "every ASCII character survives a pattern" { expect_written_as_is("{Char(u8(each(0..128)))}") }
+
+test "any text survives a pattern" (text: Text) { expect_written_as_is(text) }
+
 test "a long pattern has enough texts for any table, and varies to its end" {
   long = pattern("#".repeat(100))
   expect long.count > schema.max_number
