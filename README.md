@@ -100,6 +100,7 @@ The proofs stop at the text that's handed to the connection. They take the stand
 ### Only tested
 - That a seed gives the same rows in every release. [src/pinned/](src/pinned) has rows of every type and all 128 names, and digests cover about 1,300 rows for each of five more seeds.
 - That a value of any other type looks as its type says, that values are spread evenly, that grouped shares are even and in order, and that the share of nulls is about right.
+- That a row is one line of valid JSON, and a refusal is one line.
 - Parsing schemas and commands, the limits on their sizes, and the wording of refusals.
 - The connection's loop, which carries commands to the streams and batches to the socket. That includes its timeouts, the 4 MiB limit, shutdowns, and that one client can't hold up another.
 

@@ -6,8 +6,8 @@ import ./name { Name }
 import ./stream { Credit, Stream }
 import ./streams { Refusal, Streams }
 
-// A turn ends with the row that reaches this many bytes, so a table with wide rows gets no more of
-// the connection than any other.
+// A turn ends with the row that reaches this many bytes, so busy streams share the connection by
+// bytes and not by rows. But a row is never split, so one with longer rows than this gets more.
 const turn_size = 8 << 10
 
 pub type Session { dataset: Dataset, streams: Streams, pub readonly max_row_size: Int }
