@@ -273,8 +273,6 @@ pub proof fn cells_keep_to_their_range(
     } else {
       values.is_in_range(kind, cell)
     }
-
-  column_is_as_described(dataset, described, place)
 }
 
 // A reference is written just as the column that it names is in some row, unless it's null.

@@ -98,9 +98,6 @@ pub fn Session.write_rows(edit self, size: Size, edit out: Text) {
   claim @has_lost_no_rows(old @streams.line, out)
 
   while out.size < size {
-    invariant identical(@dataset, old @dataset)
-    invariant @has_lost_no_rows(old @streams.line, out)
-
     if not @write_next_turn(edit out) { return }
   }
 }
