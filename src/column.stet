@@ -43,12 +43,14 @@ pub fn Column.new(described: Schema, table: schema.Table, column: schema.Column)
 
   source = source_of(described, table, column)
   leader = leader_of(described, table, column)
-  Column {
-    name: column.name,
-    pick: pick_for(described, table, leader, source.size(described)),
-    source,
-    nulls: nulls_for(described, table, leader),
+  pick = if column.kind.value is :ordinal(_) {
+    parents = source_of(described, table, leader).size(described)
+    pick_for(described, table, leader, parents).numbering()
+  } else {
+    pick_for(described, table, leader, source.size(described))
   }
+
+  Column { name: column.name, pick, source, nulls: nulls_for(described, table, leader) }
 }
 
 fn pick_for(described: Schema, table: schema.Table, leader: schema.Column, size: Count) -> Pick {
@@ -84,7 +86,7 @@ pub spec fn Column.is_as_described(
         :parent(_) => column.kind.value is :reference(_)
       }
     })
-    and (if column.kind.value is :lookup(_) {
+    and (if column.kind.value is :lookup(_) | :ordinal(_) {
       not column.unique
     } else {
       @nulls.percent == column.null_percent
@@ -124,15 +126,31 @@ spec fn picks_a_row_of(pick: Pick, described: Schema, place: Place) -> Bool {
 }
 
 // Returns the column whose choices this one makes. A lookup makes those of its reference, so that
-// it lands on the same row, and any other column makes its own.
+// it lands on the same row, and an ordinal counts them. Any other column makes its own.
 fn leader_of(described: Schema, table: schema.Table, column: schema.Column) -> read schema.Column {
-  :lookup(lookup) = column.kind.value else return column
-  if column.unique { fail BadSchema { message: "a lookup can't be unique" } }
-  if column.null_percent > 0 {
-    fail BadSchema { message: "a lookup can't have nulls of its own" }
-  }
+  match column.kind.value {
+    :lookup(lookup) => {
+      refuse_own_options("a lookup", column)
+      described.column(described.find(table.name, lookup.via))
+    }
+    :ordinal(ordinal) => {
+      refuse_own_options("an ordinal", column)
+      via = described.column(described.find(table.name, ordinal.via))
+      if not via.is_grouped() {
+        fail BadSchema { message: "{ordinal.via} isn't a grouped reference" }
+      }
 
-  described.column(described.find(table.name, lookup.via))
+      via
+    }
+    else => column
+  }
+}
+
+fn refuse_own_options(what: Str, column: schema.Column) {
+  if column.unique { fail BadSchema { message: "{what} can't be unique" } }
+  if column.null_percent > 0 {
+    fail BadSchema { message: "{what} can't have nulls of its own" }
+  }
 }
 
 fn order_of(column: schema.Column) -> Order {
@@ -175,6 +193,7 @@ fn source_of(described: Schema, table: schema.Table, column: schema.Column) -> S
     :last_name => :values(:texts(template.last_name()))
     :full_name => :values(:texts(template.full_name()))
     :email => :values(:texts(template.email()))
+    :ordinal(_) => :values(:integers(Span(1, schema.max_number)))
     :reference(to) => :parent(find_key(described, to))
     :lookup(lookup) => {
       :reference(to) = described.column(described.find(table.name, lookup.via)).kind.value

@@ -307,6 +307,77 @@ test "a reference to a column that can be null is refused" {
   expect refusal(table_of("t", 1, columns)) == "t.to: it refers to t.id, which can be null"
 }
 
+fn ordinal(name: Str, via: Str, options: Str = "") -> Text {
+  "\{\"name\":\"{name}\",\"type\":\"ordinal\",\"via\":\"{via}\"{options}}"
+}
+
+// The columns order_id and line_no, where the reference has these options.
+fn numbered_lines(options: Str = grouped) -> Text {
+  "{reference("order_id", "orders", "id", options)},{ordinal("line_no", "order_id")}"
+}
+
+test "an ordinal numbers each parent's rows from 1" {
+  dataset = build("{table_of("orders", 4, id)},{table_of("lines", 10, numbered_lines())}")
+  expect dataset.row_text(1, 7) == `{"order_id":3,"line_no":3}`
+  expect dataset.cells(1, "order_id").join(" ") == "1 1 1 2 2 3 3 3 4 4"
+  expect dataset.cells(1, "line_no").join(" ") == "1 2 3 1 2 1 2 3 1 2"
+}
+
+test "an ordinal counts the rows so far, however they're shared" (orders: SomeRows, lines: u8) {
+  dataset = build("{table_of("orders", orders, id)},{table_of("lines", lines, numbered_lines())}")
+  parents = dataset.cells(1, "order_id")
+  for row, cell in dataset.cells(1, "line_no") {
+    expect cell == "{parents[..row + 1].count(parent => parent == parents[row])}"
+  }
+}
+
+test "an ordinal is exact in the largest tables" {
+  (orders, last) = each(
+    (1, `{"order_id":1,"line_no":999999999999999999}`),
+    (2, `{"order_id":2,"line_no":499999999999999999}`),
+    (schema.max_number, `{"order_id":999999999999999999,"line_no":1}`),
+  )
+  lines = table_of("lines", schema.max_number, numbered_lines())
+  expect build("{table_of("orders", orders, id)},{lines}").row_text(1, schema.max_number - 1)
+    == last
+}
+
+test "an ordinal is null where its reference is, which leaves gaps" {
+  orders = table_of("orders", 10, id)
+  whole = build("{orders},{table_of("lines", 50, numbered_lines())}").cells(1, "line_no")
+  gapped = build("{orders},{table_of("lines", 50, numbered_lines(grouped + `,"null_percent":30`))}")
+  parents = gapped.cells(1, "order_id")
+  expect parents.has("null")
+  for row, cell in gapped.cells(1, "line_no") {
+    expect cell == if parents[row] == "null" { "null" } else { whole[row][..] }
+  }
+}
+
+test "a lookup can repeat an ordinal" {
+  lines = table_of("lines", 20, "{code},{numbered_lines()}")
+  columns = "{reference("to", "lines", "code")},{lookup("line", "to", "line_no")}"
+  dataset = build("{lines},{table_of("returns", 50, columns)},{table_of("orders", 6, id)}")
+  dataset.expect_lookup("line", "line_no")
+}
+
+test "an ordinal needs a grouped reference, and can't be unique or have nulls" {
+  (columns, message) = each(
+    (numbered_lines(""), "orders.line_no: order_id isn't a grouped reference"),
+    (ordinal("n", "id"), "orders.n: id isn't a grouped reference"),
+    (ordinal("n", "n"), "orders.n: n isn't a grouped reference"),
+    (ordinal("n", "x"), "orders.n: orders has no column named x"),
+    (
+      "{numbered_lines()},{ordinal("n", "order_id", unique)}",
+      "orders.n: an ordinal can't be unique",
+    ),
+    (
+      "{numbered_lines()},{ordinal("n", "order_id", `,"null_percent":1`)}",
+      "orders.n: an ordinal can't have nulls of its own",
+    ),
+  )
+  expect refusal(table_of("orders", 4, "{id},{columns}")) == message
+}
+
 const every_type: [u8] = embed "pinned/tables.json"
 
 test "a damaged schema is refused in one line, or gives rows of one line" (

@@ -1,6 +1,7 @@
 // How a column chooses, for each of its table's rows, one of its `size` possible values. The choice
 // depends on nothing but the Pick and the row's number.
 import ./chance { Count }
+import ./groups { group_of, position_in_group }
 import ./schema { RowCount }
 import ./shuffle { Shuffle }
 
@@ -15,8 +16,9 @@ pub type Pick { pub readonly rows: RowCount, pub readonly size: Count, method: M
   claim @rows == 0 or @size > 0
   claim if @is_unique() { @rows <= @size }
   claim if @method is :shuffled(order) { order.size == @size }
+  claim if @method is :numbered(groups) { @rows <= @size and (@rows == 0 or groups > 0) }
 
-type Method = in_order | shuffled(Shuffle) | grouped | random(key: u64)
+type Method = in_order | shuffled(Shuffle) | grouped | random(key: u64) | numbered(groups: Count)
 
 // Returns none if there are too few values for the rows.
 pub fn Pick.of(order: Order, rows: RowCount, size: Count, key: u64) -> Pick? {
@@ -38,6 +40,11 @@ pub fn Pick.of(order: Order, rows: RowCount, size: Count, key: u64) -> Pick? {
   Pick { rows, size, method }
 }
 
+// Returns the pick that numbers the rows within each of this one's groups, from 0.
+pub fn Pick.numbering(self) -> Pick {
+  Pick { rows: @rows, size: schema.max_number, method: :numbered(@size) }
+}
+
 pub fn Pick.is_unique(self) -> Bool { @method is :in_order | :shuffled(_) }
 
 pub spec fn Pick.is_grouped(self) -> Bool { @method is :grouped }
@@ -51,8 +58,9 @@ pub fn Pick.at(self, row: RowCount) -> Count {
   match @method {
     :in_order => row
     :shuffled(order) => order.at(row)
-    :grouped => Int(i128(row) * i128(@size) / i128(@rows))
+    :grouped => group_of(row, @rows, @size)
     :random(key) => chance.below(key, row, @size)
+    :numbered(groups) => position_in_group(row, @rows, groups)
   }
 }
 

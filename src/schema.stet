@@ -28,6 +28,8 @@ pub data Column is Json {
 
 pub fn Column.is_unique(self) -> Bool { @unique or @kind.value is :serial(_) }
 
+pub fn Column.is_grouped(self) -> Bool { @kind.value is :reference(to) and to.grouped }
+
 pub type Kind =
   | serial(Serial)
   | integer(Integers)
@@ -44,6 +46,7 @@ pub type Kind =
   | email
   | reference(Reference)
   | lookup(Lookup)
+  | ordinal(Ordinal)
 
 pub Kind is Json { tag = :member("type") }
 
@@ -60,6 +63,9 @@ pub data Reference { table: Name, column: Name, grouped: Bool = false }
 
 // Repeats `column` from the row that the reference `via`, in the same table, points to.
 pub data Lookup { via: Name, column: Name }
+
+// Numbers the rows that the grouped reference `via`, in the same table, gives to each parent.
+pub data Ordinal { via: Name }
 
 // Why a schema was refused. `message` is one line, for the person who wrote the schema.
 pub data BadSchema { message: Text }

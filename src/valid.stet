@@ -21,6 +21,14 @@ pub spec fn is_valid_column(described: Schema, table: Table, column: Column) -> 
       and column.null_percent == 0
       and described.locate(table.name, lookup.via) is some(via)
       and can_fill(described.column(via), table.rows, size)
+  } else if column.kind.value is :ordinal(ordinal) {
+    not column.unique
+      and column.null_percent == 0
+      and described.locate(table.name, ordinal.via) is some(via)
+      and described.column(via).kind.value is :reference(to)
+      and to.grouped
+      and possible_values(described, table, described.column(via)) is some(parents)
+      and can_fill(described.column(via), table.rows, parents)
   } else {
     can_fill(column, table.rows, size)
   }
@@ -66,6 +74,7 @@ pub spec fn possible_values(described: Schema, table: Table, column: Column) -> 
     :first_name | :last_name => 64
     :full_name => 4096
     :email => 1_228_800_000
+    :ordinal(_) => 999_999_999_999_999_999
     :reference(_) => {
       key = try parent_of(described, table, column)
       is_key = (described.column(key).unique or described.column(key).kind.value is :serial(_))
