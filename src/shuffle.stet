@@ -18,12 +18,11 @@ type Round { pivot: Count, coin_key: u64 }
 pub fn Shuffle.new(size: Count, key: u64) -> Shuffle {
   claim result.size == size
 
-  rounds = List.filled_by(round_count, i => Round {
-    pivot: chance.below(key, 2 * i, size),
-    coin_key: chance.bits(key, 2 * i + 1),
-  })
+  Shuffle { size, rounds: List.filled_by(round_count, i => Round(size, key, i)) }
+}
 
-  Shuffle { size, rounds }
+inline fn Round.new(size: Count, key: u64, index: Size) -> Round {
+  Round { pivot: chance.below(key, 2 * index, size), coin_key: chance.bits(key, 2 * index + 1) }
 }
 
 pub fn Shuffle.at(self, position: Count) -> Count {
@@ -38,6 +37,17 @@ pub fn Shuffle.at(self, position: Count) -> Count {
     number = round.apply(@size, number)
   }
 
+  number
+}
+
+// Reads one position of a shuffle that isn't kept, for a key that changes from row to row. It
+// starts at a random offset, or one key in 2^24 would leave position 0 where it was.
+pub fn one_off(size: Count, key: u64, position: Count) -> Count {
+  require position < size
+  claim result < size
+
+  var number: Count = (position + chance.below(key, 2 * round_count, size)) % size
+  for index in 0..round_count { number = Round(size, key, index).apply(size, number) }
   number
 }
 

@@ -4,6 +4,11 @@ test "a shuffle has each number once" (size: u8, key: u64) {
   expect Shuffle(size, key).first(size).sorted() == List.filled_by(size, i => i)
 }
 
+test "a one-off shuffle has each number once" (size: u8, key: u64) {
+  expect List.filled_by(size, i => Int(one_off(size, key, i))).sorted()
+    == List.filled_by(size, i => i)
+}
+
 test "neighbors don't stay together, at any size" {
   size = each(10_000, 1_000_000_007, 1 << 61)
   numbers = Shuffle(size, 7).first(2000)
