@@ -1,5 +1,6 @@
 // Turns a column's description into the means of working out its cells.
 import ./chance { Count }
+import ./draw { DrawnList }
 import ./name { Name }
 import ./pick { Order, Pick }
 import ./schema { BadSchema, Percent, Place, RowCount, Schema }
@@ -37,15 +38,23 @@ pub fn Column.is_null(self, row: RowCount) -> Bool {
   @nulls.percent > 0 and chance.below(@nulls.key, row, 100) < @nulls.percent
 }
 
-pub fn Column.new(described: Schema, table: schema.Table, column: schema.Column) -> Column {
+pub fn Column.new(
+  described: Schema,
+  table: schema.Table,
+  drawn: [DrawnList],
+  column: schema.Column,
+) -> Column {
   claim succeeds == valid.is_valid_column(described, table, column)
   claim if succeeds { result.is_as_described(described, table, column) }
 
-  source = source_of(described, table, column)
+  is_distinct = column.unique or draw.find_digit(drawn, column.name) is not none
+  source = source_of(described, table, column, is_distinct)
   leader = leader_of(described, table, column)
   pick = if column.kind.value is :ordinal(_) {
-    parents = source_of(described, table, leader).size(described)
+    parents = count_distinct(described, table, leader)
     pick_for(described, table, leader, parents).numbering()
+  } else if draw.find_digit(drawn, leader.name) is some(digit) {
+    Pick.drawn(digit)
   } else {
     pick_for(described, table, leader, source.size(described))
   }
@@ -167,7 +176,18 @@ fn order_of(column: schema.Column) -> Order {
   }
 }
 
-fn source_of(described: Schema, table: schema.Table, column: schema.Column) -> Source {
+// Returns how many values the column would have to choose from if it were unique.
+pub fn count_distinct(described: Schema, table: schema.Table, column: schema.Column) -> Count {
+  source_of(described, table, column, is_distinct: true).size(described)
+}
+
+// With `is_distinct`, a choice's repeats are left out.
+fn source_of(
+  described: Schema,
+  table: schema.Table,
+  column: schema.Column,
+  is_distinct: Bool,
+) -> Source {
   claim succeeds == (valid.possible_values(described, table, column) is not none)
   claim if succeeds {
     valid.parent_of(described, table, column) == result.parent_place()
@@ -186,7 +206,7 @@ fn source_of(described: Schema, table: schema.Table, column: schema.Column) -> S
     :boolean => :values(:listed(["false", "true"]))
     :date(range) => :values(:dates(Span(range.min.day_number(), range.max.day_number())))
     :timestamp(range) => :values(values.timestamps(range))
-    :choice(choice) => :values(values.choices(choice.values, column.unique))
+    :choice(choice) => :values(values.choices(choice.values, is_distinct))
     :pattern(text) => :values(:texts(template.pattern(text.pattern)))
     :uuid => :values(:texts(template.uuid()))
     :first_name => :values(:texts(template.first_name()))

@@ -3,6 +3,7 @@
 part proofs/dataset
 
 import ./column { Column }
+import ./keys
 import ./name { Name }
 import ./schema { BadSchema, Place, RowCount, Schema }
 import ./pick
@@ -55,8 +56,9 @@ fn Table.new(described: Schema, table: schema.Table) -> Table {
       and every column in table.columns { valid.is_valid_column(described, table, column) })
 
   refuse_repeats("columns of {table.name}", table.columns.map(column => column.name))
+  drawn = keys.draw_lists(described, table)
   columns = table.columns.map(column => {
-    Column(described, table, column) catch e {
+    Column(described, table, drawn, column) catch e {
       fail BadSchema { message: "{table.name}.{column.name}: {e.message}" }
     }
   })

@@ -378,6 +378,164 @@ test "an ordinal needs a grouped reference, and can't be unique or have nulls" {
   expect refusal(table_of("orders", 4, "{id},{columns}")) == message
 }
 
+fn table_with(name: Str, rows: Int, columns: Str, lists: Str) -> Text {
+  "\{\"name\":\"{name}\",\"rows\":{rows},\"columns\":[{columns}],\"unique_together\":{lists}}"
+}
+
+fn integer(name: Str, min: Int, max: Int, options: Str = "") -> Text {
+  "\{\"name\":\"{name}\",\"type\":\"integer\",\"min\":{min},\"max\":{max}{options}}"
+}
+
+fn Dataset.all_rows(self, table: Size) -> List<Text> {
+  List.filled_by(@row_count(table), row => @row_text(table, row))
+}
+
+fn Dataset.pairs(self, table: Size, first: Str, second: Str) -> List<Text> {
+  (firsts, seconds) = (@cells(table, first), @cells(table, second))
+  List.filled_by(firsts.size, row => "{firsts[row]} {seconds[row]}")
+}
+
+const gift = `{"name":"gift","type":"boolean"}`
+
+fn orders_and_lines(rows: Int, columns: Str, lists: Str) -> Text {
+  "{table_of("orders", 4, id)},{table_with("lines", rows, columns, lists)}"
+}
+
+test "a list with a grouped reference can use up each parent's combinations" (seed: Int) {
+  columns = "{numbered_lines()},{gift}"
+  dataset = build(orders_and_lines(8, columns, `[["order_id","gift"]]`), seed)
+  expect dataset.cells(1, "order_id").join(" ") == "1 1 2 2 3 3 4 4"
+  expect dataset.pairs(1, "order_id", "gift").sorted().join(",")
+    == "1 false,1 true,2 false,2 true,3 false,3 true,4 false,4 true"
+  expect refusal(orders_and_lines(9, columns, `[["order_id","gift"]]`))
+    == "lines (order_id, gift): too few possible combinations: 8 for 9 rows"
+}
+
+fn enrolments(rows: Int, list: Str, more_columns: Str = "") -> Text {
+  columns = "{reference("student", "students", "id")},{reference("course", "courses", "id")}"
+  joined = table_with("enrolments", rows, "{columns}{more_columns}", "[{list}]")
+  "{joined},{table_of("students", 3, id)},{table_of("courses", 4, id)}"
+}
+
+test "a join table has each pair once, and keeps its rows as it grows" (seed: Int) {
+  dataset = build(enrolments(12, `["student","course"]`), seed)
+  expect dataset.pairs(0, "student", "course").sorted().join(",")
+    == "1 1,1 2,1 3,1 4,2 1,2 2,2 3,2 4,3 1,3 2,3 3,3 4"
+  expect build(enrolments(12, `["course","student"]`), seed).all_rows(0) == dataset.all_rows(0)
+  expect build(enrolments(7, `["student","course"]`), seed).all_rows(0) == dataset.all_rows(0)[..7]
+  expect refusal(enrolments(13, `["student","course"]`))
+    == "enrolments (student, course): too few possible combinations: 12 for 13 rows"
+}
+
+test "a choice's repeats make no room in a drawn list, and carry no weight" {
+  choice = `,{"name":"c","type":"choice","values":["a","a","b"]}`
+  list = `["student","course","c"]`
+  expect Set.of(build(enrolments(24, list, choice)).all_rows(0)).size == 24
+  expect refusal(enrolments(25, list, choice))
+    == "enrolments (student, course, c): too few possible combinations: 24 for 25 rows"
+  roomy = build(table_with("t", 3000, "{integer("n", 1, 1_000_000)}{choice}", `[["n","c"]]`))
+  expect 1400 < roomy.cells(0, "c").count(cell => cell == `"a"`) < 1600
+}
+
+test "no product is too large, and any row of it comes at once" {
+  names = ["a", "b", "c"]
+  columns = names.map(name => integer(name, 0, schema.max_number)).join(",")
+  dataset = build(table_with("t", schema.max_number, columns, `[["a","b","c"]]`))
+  first = each(0, 900_000_000_000_000_000)
+  rows = List.filled_by(1000, i => json.parse(dataset.row_text(0, first + i)))
+  for name in names {
+    numbers = rows.map(row => row.at(name).json().to_int() else panic("it isn't a number"))
+    expect Set.of(numbers.map(n => n / 100_000_000_000_000_000)).size == 10
+  }
+}
+
+test "the largest table can exactly fill its product" {
+  // 999,999,999 times 1,000,000,001 is the most rows that a table can have.
+  fits = "{integer("a", 1, 999_999_999)},{integer("b", 1, 1_000_000_001)}"
+  short = "{integer("a", 1, 2)},{integer("b", 1, 499_999_999_999_999_999)}"
+  expect refusal(table_with("t", schema.max_number, fits, `[["a","b"]]`)) == ""
+  expect refusal(table_with("t", schema.max_number, short, `[["a","b"]]`))
+    == "t (a, b): too few possible combinations: 999999999999999998 for 999999999999999999 rows"
+}
+
+fn digits(lists: Str) -> Text {
+  table_with("t", 50, "{id},{["a", "b", "c"].map(name => integer(name, 1, 10)).join(",")}", lists)
+}
+
+test "a list that holds already changes no values, and nor does one that a column isn't in" {
+  plain = build(digits("[]").replace(`,"unique_together":[]`, ""))
+  expect build(digits(each("[]", `[["a","id"]]`, `[["a","id"],["id","a"]]`))).all_rows(0)
+    == plain.all_rows(0)
+  drawn = build(digits(`[["a","b"]]`))
+  expect Set.of(drawn.pairs(0, "a", "b")).size == 50
+  expect build(digits(`[["a","b"],["a","id"]]`)).all_rows(0) == drawn.all_rows(0)
+  expect drawn.cells(0, "c") == plain.cells(0, "c")
+
+  columns = "{numbered_lines()},{gift}"
+  expect build(orders_and_lines(50, columns, `[["gift","line_no","order_id"]]`)).all_rows(1)
+    == build(orders_and_lines(50, columns, "[]")).all_rows(1)
+}
+
+test "a list needs two or more different columns, and can't share one that it draws" {
+  (lists, message) = each(
+    (`[["a","b"],["a","c"]]`, "t (a, c): a is in another drawn list"),
+    (`[["a","b"],["b","a"]]`, "t (b, a): b is in another drawn list"),
+    (`[[]]`, "t (): a list needs two or more columns"),
+    (`[["a"]]`, "t (a): a list needs two or more columns"),
+    (`[["a","a"]]`, "t (a, a): a is listed twice"),
+    (`[["id","a","id"]]`, "t (id, a, id): id is listed twice"),
+    (`[["a","nope"]]`, "t (a, nope): there's no column named nope"),
+    (`[["a","b\n"]]`, `"tables[0].unique_together[0][1]": must be 1 to 64 letters, digits, _ or -`),
+  )
+  expect refusal(digits(lists)) == message
+}
+
+test "no list can have a lookup, and no drawn one an ordinal or two grouped references" {
+  other = reference("other", "orders", "id", grouped)
+  columns = "{id},{numbered_lines()},{other},{lookup("again", "other", "id")},{integer("n", 2, 1)}"
+  (list, message) = each(
+    (`["id","again"]`, "lines (id, again): again is a lookup"),
+    (
+      `["other","line_no"]`,
+      "lines (other, line_no): the ordinal line_no needs order_id in its list",
+    ),
+    (
+      `["other","order_id"]`,
+      "lines (other, order_id): a drawn list can't have two grouped references",
+    ),
+    (`["other","n"]`, "lines.n: min can't be over max"),
+  )
+  expect refusal(orders_and_lines(1, columns, "[{list}]")) == message
+}
+
+test "lists can share a grouped reference, and the order of lists and columns changes nothing" {
+  (order, a, b, c) = (numbered_lines(), integer("a", 1, 9), integer("b", 1, 3), integer("c", 1, 3))
+  dataset =
+    build(orders_and_lines(36, "{order},{a},{b},{c}", `[["order_id","a"],["order_id","b","c"]]`))
+  turned =
+    build(orders_and_lines(36, "{c},{b},{a},{order}", `[["c","b","order_id"],["a","order_id"]]`))
+  for name in ["order_id", "a", "b", "c"] { expect turned.cells(1, name) == dataset.cells(1, name) }
+  expect Set.of(dataset.pairs(1, "order_id", "a")).size == 36
+  expect Set.of(dataset.pairs(1, "a", "b")).size > 15
+}
+
+test "nulls stay in their rows, and make no room in a drawn list" {
+  columns = "{nullable_die(50)},{integer("n", 1, 10)}"
+  plain = build(table_of("t", 60, columns)).cells(0, "die")
+  drawn = build(table_with("t", 60, columns, `[["die","n"]]`)).cells(0, "die")
+  expect drawn.map(cell => cell == "null") == plain.map(cell => cell == "null")
+  expect refusal(table_with("t", 61, columns, `[["die","n"]]`))
+    == "t (die, n): too few possible combinations: 60 for 61 rows"
+}
+
+test "a lookup follows a reference that's drawn" {
+  parents = table_of("parent", 20, code + `,{"name":"who","type":"full_name"}`)
+  columns = "{lookup("who", "to", "who")},{reference("to", "parent", "code")},{gift}"
+  dataset = build("{parents},{table_with("child", 40, columns, `[["to","gift"]]`)}")
+  dataset.expect_lookup("who", "who")
+  expect Set.of(dataset.pairs(1, "to", "gift")).size == 40
+}
+
 const every_type: [u8] = embed "pinned/tables.json"
 
 test "a damaged schema is refused in one line, or gives rows of one line" (

@@ -6,6 +6,7 @@
 // its size. A column needs none of the others' values, so a long list costs no more for each cell.
 import ./chance { Count }
 import ./groups { group_of, position_in_group }
+import ./name { Name }
 import ./schema { RowCount }
 import ./shuffle
 
@@ -90,4 +91,13 @@ fn Digit.combination(self, row: RowCount) -> Count {
 
   key = chance.bits(@order_key, group_of(row, @rows, @groups))
   shuffle.one_off(@combinations, key, position_in_group(row, @rows, @groups))
+}
+
+// A Draw, and the names of its columns.
+pub data DrawnList { names: List<Name>, draw: Draw } where names.size == draw.sizes.size
+
+// Returns none if no list draws the column.
+pub fn find_digit(lists: [DrawnList], column: Name) -> Digit? {
+  list = try lists.first_where(list => list.names.has(column))
+  list.draw.digit(try list.names.find(column))
 }

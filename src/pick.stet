@@ -1,6 +1,7 @@
 // How a column chooses, for each of its table's rows, one of its `size` possible values. The choice
 // depends on nothing but the Pick and the row's number.
 import ./chance { Count }
+import ./draw { Digit }
 import ./groups { group_of, position_in_group }
 import ./schema { RowCount }
 import ./shuffle { Shuffle }
@@ -17,8 +18,15 @@ pub type Pick { pub readonly rows: RowCount, pub readonly size: Count, method: M
   claim if @is_unique() { @rows <= @size }
   claim if @method is :shuffled(order) { order.size == @size }
   claim if @method is :numbered(groups) { @rows <= @size and (@rows == 0 or groups > 0) }
+  claim if @method is :drawn(digit) { digit.rows == @rows and digit.size == @size }
 
-type Method = in_order | shuffled(Shuffle) | grouped | random(key: u64) | numbered(groups: Count)
+type Method =
+  | in_order
+  | shuffled(Shuffle)
+  | grouped
+  | random(key: u64)
+  | numbered(groups: Count)
+  | drawn(Digit)
 
 // Returns none if there are too few values for the rows.
 pub fn Pick.of(order: Order, rows: RowCount, size: Count, key: u64) -> Pick? {
@@ -38,6 +46,10 @@ pub fn Pick.of(order: Order, rows: RowCount, size: Count, key: u64) -> Pick? {
   }
 
   Pick { rows, size, method }
+}
+
+pub fn Pick.drawn(digit: Digit) -> Pick {
+  Pick { rows: digit.rows, size: digit.size, method: :drawn(digit) }
 }
 
 // Returns the pick that numbers the rows within each of this one's groups, from 0.
@@ -61,6 +73,7 @@ pub fn Pick.at(self, row: RowCount) -> Count {
     :grouped => group_of(row, @rows, @size)
     :random(key) => chance.below(key, row, @size)
     :numbered(groups) => position_in_group(row, @rows, groups)
+    :drawn(digit) => digit.at(row)
   }
 }
 

@@ -17,6 +17,7 @@ pub data Table is Json {
   name: Name,
   rows: RowCount,
   columns: List<Column> where 1 <= it.size <= 1000,
+  unique_together: List<List<Name>> = [],
 }
 
 pub data Column is Json {
