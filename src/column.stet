@@ -214,25 +214,11 @@ fn source_of(
     :full_name => :values(:texts(template.full_name()))
     :email => :values(:texts(template.email()))
     :ordinal(_) => :values(:integers(Span(1, schema.max_number)))
-    :reference(to) => :parent(find_key(described, to))
+    :reference(to) => :parent(described.find(to.table, to.column))
     :lookup(lookup) => {
       :reference(to) = described.column(described.find(table.name, lookup.via)).kind.value
         else fail BadSchema { message: "{lookup.via} isn't a reference" }
       :parent(described.find(to.table, lookup.column))
     }
   }
-}
-
-// A reference has to identify one row.
-fn find_key(described: Schema, to: schema.Reference) -> Place {
-  place = described.find(to.table, to.column)
-  if not described.column(place).is_unique() {
-    fail BadSchema { message: "it refers to {to.table}.{to.column}, which isn't unique" }
-  }
-
-  if described.column(place).null_percent > 0 {
-    fail BadSchema { message: "it refers to {to.table}.{to.column}, which can be null" }
-  }
-
-  place
 }

@@ -3,7 +3,7 @@
 part proofs/dataset
 
 import ./column { Column }
-import ./keys
+import ./keys { Listed }
 import ./name { Name }
 import ./schema { BadSchema, Place, RowCount, Schema }
 import ./pick
@@ -37,7 +37,8 @@ pub fn Dataset.new(described: Schema) -> Dataset uses nothing {
   claim if succeeds { result.is_as_described(described) }
 
   refuse_repeats("tables", described.tables.map(table => table.name))
-  tables = described.tables.map(table => Table(described, table))
+  listed = described.tables.map(table => Listed(table))
+  tables = described.tables.map(table => Table(described, listed, table))
   proof circles_are_the_schemas(tables, described)
   refuse_circles(tables)
   Dataset { tables }
@@ -49,7 +50,7 @@ pub spec fn Dataset.is_as_described(self, described: Schema) -> Bool {
     and every t in 0..@tables.size { @tables[t].is_as_described(described, described.tables[t]) }
 }
 
-fn Table.new(described: Schema, table: schema.Table) -> Table {
+fn Table.new(described: Schema, listed: [Listed], table: schema.Table) -> Table {
   claim if succeeds { result.is_as_described(described, table) }
   claim succeeds
     == (table.columns.all_distinct(column => column.name)
@@ -57,8 +58,12 @@ fn Table.new(described: Schema, table: schema.Table) -> Table {
 
   refuse_repeats("columns of {table.name}", table.columns.map(column => column.name))
   drawn = keys.draw_lists(described, table)
+  own = Listed(table)
   columns = table.columns.map(column => {
-    Column(described, table, drawn, column) catch e {
+    {
+      keys.check_reference(described, listed, own, column)
+      Column(described, table, drawn, column)
+    } catch e {
       fail BadSchema { message: "{table.name}.{column.name}: {e.message}" }
     }
   })

@@ -536,6 +536,51 @@ test "a lookup follows a reference that's drawn" {
   expect Set.of(dataset.pairs(1, "to", "gift")).size == 40
 }
 
+const line_key = `[["order_id","line_no"]]`
+
+// The table returns refers to `named` in `lines`, and looks up `rest`.
+fn with_returns(lines: Str, named: Str, rest: Str, options: Str = "", lists: Str = "[]") -> Text {
+  columns = "{id},{reference(named, "lines", named, options)},{lookup(rest, named, rest)}"
+  "{lines},{table_with("returns", 200, columns, lists)}"
+}
+
+test "a reference to part of a key, with a lookup of the rest, gives the key of a row" {
+  (rows, list, rest) = each((10, line_key, "line_no"), (7, `[["order_id","gift"]]`, "gift"))
+  lines = orders_and_lines(rows, "{numbered_lines()},{gift}", list)
+  (named, looked_up) = each(("order_id", rest), (rest, "order_id"))
+  dataset = build(with_returns(lines, named, looked_up, each("", grouped)))
+  keys = Set.of(dataset.pairs(1, "order_id", rest))
+  expect keys.size == rows and not keys.has("2 3")
+  expect Set.of(dataset.pairs(2, "order_id", rest)) == keys
+}
+
+test "a reference to part of a key can't be unique or in a list" {
+  lines = orders_and_lines(1000, numbered_lines(), line_key)
+  (options, lists) = each((unique, "[]"), ("", `[["id","order_id"]]`))
+  expect refusal(with_returns(lines, "order_id", "line_no", options, lists))
+    == "returns.order_id: it refers to lines.order_id, which isn't unique by itself, so it can't be unique or in a list"
+}
+
+test "a reference can't name a column that's in no list, or only in lists that can have nulls" {
+  nullable = grouped + `,"null_percent":10`
+  (options, lists, named, reason) = each(
+    (grouped[..], "[]", "order_id", "isn't unique"),
+    (nullable[..], line_key, "order_id", "can be null"),
+    (nullable[..], line_key, "line_no", "is only in lists that can have nulls"),
+    (nullable[..], `[["id","line_no"]]`, "line_no", "is only in lists that can have nulls"),
+    (nullable[..], `[["id","gift","line_no"]]`, "gift", "is only in lists that can have nulls"),
+  )
+  lines = orders_and_lines(10, "{id},{numbered_lines(options)},{gift}", lists)
+  expect refusal(with_returns(lines, named, "id").replace(lookup("id", named, "id"), die))
+    == "returns.{named}: it refers to lines.{named}, which {reason}"
+}
+
+test "one list without nulls is enough for a reference" {
+  lists = `[["gift","die"],["gift","id"]]`
+  lines = orders_and_lines(10, "{id},{gift},{nullable_die(50)}", lists)
+  expect refusal(with_returns(lines, "gift", "die")) == ""
+}
+
 const every_type: [u8] = embed "pinned/tables.json"
 
 test "a damaged schema is refused in one line, or gives rows of one line" (

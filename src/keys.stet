@@ -1,6 +1,7 @@
-// Checks a table's lists of columns that are unique together, and draws those that need it.
+// Checks a table's lists of columns that are unique together, draws those that need it, and checks
+// that each reference names a key.
 import ./chance { Count }
-import ./column
+import ./column { count_distinct }
 import ./draw { Draw, DrawnList }
 import ./name { Name }
 import ./schema { BadSchema, Column, Schema, Table }
@@ -17,6 +18,12 @@ fn ByName.new(table: Table) -> ByName {
 fn ByName.get(self, name: Name) -> read Column? { @table.columns[try @positions.get(name)] }
 
 fn ByName.is_grouped(self, name: Name) -> Bool { @get(name) is some(found) and found.is_grouped() }
+
+fn ByName.can_be_null(self, name: Name) -> Bool {
+  found = @get(name) else return false
+  :ordinal(ordinal) = found.kind.value else return found.null_percent > 0
+  @get(ordinal.via) is some(via) and via.null_percent > 0
+}
 
 // Returns the lists that don't hold already, each with the means of drawing its columns.
 pub fn draw_lists(described: Schema, table: Table) -> List<DrawnList> {
@@ -95,8 +102,52 @@ fn draw_list(described: Schema, columns: ByName, list: [Name]) -> DrawnList {
 fn sizes_of(described: Schema, columns: ByName, names: [Name]) -> List<Count> {
   names.map(name => {
     found = columns.get(name) else panic("check_names has found every column")
-    column.count_distinct(described, columns.table, found) catch e {
+    count_distinct(described, columns.table, found) catch e {
       fail BadSchema { message: "{columns.table.name}.{name}: {e.message}" }
     }
   })
+}
+
+// What a table's lists mean for references.
+pub type Listed {
+  in_any_list: Set<Name>,
+  in_a_key: Set<Name>,  // A key is a list in which no column can be null.
+}
+
+pub fn Listed.new(table: Table) -> Listed {
+  columns = ByName(table)
+  keys = table.unique_together.filter(list => not list.any(name => columns.can_be_null(name)))
+  Listed { in_any_list: names_in(table.unique_together), in_a_key: names_in(keys) }
+}
+
+fn names_in(lists: [List<Name>]) -> Set<Name> {
+  var names = Set<Name>()
+  for list in lists { names.extend(list) }
+  names
+}
+
+// A reference has to name a key, or a part of one. `listed` is for each of the schema's tables, and
+// `own` is for the table that `column` is in.
+pub fn check_reference(described: Schema, listed: [Listed], own: Listed, column: Column) {
+  :reference(to) = column.kind.value else return
+  place = described.find(to.table, to.column)
+  named = described.column(place)
+  if not named.is_unique() and not listed[place.table].in_any_list.has(to.column) {
+    fail bad_reference(to, "isn't unique")
+  }
+
+  if named.null_percent > 0 { fail bad_reference(to, "can be null") }
+  if named.is_unique() { return }
+  if not listed[place.table].in_a_key.has(to.column) {
+    fail bad_reference(to, "is only in lists that can have nulls")
+  }
+
+  // Two rows can have the same part of a key, so pointing to different rows isn't enough.
+  if column.unique or own.in_any_list.has(column.name) {
+    fail bad_reference(to, "isn't unique by itself, so it can't be unique or in a list")
+  }
+}
+
+fn bad_reference(to: schema.Reference, reason: Str) -> BadSchema {
+  BadSchema { message: "it refers to {to.table}.{to.column}, which {reason}" }
 }
