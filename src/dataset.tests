@@ -616,6 +616,7 @@ type SketchKind =
   | choice(List<Letter>)
   | reference(table: Bool, Letter, grouped: Bool)
   | lookup(via: Letter, Letter)
+  | ordinal(via: Letter)
 
 const serial_sketch = Sketch { kind: :serial, is_unique: false, has_nulls: false }
 
@@ -629,6 +630,7 @@ fn Sketch.json(self, name: Str) -> Text {
     :reference(table, column, is_grouped) =>
       return reference(name, "{table}", column.name, "{options},\"grouped\":{is_grouped}")
     :lookup(via, column) => return lookup(name, via.name, column.name, options)
+    :ordinal(via) => return ordinal(name, via.name, options)
   }
 
   "\{\"name\":\"{name}\",\"type\":{own}{options}}"
@@ -636,14 +638,18 @@ fn Sketch.json(self, name: Str) -> Text {
 
 fn Sketch.never_repeats(self) -> Bool { @is_unique or @kind is :serial }
 
+fn Sketch.is_grouped(self) -> Bool { @kind is :reference(_, _, true) }
+
 // Two tables, named false and true, whose columns are named a to d.
-type Plan { rows: [Few; 2], columns: [[Sketch; 4]; 2] }
+type Plan { rows: [Few; 2], columns: [[Sketch; 4]; 2], lists: [Lists; 2] }
+type Lists = List<List<Letter>> where it.size <= 3
 
 fn Plan.json(self) -> Text {
   List
     .filled_by(2, t => {
       columns = Letter.all.map(letter => @columns[t][Int(letter)].json(letter.name))
-      table_of("{t == 1}", @rows[t], columns.join(","))
+      lists = @lists[t].map(list => list.map(letter => "{letter.name}"))
+      table_with("{t == 1}", @rows[t], columns.join(","), json.encode(lists))
     })
     .join(",")
 }
@@ -660,8 +666,15 @@ fn Plan.allows(self, t: Int, letter: Letter, steps: Int = 0) -> Bool {
     :choice(letters) => Set.of(letters).size >= needed
     :reference(table, column, is_grouped) => {
       key = @columns[Int(table)][Int(column)]
-      key.never_repeats()
-        and not key.has_nulls
+      names_a_key = if key.never_repeats() {
+        not key.has_nulls
+      } else {
+        @is_in_a_key(Int(table), column)
+          and not sketch.is_unique
+          and not @lists[t].any(list => list.has(letter))
+      }
+
+      names_a_key
         and not (is_grouped and sketch.is_unique)
         and @rows[Int(table)] >= needed
         and @allows(Int(table), column, steps + 1)
@@ -670,7 +683,54 @@ fn Plan.allows(self, t: Int, letter: Letter, steps: Int = 0) -> Bool {
       and not sketch.has_nulls
       and @columns[t][Int(via)].kind is :reference(table, _, _)
       and @allows(Int(table), column, steps + 1)
+    :ordinal(via) => not sketch.is_unique and not sketch.has_nulls and @sketch(t, via).is_grouped()
   }
+}
+
+fn Plan.sketch(self, t: Int, letter: Letter) -> read Sketch { @columns[t][Int(letter)] }
+
+fn Plan.can_be_null(self, t: Int, letter: Letter) -> Bool {
+  @sketch(t, if @sketch(t, letter).kind is :ordinal(via) { via } else { letter }).has_nulls
+}
+
+fn Plan.is_in_a_key(self, t: Int, letter: Letter) -> Bool {
+  @lists[t].any(list => list.has(letter) and not list.any(one => @can_be_null(t, one)))
+}
+
+fn Plan.is_drawn(self, t: Int, list: [Letter]) -> Bool {
+  not list.any(letter => @sketch(t, letter).never_repeats())
+    and not list.any(letter => @sketch(t, letter).kind is :ordinal(via) and list.has(via))
+}
+
+fn Plan.allows_list(self, t: Int, at: Size) -> Bool {
+  list = @lists[t][at]
+  if list.size < 2 or Set.of(list).size < list.size { return false }
+  if list.any(letter => @sketch(t, letter).kind is :lookup(_, _)) { return false }
+  if not @is_drawn(t, list) { return true }
+
+  var product = 1
+  for letter in list {
+    is_shared = @lists[t][..at].any(other => other.has(letter) and @is_drawn(t, other))
+    if is_shared and not @sketch(t, letter).is_grouped() { return false }
+    product *= match @sketch(t, letter).kind {
+      :integer(max) => max + 1
+      :choice(letters) => Set.of(letters).size
+      :reference(table, _, _) => @rows[Int(table)]
+      else => return false
+    }
+  }
+
+  list.count(letter => @sketch(t, letter).is_grouped()) < 2 and @rows[t] <= product
+}
+
+fn Plan.first_bad_list(self) -> (Int, Size)? {
+  for t in 0..2 {
+    for at in 0..@lists[t].size {
+      if not @allows_list(t, at) { return (t, at) }
+    }
+  }
+
+  none
 }
 
 fn Plan.first_fault(self) -> (Int, Letter)? {
@@ -688,7 +748,7 @@ fn Plan.expect_promises(self, dataset: Dataset, t: Int, letter: Letter) {
   cells = dataset.cells(t, letter.name)
   filled = cells.filter(cell => cell != "null")
   if sketch.never_repeats() { expect Set.of(filled).size == filled.size }
-  if not sketch.has_nulls and sketch.kind is not :lookup(_, _) { expect filled == cells }
+  if not @can_be_null(t, letter) and sketch.kind is not :lookup(_, _) { expect filled == cells }
 
   match sketch.kind {
     :serial => for row, cell in cells { expect cell == "{row + 1}" or cell == "null" }
@@ -696,6 +756,9 @@ fn Plan.expect_promises(self, dataset: Dataset, t: Int, letter: Letter) {
     :choice(letters) => expect filled.all(cell => letters.any(one => cell == "\"{one.name}\""))
     :reference(table, column, is_grouped) => {
       keys = dataset.cells(Int(table), column.name)
+      expect filled.all(cell => keys.has(cell))
+      @expect_one_parent(dataset, t, letter)
+      if not @sketch(Int(table), column).never_repeats() { return }
       expect filled.all(cell => keys.count(key => key == cell) == 1)
       if is_grouped {
         expect filled.map(cell => keys.find(cell) else panic("lost")).is_sorted()
@@ -715,24 +778,61 @@ fn Plan.expect_promises(self, dataset: Dataset, t: Int, letter: Letter) {
       for row, to in dataset.cells(t, via.name) {
         if to == "null" {
           expect cells[row] == "null"
-        } else {
+        } else if @sketch(Int(table), key).never_repeats() {
           expect cells[row] == originals[keys.find(to) else panic("lost")]
         }
+      }
+    }
+    :ordinal(via) => {
+      :reference(table, _, _) = @sketch(t, via).kind else panic("it isn't a reference")
+      parents = List.filled_by(@rows[t], row => row * @rows[Int(table)] / @rows[t])
+      for row, to in dataset.cells(t, via.name) {
+        number = parents[..row + 1].count(parent => parent == parents[row])
+        expect cells[row] == if to == "null" { "null" } else { "{number}" }
       }
     }
   }
 }
 
+// Returns each row's cells in these columns.
+fn Dataset.tuples(self, t: Size, letters: [Letter]) -> List<List<Text>> {
+  columns = letters.map(letter => @cells(t, letter.name))
+  List.filled_by(@row_count(t), row => columns.map(cells => cells[row]))
+}
+
+// A reference and all of its lookups come from one row.
+fn Plan.expect_one_parent(self, dataset: Dataset, t: Int, letter: Letter) {
+  :reference(table, key, _) = @sketch(t, letter).kind else panic("it isn't a reference")
+  var copies: List<Letter> = [letter], originals: List<Letter> = [key]
+  for other in Letter.all {
+    if @sketch(t, other).kind is :lookup(via, column) and via == letter {
+      copies.push(other)
+      originals.push(column)
+    }
+  }
+
+  parents = dataset.tuples(Int(table), originals)
+  expect dataset.tuples(t, copies).all(cells => cells[0] == "null" or parents.has(cells))
+}
+
 // Most plans have faults. Each is replaced in turn, so that every plan ends in one that's accepted.
-fn Plan.expect_refusals_then_promises(take self, seed: Int) {
-  while @first_fault() is some((t, letter)) {
+fn Plan.expect_refusals_then_promises(take self, seed: Int, mended: Sketch = serial_sketch) {
+  while @first_bad_list() is not none or @first_fault() is not none {
     expect build(@json(), seed) fails BadSchema { .. }
-    @columns[t][Int(letter)] = serial_sketch
+    if @first_fault() is some((t, letter)) {
+      @columns[t][Int(letter)] = mended
+    } else if @first_bad_list() is some((t, at)) {
+      _ = @lists[t].remove(at)
+    }
   }
 
   dataset = build(@json(), seed)
   for t in 0..2 {
     for letter in Letter.all { @expect_promises(dataset, t, letter) }
+    for list in @lists[t] {
+      filled = dataset.tuples(t, list).filter(cells => not cells.has("null"))
+      expect Set.of(filled).size == filled.size
+    }
   }
 }
 
@@ -757,4 +857,30 @@ test "a lookup keeps its promise, whatever its reference and its column are like
   linked.columns[0][1].kind = :reference(table, :a, is_grouped)
   linked.columns[0][2] = Sketch { ..serial_sketch, kind: :lookup(:b, column) }
   linked.expect_refusals_then_promises(seed)
+}
+
+// Generated plans seldom have a valid list. This gives one table a key of two or three columns, and
+// the other a reference to it with a lookup. Only the key's third column and the other lists vary
+// freely.
+test "lists keep their promises, whatever their columns and the references to them are like" (
+  seed: Int,
+  plan: Plan,
+  looked_up: Letter,
+  max: Few,
+) {
+  small = Sketch { ..serial_sketch, kind: :integer(max) }
+  first = Sketch { ..serial_sketch, kind: :reference(false, :a, each(false, true)) }
+  second = each(small, Sketch { ..small, kind: :ordinal(:a) })
+  reference = Sketch { ..small, kind: :reference(true, each(Letter.a, Letter.b), false) }
+  lookup = Sketch { ..small, kind: :lookup(:b, looked_up) }
+  var keyed = plan
+  keyed.columns = [
+    [serial_sketch, reference, lookup, plan.columns[0][3]],
+    [first, second, plan.columns[1][2], small],
+  ]
+  key = each<List<Letter>>([:a, :b], [:c, :b, :a], [:b, :d])
+  keyed.lists[1] =
+    [key] + plan.lists[1].first_items(2).map(list => Set.of(list.first_items(2)).keys())
+  keyed.lists[0].retain(list => list.size == 2)
+  keyed.expect_refusals_then_promises(seed, mended: Sketch { ..small, kind: :integer(2) })
 }
