@@ -1,8 +1,9 @@
 #!/usr/bin/env python3
 """Fills a real database from the built server, and lets SQLite judge the keys and references.
 
-It uses the example shop at a tenth of its size. Each table is read as two streams, the second of
-which starts in the middle, all on one connection beside a stream that never gets credit.
+It uses the example shop at a tenth of its size, and the example school. Each table is read as two
+streams, the second of which starts in the middle, all on one connection beside a stream that never
+gets credit.
 """
 import json
 import os
@@ -22,20 +23,30 @@ create table orders (id text primary key, customer_id integer not null reference
 create table order_lines (id integer primary key, order_id text not null references orders,
                           sku text not null, price text not null, quantity check (quantity between 1 and 5),
                           foreign key (sku, price) references products (sku, price));
+
+create table students (id integer primary key, name not null);
+create table courses (code text primary key);
+create table enrolments (student_id integer not null references students,
+                         course text not null references courses, primary key (student_id, course));
+create table lessons (course text not null references courses, lesson_no check (lesson_no between 1 and 13),
+                      day not null, hour check (hour between 9 and 16),
+                      primary key (course, lesson_no), unique (course, day, hour));
+create table marks (student_id integer not null, course text not null, score not null,
+                    foreign key (student_id, course) references enrolments);
 """
 
 
-def load(database, shop, port):
+def load(database, schema, port):
     connection = socket.create_connection(("127.0.0.1", port), timeout=60)
     connection.setsockopt(socket.IPPROTO_TCP, socket.TCP_NODELAY, 1)
 
     def send(line):
         connection.sendall(line.encode() + b"\n")
 
-    send(json.dumps(shop))
-    send("open stalled orders")
+    send(json.dumps(schema))
+    send(f"open stalled {schema['tables'][0]['name']}")
     table_of, next_row, credit = {}, {}, {}
-    for table in shop["tables"]:
+    for table in schema["tables"]:
         middle = table["rows"] // 3
         for first, count in (0, middle), (middle, table["rows"] - middle):
             stream = f"{table['name']}-{first}"
@@ -64,8 +75,12 @@ def load(database, shop, port):
                 raise AssertionError(other)
 
 
+def example(name):
+    return json.loads((pathlib.Path(__file__).parent / f"../examples/{name}.json").read_text())
+
+
 def main():
-    shop = json.loads((pathlib.Path(__file__).parent / "../examples/shop.json").read_text())
+    shop, school = example("shop"), example("school")
     for table in shop["tables"]:
         table["rows"] //= 10
 
@@ -77,13 +92,14 @@ def main():
         try:
             assert server.stdout.readline().startswith(b"listening")
             load(database, shop, port)
+            load(database, school, port)
         finally:
             server.terminate()
 
     def count(rows):
         return database.execute(f"select count(*) from {rows}").fetchone()[0]
 
-    for table in shop["tables"]:
+    for table in shop["tables"] + school["tables"]:
         assert count(table["name"]) == table["rows"]
     assert count("pragma_foreign_key_check") == 0
     assert count("orders where id not in (select order_id from order_lines)") == 0
