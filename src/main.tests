@@ -368,3 +368,28 @@ test "clients that read parts of a table at once get the rows that one reader wo
     expect parts[0] + parts[1] + parts[2] == whole
   })
 }
+
+const school_file: [u8] = embed "../examples/school.json"
+
+fn school() -> Text { school_file.utf8_lossy().replace("\n", "") }
+
+test "a stream can start among a parent's rows, while other clients read the rest" {
+  with_server(() => {
+    parts = simulate(only: [], () => tasks.map_index(3, i => {
+      rows_in(send("part-{i}", "{school()}\nopen x lessons {11 + i} 1\ncredit x 1\n"))
+    }))
+
+    expect parts[0] + parts[1] + parts[2] == [
+      `row x 11 {"course":"FWW-465","lesson_no":12,"day":"Thu","hour":15}`,
+      `row x 12 {"course":"FWW-465","lesson_no":13,"day":"Thu","hour":14}`,
+      `row x 13 {"course":"PIZ-473","lesson_no":1,"day":"Mon","hour":16}`,
+    ]
+  })
+}
+
+test "a list with too few combinations ends the connection, and says why" {
+  with_server(() => {
+    expect last_reply("a", school().replace(`"rows": 5000`, `"rows": 50001`) + "\n")
+      == "error bad_schema enrolments (student_id, course): too few possible combinations: 50000 for 50001 rows\n"
+  })
+}

@@ -11,8 +11,12 @@ const tables: [u8] = embed "pinned/tables.json"
 // Each line has a table, a row's number and the row.
 const rows: [u8] = embed "pinned/rows.txt"
 
-fn with_seed(seed: Int) -> Dataset {
-  Dataset(schema.parse("\{\"seed\":{seed},\"tables\":[{tables.utf8_lossy()}]}"))
+// These have ordinals, drawn lists and a reference to part of a key. Their rows were read from the
+// first server that had those.
+const keyed_tables: [u8] = embed "pinned/keys.json"
+
+fn with_seed(seed: Int, described: [u8] = tables) -> Dataset {
+  Dataset(schema.parse("\{\"seed\":{seed},\"tables\":[{described.utf8_lossy()}]}"))
 }
 
 test "the rows of a negative seed never change" {
@@ -38,9 +42,18 @@ test "the first and last 200 rows of each table never change, even with the larg
     (Int.max_value(), "3e520bff5d0c710acc26502648c98ac4"),
     (Int.min_value(), "ee1a0be5d864d92014b7297bf9960649"),
   )
-  dataset = with_seed(seed)
+  expect digest_of_ends(with_seed(seed), 5) == digest
+}
+
+test "the rows of ordinals and drawn lists never change" {
+  (seed, digest) =
+    each((0, "0eb3373ecd4af7423e26c055050ca33b"), (-42, "7032c68d9a77b4e2782ee36114e3304e"))
+  expect digest_of_ends(with_seed(seed, keyed_tables), 3) == digest
+}
+
+fn digest_of_ends(dataset: Dataset, table_count: Size) -> Text {
   var out = ""
-  for table in 0..5 {
+  for table in 0..table_count {
     count = min(dataset.row_count(table), 200)
     for first in [0, dataset.row_count(table) - count] {
       for row in first..first + count {
@@ -50,5 +63,5 @@ test "the first and last 200 rows of each table never change, even with the larg
     }
   }
 
-  expect codec.hex(sha256.sha256(out)[..16]) == digest
+  codec.hex(sha256.sha256(out)[..16])
 }

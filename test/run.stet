@@ -96,6 +96,27 @@ fn most_tables(port: net.Port) {
   _ = ask(client, "open s t500 {most_rows - 1}\ncredit s 1\n", "end s\n")
 }
 
+// One table draws 999 columns together, and another has 999 references to one of them. Lists that
+// hold already, short or long, fill the rest of the schema's line.
+fn largest_lists(port: net.Port) {
+  names = List.filled_by(999, i => "\"c{i}\"")
+  booleans = names.map(name => "\{\"name\":{name},\"type\":\"boolean\"}").join(",")
+  references = names
+    .map(name => "\{\"name\":{name},\"type\":\"reference\",\"table\":\"t\",\"column\":\"c998\"}")
+    .join(",")
+  start = schema_of(most_rows, "{booleans},{id}").trim_suffix("}]}")
+    + ",\"unique_together\":[[{names.join(",")}]"
+  end = "]},\{\"name\":\"u\",\"rows\":{most_rows},\"columns\":[{references}]}]}"
+  for list in [`,["c998","id"]`, ",[{names.join(",")},\"id\"]"] {
+    schema = start + list.repeat((max_schema_size - start.size - end.size) / list.size) + end
+    for table in ["t", "u"] {
+      lines =
+        ask(connect(port, schema), "open s {table} {most_rows - 10}\ncredit s 10\n", "end s\n")
+      if lines != 12 { panic("a schema of many lists gave {lines} lines") }
+    }
+  }
+}
+
 fn main() {
   program = Env.get("PROGRAM") else panic("PROGRAM isn't set")
   port = settings.port("PORT") else panic("PORT isn't set")
@@ -113,6 +134,7 @@ fn main() {
   commands_without_reading(port)
   largest_schemas(port)
   most_tables(port)
+  largest_lists(port)
 
   if exec.stop(server, :term, 10s) is not :exited(0) { panic("the server didn't stop cleanly") }
 }
