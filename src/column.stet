@@ -44,27 +44,59 @@ pub fn Column.new(
   drawn: [DrawnList],
   column: schema.Column,
 ) -> Column {
+  proved require suits_table(drawn, described, table) and suits(drawn, described, table, column)
   claim succeeds == valid.is_valid_column(described, table, column)
-  claim if succeeds { result.is_as_described(described, table, column) }
+  claim if succeeds { result.is_as_described(described, table, drawn, column) }
 
   is_distinct = column.unique or draw.find_digit(drawn, column.name) is not none
   source = source_of(described, table, column, is_distinct)
   leader = leader_of(described, table, column)
   pick = if column.kind.value is :ordinal(_) {
-    parents = count_distinct(described, table, leader)
-    pick_for(described, table, leader, parents).numbering()
-  } else if draw.find_digit(drawn, leader.name) is some(digit) {
-    Pick.drawn(digit)
+    pick_for(described, table, drawn, leader, count_distinct(described, table, leader)).numbering()
   } else {
-    pick_for(described, table, leader, source.size(described))
+    pick_for(described, table, drawn, leader, source.size(described))
   }
 
   Column { name: column.name, pick, source, nulls: nulls_for(described, table, leader) }
 }
 
-fn pick_for(described: Schema, table: schema.Table, leader: schema.Column, size: Count) -> Pick {
-  claim succeeds == valid.can_fill(leader, table.rows, size)
+// The second part is for a `via`, which is found by its table's name.
+pub spec fn suits_table(drawn: [DrawnList], described: Schema, table: schema.Table) -> Bool {
+  (every column in table.columns { suits(drawn, described, table, column) }) and every name: Name {
+    if described.locate(table.name, name) is some(via) {
+      suits(drawn, described, table, described.column(via))
+    }
+  }
+}
 
+// If a list draws the column, then it's one that may be drawn, and its digit has the right size.
+pub spec fn suits(
+  drawn: [DrawnList],
+  described: Schema,
+  table: schema.Table,
+  column: schema.Column,
+) -> Bool {
+  opaque
+
+  digit = draw.find_digit(drawn, column.name) else return true
+  digit.rows == table.rows
+    and valid.possible_values(described, table, column, true) == some(digit.size)
+    and not column.unique
+    and not column.is_grouped()
+    and column.kind.value is not :serial(_) | :lookup(_) | :ordinal(_)
+}
+
+fn pick_for(
+  described: Schema,
+  table: schema.Table,
+  drawn: [DrawnList],
+  leader: schema.Column,
+  size: Count,
+) -> Pick {
+  claim succeeds
+    == (draw.find_digit(drawn, leader.name) is not none or valid.can_fill(leader, table.rows, size))
+
+  if draw.find_digit(drawn, leader.name) is some(digit) { return Pick.drawn(digit) }
   key = chance.column_key(described.seed, table.name, leader.name)
   Pick.of(order_of(leader), table.rows, size, key)
     else fail BadSchema { message: "too few possible values: {size} for {table.rows} rows" }
@@ -81,16 +113,23 @@ pub spec fn Column.is_as_described(
   self,
   described: Schema,
   table: schema.Table,
+  drawn: [DrawnList],
   column: schema.Column,
 ) -> Bool {
+  opaque
+
+  digit = draw.find_digit(drawn, column.name)
   @name == column.name
     and @pick.rows == table.rows
-    and valid.possible_values(described, table, column) == some(@pick.size)
+    and valid.possible_values(described, table, column, column.unique or digit is not none)
+      == some(@pick.size)
     and valid.parent_of(described, table, column) == @source.parent_place()
     and (if @source is :values(own) { own.start_as(column.kind.value) })
     and (if column.kind.value is :serial(_) { @pick.is_in_order() })
-    and (if column.unique or column.kind.value is :serial(_) {
-      @pick.is_unique() and match @source {
+    and (if column.unique or column.kind.value is :serial(_) { @pick.is_unique() })
+    and (if digit is some(own) { identical(@pick, Pick.drawn(own)) })
+    and (if column.unique or column.kind.value is :serial(_) or digit is not none {
+      match @source {
         :values(own) => own.are_all_different()
         :parent(_) => column.kind.value is :reference(_)
       }
@@ -104,17 +143,22 @@ pub spec fn Column.is_as_described(
     and (if column.kind.value is :reference(to) {
       @source is :parent(place)
         and described.is_at(place, to.table, to.column)
-        and described.column(place).is_unique()
-        and described.column(place).null_percent == 0
         and @pick.is_grouped() == to.grouped
-        and @chooses_as(described, table, column)
+        and @chooses_as(described, table, drawn, column)
     })
     and (if column.kind.value is :lookup(lookup) {
       described.find(table.name, lookup.via) returns via
         and described.column(via).kind.value is :reference(to)
         and @source is :parent(place)
         and described.is_at(place, to.table, lookup.column)
-        and @chooses_as(described, table, described.column(via))
+        and @chooses_as(described, table, drawn, described.column(via))
+    })
+    and (if column.kind.value is :ordinal(ordinal) {
+      described.locate(table.name, ordinal.via) is some(via)
+        and described.column(via).is_grouped()
+        and valid.possible_values(described, table, described.column(via), true) is some(parents)
+        and @pick.is_numbering(parents)
+        and nulls_for(described, table, described.column(via)) == @nulls
     })
 }
 
@@ -123,9 +167,10 @@ spec fn Column.chooses_as(
   self,
   described: Schema,
   table: schema.Table,
+  drawn: [DrawnList],
   leader: schema.Column,
 ) -> Bool {
-  pick_for(described, table, leader, @pick.size) returns pick
+  pick_for(described, table, drawn, leader, @pick.size) returns pick
     and identical(pick, @pick)
     and nulls_for(described, table, leader) == @nulls
 }
@@ -178,6 +223,9 @@ fn order_of(column: schema.Column) -> Order {
 
 // Returns how many values the column would have to choose from if it were unique.
 pub fn count_distinct(described: Schema, table: schema.Table, column: schema.Column) -> Count {
+  claim valid.possible_values(described, table, column, true)
+    == if succeeds { some(result) } else { none }
+
   source_of(described, table, column, is_distinct: true).size(described)
 }
 
@@ -188,16 +236,18 @@ fn source_of(
   column: schema.Column,
   is_distinct: Bool,
 ) -> Source {
-  claim succeeds == (valid.possible_values(described, table, column) is not none)
+  claim succeeds == (valid.possible_values(described, table, column, is_distinct) is not none)
   claim if succeeds {
     valid.parent_of(described, table, column) == result.parent_place()
   }
 
   claim if succeeds {
-    valid.possible_values(described, table, column) == some(result.size(described))
+    valid.possible_values(described, table, column, is_distinct) == some(result.size(described))
   }
 
-  claim if succeeds and result is :values(own) { own.start_as(column.kind.value) }
+  claim if succeeds and result is :values(own) {
+    own.start_as(column.kind.value) and if is_distinct { own.are_all_different() }
+  }
 
   match column.kind.value {
     :serial(serial) => :values(:integers(Span(serial.start, schema.max_number)))

@@ -2,7 +2,10 @@
 // out from its number alone.
 part proofs/dataset
 
-import ./column { Column }
+import ./chance { Count }
+import ./groups
+import ./column { Column, suits, suits_table }
+import ./draw { DrawnList }
 import ./keys { Listed }
 import ./name { Name }
 import ./schema { BadSchema, Place, RowCount, Schema }
@@ -28,7 +31,7 @@ spec fn have_their_parents(tables: [Table]) -> Bool {
   }
 }
 
-type Table { name: Name, rows: RowCount, columns: List<Column> }
+type Table { name: Name, rows: RowCount, columns: List<Column>, drawn: ProofOnly<List<DrawnList>> }
   claim every column in @columns { column.pick.rows == @rows }
 
 pub fn Dataset.new(described: Schema) -> Dataset uses nothing {
@@ -51,32 +54,58 @@ pub spec fn Dataset.is_as_described(self, described: Schema) -> Bool {
 }
 
 fn Table.new(described: Schema, listed: [Listed], table: schema.Table) -> Table {
+  proved require keys.are_listed(listed, described)
+  proved require every other in described.tables {
+    if other.name == table.name { identical(other, table) }
+  }
+
   claim if succeeds { result.is_as_described(described, table) }
   claim succeeds
     == (table.columns.all_distinct(column => column.name)
-      and every column in table.columns { valid.is_valid_column(described, table, column) })
+      and valid.is_valid_table(described, table))
 
   refuse_repeats("columns of {table.name}", table.columns.map(column => column.name))
   drawn = keys.draw_lists(described, table)
-  own = Listed(table)
-  columns = table.columns.map(column => {
+  proof digits_suit_the_table(drawn, described, table)
+  columns = columns_of(described, listed, table, drawn)
+  Table { name: table.name, rows: table.rows, columns, drawn: proof_only(drawn) }
+}
+
+fn columns_of(
+  described: Schema,
+  listed: [Listed],
+  table: schema.Table,
+  drawn: [DrawnList],
+) -> List<Column> {
+  proved require keys.are_listed(listed, described) and suits_table(drawn, described, table)
+  claim never panics
+  claim succeeds == valid.has_valid_columns(described, table)
+  claim if succeeds {
+    result.size == table.columns.size and every c in 0..result.size {
+      result[c].pick.rows == table.rows
+        and result[c].is_as_described(described, table, drawn, table.columns[c])
+    }
+  }
+
+  in_lists = keys.names_in(table.unique_together)
+  table.columns.map(column => {
     {
-      keys.check_reference(described, listed, own, column)
+      keys.check_reference(described, listed, column, in_lists.has(column.name))
       Column(described, table, drawn, column)
     } catch e {
       fail BadSchema { message: "{table.name}.{column.name}: {e.message}" }
     }
   })
-
-  Table { name: table.name, rows: table.rows, columns }
 }
 
 spec fn Table.is_as_described(self, described: Schema, table: schema.Table) -> Bool {
   @name == table.name
     and @rows == table.rows
     and @columns.size == table.columns.size
+    and valid.is_valid_table(described, table)
+    and keys.are_as_described(@drawn, described, table)
     and every c in 0..@columns.size {
-      @columns[c].is_as_described(described, table, table.columns[c])
+      @columns[c].is_as_described(described, table, @drawn, table.columns[c])
     }
 }
 
@@ -242,6 +271,12 @@ spec fn Dataset.cell_within(self, place: Place, row: Int, steps: Int) -> [u8] {
   }
 }
 
+// The row that the reference at `place` points to, or none where `null_percent` has made it null.
+pub spec fn Dataset.parent_row(self, place: Place, row: Int) -> Count? {
+  if not has_column(@tables, place) or not (0 <= row < @tables[place.table].rows) { return none }
+  if @column(place).is_null(row) { none } else { @column(place).pick.at(row) }
+}
+
 // Two rows of a unique column are written differently, unless both are null.
 pub proof fn unique_cells_differ(
   dataset: Dataset,
@@ -259,6 +294,104 @@ pub proof fn unique_cells_differ(
 
   if not dataset.column(place).is_null(a) and not dataset.column(place).is_null(b) {
     chain_keeps_apart(dataset, described, place, a, b, max_chain)
+  }
+}
+
+// Two rows are written differently in some column of each list, unless they have a null there.
+pub proof fn combinations_differ(
+  dataset: Dataset,
+  described: Schema,
+  t: Size,
+  list: [Name],
+  a: RowCount,
+  b: RowCount,
+) {
+  require dataset.is_as_described(described), t < described.tables.size
+
+  spec table = described.tables[t]
+
+  require any listed in table.unique_together { listed == list }
+  require a < table.rows, b < table.rows, a != b
+
+  claim any name in list { dataset.tells_apart(described, t, name, a, b) }
+
+  table_is_valid(dataset, described, t)
+  prove valid.is_well_formed(table, list)
+  prove every name in list { valid.is_listed(table, name) }
+  if list.first_where(name => valid.named(table, name) is some(column) and column.is_unique())
+      is some(name) {
+    unique_tells_apart(dataset, described, t, name, a, b)
+  } else if valid.holds_already(table, list) {
+    prove every name in list {
+      if valid.named(table, name) is some(column) and column.kind.value is :ordinal(ordinal) {
+        dataset.tells_apart(described, t, name, a, b)
+          or dataset.tells_apart(described, t, ordinal.via, a, b)
+          or not list.has(ordinal.via)
+      }
+    } by {
+      ordinal_tells_apart(dataset, described, t, name, a, b)
+    }
+  } else {
+    prove any one in valid.drawn_lists(table) { one == list }
+    if valid.drawn_lists(table).find_where(one => one == list) is some(at) {
+      draw_tells_apart(dataset, described, t, at, a, b)
+    }
+  }
+}
+
+// The named column's cells in rows `a` and `b` differ, or are nulls that the schema asked for.
+pub spec fn Dataset.tells_apart(
+  self,
+  described: Schema,
+  t: Size,
+  name: Name,
+  a: Int,
+  b: Int,
+) -> Bool {
+  opaque
+
+  table = described.tables.get(t) else return false
+  column = table.locate(name) else return false
+  place = Place { table: t, column }
+  @cell(place, a) != @cell(place, b)
+    or (@cell(place, a) == "null" and valid.can_be_null(table, name))
+}
+
+// An ordinal is null where its reference is. Elsewhere it counts from the first row that's shared
+// out to the same parent, including any whose reference was then made null.
+pub proof fn ordinals_count_children(
+  dataset: Dataset,
+  described: Schema,
+  place: Place,
+  via: Place,
+  row: RowCount,
+) {
+  require dataset.is_as_described(described), described.has(place)
+  require described.column(place).kind.value is :ordinal(ordinal)
+    and described.is_at(via, described.tables[place.table].name, ordinal.via)
+  require row < described.tables[place.table].rows
+  claim if dataset.parent_row(via, row) is some(parent) {
+    any first in 0..=row {
+      dataset.cell(place, row) == signed_decimal(row - first + 1) and every earlier in 0..=row {
+        (dataset.column(via).pick.at(earlier) == parent) == (first <= earlier)
+      }
+    }
+  } else {
+    dataset.cell(place, row) == "null" and dataset.cell(via, row) == "null"
+  }
+
+  ordinal_has_via(dataset, described, place, via)
+  parents = dataset.column(via).pick
+  spec first = row - dataset.column(place).pick.at(row)
+  prove every earlier in 0..=row {
+    (parents.at(earlier) == parents.at(row)) == (first <= earlier)
+  } by {
+    groups.position_counts_rows(row, earlier, parents.rows, parents.size)
+  }
+
+  prove 0 <= first <= row
+  prove if not dataset.column(via).is_null(row) {
+    dataset.cell(place, row) == signed_decimal(row - first + 1)
   }
 }
 
@@ -326,7 +459,8 @@ pub proof fn every_parent_gets_a_row(
   }
 }
 
-// A lookup repeats `original` from the very row whose key its reference has, or both are null.
+// A lookup repeats `original` from the very row whose key its reference has, or both are null. That
+// row doesn't depend on the lookup, so all of a reference's lookups come from the same one.
 pub proof fn lookups_follow_their_reference(
   dataset: Dataset,
   described: Schema,
@@ -341,13 +475,15 @@ pub proof fn lookups_follow_their_reference(
     and described.is_at(via, described.tables[place.table].name, lookup.via)
     and described.is_at(original, described.tables[key.table].name, lookup.column)
   require row < described.tables[place.table].rows
-  claim (dataset.cell(via, row) == "null"
+  claim if dataset.parent_row(via, row) is some(parent) {
+    parent < described.tables[key.table].rows
+      and dataset.cell(via, row) == dataset.cell(key, parent)
+      and dataset.cell(place, row) == dataset.cell(original, parent)
+  } else {
+    dataset.cell(via, row) == "null"
       and dataset.cell(place, row) == "null"
-      and described.column(via).null_percent > 0)
-    or any parent in 0..described.tables[key.table].rows {
-      dataset.cell(via, row) == dataset.cell(key, parent)
-        and dataset.cell(place, row) == dataset.cell(original, parent)
-    }
+      and described.column(via).null_percent > 0
+  }
 
   reference_has_parent(dataset, described, via, key)
   column_is_as_described(dataset, described, place)

@@ -4,6 +4,8 @@
 // The combinations are numbered, and each group shuffles those numbers in its own way. A row takes
 // the number at its position in the group, and each column takes one digit of it, in the base of
 // its size. A column needs none of the others' values, so a long list costs no more for each cell.
+part proofs/draw
+
 import ./chance { Count }
 import ./groups { group_of, position_in_group }
 import ./name { Name }
@@ -41,7 +43,12 @@ pub fn count_combinations(sizes: [Count]) -> Count {
   claim result == min(product(sizes), chance.max_count)
 
   var count: Count = 1
-  for size in sizes { count = Int(min(i128(count) * i128(size), chance.max_count)) }
+  for at, size in sizes {
+    invariant count == min(product(sizes[..at]), chance.max_count)
+
+    count = Int(min(i128(count) * i128(size), chance.max_count))
+  }
+
   count
 }
 
@@ -62,6 +69,7 @@ pub fn Draw.digit(self, column: Size) -> Digit {
   require column < @sizes.size
   claim result.rows == @rows and result.size == @sizes[column]
 
+  proof products_join(@sizes[..column + 1], @sizes[column + 1..])
   Digit {
     rows: @rows,
     size: @sizes[column],
@@ -93,11 +101,33 @@ fn Digit.combination(self, row: RowCount) -> Count {
   shuffle.one_off(@combinations, key, position_in_group(row, @rows, @groups))
 }
 
+// Two rows of a group have different values in some column.
+pub proof fn never_repeats(draw: Draw, a: RowCount, b: RowCount) {
+  require a < draw.rows, b < draw.rows, a != b
+  require group_of(a, draw.rows, draw.groups) == group_of(b, draw.rows, draw.groups)
+  claim any column in 0..draw.sizes.size { draw.digit(column).at(a) != draw.digit(column).at(b) }
+
+  groups.positions_differ(a, b, draw.rows, draw.groups)
+  prove draw.sizes.size > 0
+  digit = draw.digit(0)
+  shuffle.one_off_never_repeats(
+    digit.combinations,
+    chance.bits(digit.order_key, group_of(a, draw.rows, draw.groups)),
+    position_in_group(a, draw.rows, draw.groups),
+    position_in_group(b, draw.rows, draw.groups),
+  )
+  prove digit.combination(a) != digit.combination(b)
+  prove digit.combination(a) < product(draw.sizes) and digit.combination(b) < product(draw.sizes)
+  digits_differ(draw, a, b, draw.sizes.size)
+}
+
 // A Draw, and the names of its columns.
 pub data DrawnList { names: List<Name>, draw: Draw } where names.size == draw.sizes.size
 
 // Returns none if no list draws the column.
 pub fn find_digit(lists: [DrawnList], column: Name) -> Digit? {
+  claim never panics
+
   list = try lists.first_where(list => list.names.has(column))
   list.draw.digit(try list.names.find(column))
 }

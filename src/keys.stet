@@ -1,38 +1,106 @@
 // Checks a table's lists of columns that are unique together, draws those that need it, and checks
 // that each reference names a key.
+part proofs/keys
+
 import ./chance { Count }
-import ./column { count_distinct }
+import ./column { count_distinct, suits }
 import ./draw { Draw, DrawnList }
 import ./name { Name }
 import ./schema { BadSchema, Column, Schema, Table }
+import ./valid
 
 // A schema's lists can have tens of thousands of names, which is too many to search for.
 type ByName { table: read Table, positions: Map<Name, Size> }
+  claim every name: Name { @positions.get(name) == @table.locate(name) }
 
 fn ByName.new(table: Table) -> ByName {
+  claim identical(result.table, table)
+
   var positions = Map<Name, Size>()
-  for at, each in reverse table.columns { positions[each.name] = at }
+  for at, each in reverse table.columns {
+    invariant every name: Name {
+      if positions.get(name) is some(found) {
+        at <= found < table.columns.size
+          and table.columns[found].name == name
+          and every i in at..found { table.columns[i].name != name }
+      } else {
+        every i in at..table.columns.size { table.columns[i].name != name }
+      }
+    }
+
+    positions[each.name] = at
+  }
+
   ByName { table, positions }
 }
 
-fn ByName.get(self, name: Name) -> read Column? { @table.columns[try @positions.get(name)] }
+fn ByName.get(self, name: Name) -> read Column? {
+  claim identical(result, valid.named(@table, name))
 
-fn ByName.is_grouped(self, name: Name) -> Bool { @get(name) is some(found) and found.is_grouped() }
+  @table.columns[try @positions.get(name)]
+}
+
+fn ByName.is_grouped(self, name: Name) -> Bool {
+  claim result == valid.is_grouped(@table, name)
+
+  @get(name) is some(found) and found.is_grouped()
+}
 
 fn ByName.can_be_null(self, name: Name) -> Bool {
+  claim result == valid.can_be_null(@table, name)
+
   found = @get(name) else return false
-  :ordinal(ordinal) = found.kind.value else return found.null_percent > 0
+  if found.null_percent > 0 { return true }
+  :ordinal(ordinal) = found.kind.value else return false
   @get(ordinal.via) is some(via) and via.null_percent > 0
 }
 
 // Returns the lists that don't hold already, each with the means of drawing its columns.
 pub fn draw_lists(described: Schema, table: Table) -> List<DrawnList> {
+  claim never panics
+  claim succeeds == valid.has_valid_lists(described, table)
+  claim if succeeds { are_as_described(result, described, table) }
+
   columns = ByName(table)
   for list in table.unique_together { check_names(columns, list) }
 
   drawn = table.unique_together.filter(list => not holds_already(columns, list))
+  prove drawn == valid.drawn_lists(table)
+  prove every list in drawn { valid.is_well_formed(table, list) }
   refuse_sharing(columns, drawn)
   drawn.map(list => draw_list(described, columns, list))
+}
+
+pub spec fn are_as_described(drawn: [DrawnList], described: Schema, table: Table) -> Bool {
+  opaque
+
+  lists = valid.drawn_lists(table)
+  drawn.size == lists.size
+    and every i in 0..lists.size { is_as_described(drawn[i], described, table, lists[i]) }
+}
+
+// It draws the list's columns, apart from a grouped reference, whose parents are its groups.
+pub spec fn is_as_described(
+  drawn: DrawnList,
+  described: Schema,
+  table: Table,
+  list: [Name],
+) -> Bool {
+  drawn.draw.rows == table.rows
+    and drawn.names.all_distinct(name => name)
+    and (every name in drawn.names { list.has(name) and not valid.is_grouped(table, name) })
+    and (every name in list { drawn.names.has(name) or valid.is_grouped(table, name) })
+    and are_sizes_of(drawn.draw.sizes, described, table, drawn.names)
+    and (drawn.draw.groups == 1 or any name in list {
+      valid.is_grouped(table, name)
+        and valid.distinct_values(described, table, name) == some(drawn.draw.groups)
+    })
+}
+
+spec fn are_sizes_of(sizes: [Count], described: Schema, table: Table, names: [Name]) -> Bool {
+  sizes.size == names.size and every i in 0..names.size {
+    valid.distinct_values(described, table, names[i]) == some(sizes[i])
+  }
 }
 
 fn refusal(table: Table, list: [Name], reason: Str) -> BadSchema {
@@ -40,13 +108,18 @@ fn refusal(table: Table, list: [Name], reason: Str) -> BadSchema {
 }
 
 fn check_names(columns: ByName, list: [Name]) {
+  claim succeeds == valid.is_well_formed(columns.table, list)
+
   table = columns.table
   if list.size < 2 {
     fail refusal(table, list, "a list needs two or more columns")
   }
 
   var seen = Set<Name>()
-  for name in list {
+  for at, name in list {
+    invariant every one: Name { seen.has(one) == list[..at].has(one) }
+    invariant list[..at].all_distinct(one => one)
+
     found = columns.get(name) else fail refusal(table, list, "there's no column named {name}")
     if found.kind.value is :lookup(_) { fail refusal(table, list, "{name} is a lookup") }
     if not seen.add(name) { fail refusal(table, list, "{name} is listed twice") }
@@ -54,6 +127,8 @@ fn check_names(columns: ByName, list: [Name]) {
 }
 
 fn holds_already(columns: ByName, list: [Name]) -> Bool {
+  claim result == valid.holds_already(columns.table, list)
+
   names = Set.of(list)
   list.any(name => {
     found = columns.get(name) else return false
@@ -63,9 +138,29 @@ fn holds_already(columns: ByName, list: [Name]) -> Bool {
 
 // Only one list can choose a column's values. A grouped reference keeps its own.
 fn refuse_sharing(columns: ByName, drawn: [List<Name>]) {
+  proved require every list in drawn { list.all_distinct(name => name) }
+  claim succeeds == valid.share_only_grouped(columns.table, drawn)
+
   var seen = Set<Name>()
-  for list in drawn {
-    for name in list {
+  for at, list in drawn {
+    invariant valid.share_only_grouped(columns.table, drawn[..at])
+    invariant every name: Name {
+      seen.has(name)
+        == (not valid.is_grouped(columns.table, name) and any j in 0..at { drawn[j].has(name) })
+    }
+
+    spec earlier = seen
+    for done, name in list {
+      invariant every one in list[..done] {
+        valid.is_grouped(columns.table, one) or not earlier.has(one)
+      }
+
+      invariant every one: Name {
+        seen.has(one)
+          == (earlier.has(one)
+            or (not valid.is_grouped(columns.table, one) and list[..done].has(one)))
+      }
+
       if not columns.is_grouped(name) and not seen.add(name) {
         fail refusal(columns.table, list, "{name} is in another drawn list")
       }
@@ -74,22 +169,27 @@ fn refuse_sharing(columns: ByName, drawn: [List<Name>]) {
 }
 
 fn draw_list(described: Schema, columns: ByName, list: [Name]) -> DrawnList {
-  table = columns.table
-  for name in list {
-    if columns.get(name) is some(found) and found.kind.value is :ordinal(ordinal) {
-      fail refusal(table, list, "the ordinal {name} needs {ordinal.via} in its list")
-    }
-  }
+  proved require valid.is_well_formed(columns.table, list)
+  claim never panics
+  claim succeeds == valid.can_be_drawn(described, columns.table, list)
+  claim if succeeds { is_as_described(result, described, columns.table, list) }
 
-  grouped = list.filter(name => columns.is_grouped(name))
+  table = columns.table
+  refuse_ordinals(columns, list)
+  (grouped, names) = split_grouped(columns, list)
   if grouped.size > 1 {
     fail refusal(table, list, "a drawn list can't have two grouped references")
   }
 
-  // They're sorted so that the order of neither the list nor the table's columns changes a value.
-  names = list.filter(name => not columns.is_grouped(name)).sorted()
   sizes = sizes_of(described, columns, names)
-  groups = draw.count_combinations(sizes_of(described, columns, grouped))
+  parents = sizes_of(described, columns, grouped)
+  groups = parents.first() else 1
+  proof sizes_multiply(sizes, described, table, names)
+  proof sizes_multiply(parents, described, table, grouped)
+  proof parts_multiply(described, table, list, grouped, names)
+  prove groups == draw.product(parents)
+  prove groups * draw.product(sizes) == valid.combinations(described, table, list)
+
   key = chance.column_key(described.seed, table.name, "{names.join(" ")} together")
   combinations = Draw.of(table.rows, groups, sizes, key) else {
     count = groups * draw.count_combinations(sizes)
@@ -99,7 +199,42 @@ fn draw_list(described: Schema, columns: ByName, list: [Name]) -> DrawnList {
   DrawnList { names, draw: combinations }
 }
 
+fn refuse_ordinals(columns: ByName, list: [Name]) {
+  claim succeeds == every name in list { not valid.is_ordinal(columns.table, name) }
+
+  for name in list {
+    if columns.get(name) is some(found) and found.kind.value is :ordinal(ordinal) {
+      fail refusal(columns.table, list, "the ordinal {name} needs {ordinal.via} in its list")
+    }
+  }
+}
+
+// Returns the grouped references, and then the other names. Those are sorted, so that the order of
+// neither the list nor the table's columns changes a value.
+fn split_grouped(columns: ByName, list: [Name]) -> (List<Name>, List<Name>) {
+  spec table = columns.table
+  claim result.0 == list.filter(name => valid.is_grouped(table, name))
+  claim result.0.size == list.count(name => valid.is_grouped(table, name))
+  claim every name in result.0 { list.has(name) and valid.is_grouped(table, name) }
+  claim every name in result.1 { list.has(name) and not valid.is_grouped(table, name) }
+  claim every name in list { result.0.has(name) or result.1.has(name) }
+  claim is_permutation(result.1, list.filter(name => not valid.is_grouped(table, name)))
+  claim if list.all_distinct(name => name) { result.1.all_distinct(name => name) }
+
+  others = list.filter(name => not columns.is_grouped(name))
+  prove if list.all_distinct(name => name) { others.all_distinct(name => name) }
+  (list.filter(name => columns.is_grouped(name)), others.sorted())
+}
+
 fn sizes_of(described: Schema, columns: ByName, names: [Name]) -> List<Count> {
+  proved require every name in names { valid.named(columns.table, name) is not none }
+  claim never panics
+  claim succeeds == every name in names {
+    valid.distinct_values(described, columns.table, name) is not none
+  }
+
+  claim if succeeds { are_sizes_of(result, described, columns.table, names) }
+
   names.map(name => {
     found = columns.get(name) else panic("check_names has found every column")
     count_distinct(described, columns.table, found) catch e {
@@ -115,20 +250,41 @@ pub type Listed {
 }
 
 pub fn Listed.new(table: Table) -> Listed {
+  claim result.is_of(table)
+
   columns = ByName(table)
   keys = table.unique_together.filter(list => not list.any(name => columns.can_be_null(name)))
   Listed { in_any_list: names_in(table.unique_together), in_a_key: names_in(keys) }
 }
 
-fn names_in(lists: [List<Name>]) -> Set<Name> {
+pub spec fn Listed.is_of(self, table: Table) -> Bool {
+  every name: Name {
+    @in_any_list.has(name) == valid.is_listed(table, name)
+      and @in_a_key.has(name) == valid.is_in_a_key(table, name)
+  }
+}
+
+pub spec fn are_listed(listed: [Listed], described: Schema) -> Bool {
+  listed.size == described.tables.size
+    and every t in 0..listed.size { listed[t].is_of(described.tables[t]) }
+}
+
+pub fn names_in(lists: [List<Name>]) -> Set<Name> {
+  claim every name: Name {
+    result.has(name) == any list in lists { list.has(name) }
+  }
+
   var names = Set<Name>()
   for list in lists { names.extend(list) }
   names
 }
 
-// A reference has to name a key, or a part of one. `listed` is for each of the schema's tables, and
-// `own` is for the table that `column` is in.
-pub fn check_reference(described: Schema, listed: [Listed], own: Listed, column: Column) {
+// A reference has to name a key, or a part of one. `listed` is for each of the schema's tables.
+pub fn check_reference(described: Schema, listed: [Listed], column: Column, is_in_a_list: Bool) {
+  proved require are_listed(listed, described)
+  claim never panics
+  claim succeeds == valid.names_a_key(described, column, is_in_a_list)
+
   :reference(to) = column.kind.value else return
   place = described.find(to.table, to.column)
   named = described.column(place)
@@ -143,7 +299,7 @@ pub fn check_reference(described: Schema, listed: [Listed], own: Listed, column:
   }
 
   // Two rows can have the same part of a key, so pointing to different rows isn't enough.
-  if column.unique or own.in_any_list.has(column.name) {
+  if column.unique or is_in_a_list {
     fail bad_reference(to, "isn't unique by itself, so it can't be unique or in a list")
   }
 }

@@ -63,6 +63,10 @@ pub spec fn Pick.is_grouped(self) -> Bool { @method is :grouped }
 
 pub spec fn Pick.is_in_order(self) -> Bool { @method is :in_order }
 
+pub spec fn Pick.is_numbering(self, groups: Int) -> Bool {
+  @method is :numbered(own) and own == groups
+}
+
 pub fn Pick.at(self, row: RowCount) -> Count {
   require row < @rows
   claim result < @size

@@ -96,6 +96,10 @@ pub spec fn Schema.locate(self, table_name: Name, column_name: Name) -> Place? {
   Place { table, column: try @tables[table].columns.find_where(each => each.name == column_name) }
 }
 
+pub spec fn Table.locate(self, column_name: Name) -> Size? {
+  @columns.find_where(each => each.name == column_name)
+}
+
 pub spec fn Schema.has(self, place: Place) -> Bool {
   place.table < @tables.size and place.column < @tables[place.table].columns.size
 }

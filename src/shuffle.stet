@@ -45,10 +45,20 @@ pub fn Shuffle.at(self, position: Count) -> Count {
 pub fn one_off(size: Count, key: u64, position: Count) -> Count {
   require position < size
   claim result < size
+  claim result == after_new_rounds(size, key, round_count, position)
 
-  var number: Count = (position + chance.below(key, 2 * round_count, size)) % size
-  for index in 0..round_count { number = Round(size, key, index).apply(size, number) }
+  var number = offset(size, key, position)
+  for done in 0..round_count {
+    invariant number < size and number == after_new_rounds(size, key, done, position)
+
+    number = Round(size, key, done).apply(size, number)
+  }
+
   number
+}
+
+inline fn offset(size: Count, key: u64, position: Count) -> Count {
+  (position + chance.below(key, 2 * round_count, size)) % size
 }
 
 inline fn Round.apply(self, size: Count, number: Count) -> Count {
@@ -64,12 +74,34 @@ spec fn after_rounds(rounds: [Round], size: Count, position: Count) -> Count {
   last.apply(size, after_rounds(rounds[..rounds.size - 1], size, position))
 }
 
+spec fn after_new_rounds(size: Count, key: u64, count: Size, position: Count) -> Count {
+  if size == 0 { return 0 }
+  if count == 0 { return offset(size, key, position) }
+  Round(size, key, count - 1).apply(size, after_new_rounds(size, key, count - 1, position))
+}
+
 // No two positions have the same number.
 pub proof fn never_repeats(shuffle: Shuffle, a: Count, b: Count) {
   require a < shuffle.size, b < shuffle.size, a != b
   claim shuffle.at(a) != shuffle.at(b)
 
   rounds_keep_apart(shuffle.rounds, shuffle.size, a, b)
+}
+
+pub proof fn one_off_never_repeats(size: Count, key: u64, a: Count, b: Count) {
+  require a < size, b < size, a != b
+  claim one_off(size, key, a) != one_off(size, key, b)
+
+  new_rounds_keep_apart(size, key, round_count, a, b)
+}
+
+proof fn new_rounds_keep_apart(size: Count, key: u64, count: Size, a: Count, b: Count) {
+  require a < size, b < size, a != b
+  claim after_new_rounds(size, key, count, a) < size
+    and after_new_rounds(size, key, count, b) < size
+  claim after_new_rounds(size, key, count, a) != after_new_rounds(size, key, count, b)
+
+  if count > 0 { new_rounds_keep_apart(size, key, count - 1, a, b) }
 }
 
 proof fn rounds_keep_apart(rounds: [Round], size: Count, a: Count, b: Count) {

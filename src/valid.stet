@@ -2,20 +2,34 @@
 // these. The limits are written out again here, so that a slip in the code can't move them too.
 import time
 import ./chance
+import ./name { Name }
 import ./schema { Column, Place, Schema, Table }
 import ./template
 import ./values
 
 pub spec fn is_valid(described: Schema) -> Bool {
   described.has_distinct_names()
-    and (every table in described.tables {
-      every column in table.columns { is_valid_column(described, table, column) }
-    })
+    and (every table in described.tables { is_valid_table(described, table) })
     and chains_end(described)
 }
 
+pub spec fn is_valid_table(described: Schema, table: Table) -> Bool {
+  has_valid_lists(described, table) and has_valid_columns(described, table)
+}
+
+pub spec fn has_valid_columns(described: Schema, table: Table) -> Bool {
+  opaque
+
+  every column in table.columns {
+    names_a_key(described, column, is_listed(table, column.name))
+      and is_valid_column(described, table, column)
+  }
+}
+
 pub spec fn is_valid_column(described: Schema, table: Table, column: Column) -> Bool {
-  size = possible_values(described, table, column) else return false
+  opaque
+
+  size = possible_values(described, table, column, column.unique) else return false
   if column.kind.value is :lookup(lookup) {
     not column.unique
       and column.null_percent == 0
@@ -27,7 +41,7 @@ pub spec fn is_valid_column(described: Schema, table: Table, column: Column) -> 
       and described.locate(table.name, ordinal.via) is some(via)
       and described.column(via).kind.value is :reference(to)
       and to.grouped
-      and possible_values(described, table, described.column(via)) is some(parents)
+      and possible_values(described, table, described.column(via), true) is some(parents)
       and can_fill(described.column(via), table.rows, parents)
   } else {
     can_fill(column, table.rows, size)
@@ -45,8 +59,13 @@ pub spec fn can_fill(column: Column, rows: Int, size: Int) -> Bool {
 }
 
 // This is none if the column's options make no sense. A reference or a lookup has a value for each
-// row of its parent's table.
-pub spec fn possible_values(described: Schema, table: Table, column: Column) -> Int? {
+// row of its parent's table. With `is_distinct`, they're counted as for a unique column.
+pub spec fn possible_values(
+  described: Schema,
+  table: Table,
+  column: Column,
+  is_distinct: Bool,
+) -> Int? {
   match column.kind.value {
     :serial(serial) => count_between(serial.start, 999_999_999_999_999_999)
     :integer(range) => count_between(range.min, range.max)
@@ -65,7 +84,7 @@ pub spec fn possible_values(described: Schema, table: Table, column: Column) -> 
       (low, high) = (range.min.to_parts(), range.max.to_parts())
       if low.1 == 0 and high.1 == 0 { count_between(low.0, high.0) } else { none }
     }
-    :choice(choice) => if column.unique { Set.of(choice.values).size } else { choice.values.size }
+    :choice(choice) => if is_distinct { Set.of(choice.values).size } else { choice.values.size }
     :pattern(text) => {
       texts = template.pattern_texts(text.pattern.chars.remaining(), false)
       if texts > 0 { min(texts, chance.max_count) } else { none }
@@ -75,13 +94,8 @@ pub spec fn possible_values(described: Schema, table: Table, column: Column) -> 
     :full_name => 4096
     :email => 1_228_800_000
     :ordinal(_) => 999_999_999_999_999_999
-    :reference(_) => {
-      key = try parent_of(described, table, column)
-      is_key = (described.column(key).unique or described.column(key).kind.value is :serial(_))
-        and described.column(key).null_percent == 0
-      if is_key { described.tables[key.table].rows } else { none }
-    }
-    :lookup(_) => described.tables[(try parent_of(described, table, column)).table].rows
+    :reference(_) | :lookup(_) =>
+      described.tables[(try parent_of(described, table, column)).table].rows
   }
 }
 
@@ -118,4 +132,104 @@ pub spec fn chain_ends(described: Schema, place: Place, steps: Int) -> Bool {
   parent =
     parent_of(described, described.tables[place.table], described.column(place)) else return true
   chain_ends(described, parent, steps - 1)
+}
+
+// A reference names a column that's unique and never null, or else a part of a key.
+pub spec fn names_a_key(described: Schema, column: Column, is_in_a_list: Bool) -> Bool {
+  opaque
+
+  :reference(to) = column.kind.value else return true
+  key = described.locate(to.table, to.column) else return false
+  if described.column(key).unique or described.column(key).kind.value is :serial(_) {
+    described.column(key).null_percent == 0
+  } else {
+    is_in_a_key(described.tables[key.table], to.column) and not column.unique and not is_in_a_list
+  }
+}
+
+pub spec fn is_listed(table: Table, name: Name) -> Bool {
+  any list in table.unique_together { list.has(name) }
+}
+
+pub spec fn is_in_a_key(table: Table, name: Name) -> Bool {
+  any list in table.unique_together { list.has(name) and is_never_null(table, list) }
+}
+
+pub spec fn is_never_null(table: Table, list: [Name]) -> Bool {
+  every name in list { not can_be_null(table, name) }
+}
+
+pub spec fn can_be_null(table: Table, name: Name) -> Bool {
+  column = named(table, name) else return false
+  column.null_percent > 0
+    or (column.kind.value is :ordinal(ordinal)
+      and named(table, ordinal.via) is some(via)
+      and via.null_percent > 0)
+}
+
+pub spec fn named(table: Table, name: Name) -> read Column? {
+  table.columns[try table.locate(name)]
+}
+
+pub spec fn has_valid_lists(described: Schema, table: Table) -> Bool {
+  opaque
+
+  (every list in table.unique_together { is_well_formed(table, list) })
+    and share_only_grouped(table, drawn_lists(table))
+    and every list in drawn_lists(table) { can_be_drawn(described, table, list) }
+}
+
+pub spec fn is_well_formed(table: Table, list: [Name]) -> Bool {
+  list.size >= 2 and list.all_distinct(name => name) and every name in list {
+    named(table, name) is some(column) and column.kind.value is not :lookup(_)
+  }
+}
+
+pub spec fn drawn_lists(table: Table) -> [List<Name>] {
+  table.unique_together.filter(list => not holds_already(table, list))
+}
+
+pub spec fn holds_already(table: Table, list: [Name]) -> Bool {
+  any name in list {
+    named(table, name) is some(column)
+      and (column.unique
+        or column.kind.value is :serial(_)
+        or (column.kind.value is :ordinal(ordinal) and list.has(ordinal.via)))
+  }
+}
+
+pub spec fn share_only_grouped(table: Table, lists: [List<Name>]) -> Bool {
+  every i in 0..lists.size {
+    every j in 0..i {
+      every name in lists[i] { is_grouped(table, name) or not lists[j].has(name) }
+    }
+  }
+}
+
+pub spec fn is_grouped(table: Table, name: Name) -> Bool {
+  named(table, name) is some(column) and column.kind.value is :reference(to) and to.grouped
+}
+
+pub spec fn can_be_drawn(described: Schema, table: Table, list: [Name]) -> Bool {
+  (every name in list { not is_ordinal(table, name) })
+    and list.count(name => is_grouped(table, name)) < 2
+    and (every name in list { distinct_values(described, table, name) is not none })
+    and table.rows <= combinations(described, table, list)
+}
+
+pub spec fn is_ordinal(table: Table, name: Name) -> Bool {
+  named(table, name) is some(column) and column.kind.value is :ordinal(_)
+}
+
+pub spec fn distinct_values(described: Schema, table: Table, name: Name) -> Int? {
+  opaque
+
+  possible_values(described, table, try named(table, name), true)
+}
+
+// The exact product of the columns' possible values.
+pub spec fn combinations(described: Schema, table: Table, list: [Name]) -> Int {
+  last = list.last() else return 1
+  combinations(described, table, list[..list.size - 1])
+    * (distinct_values(described, table, last) else 0)
 }

@@ -85,6 +85,7 @@ pub spec fn is_in_range(kind: schema.Kind, text: [u8]) -> Bool {
 pub spec fn Values.start_as(self, kind: schema.Kind) -> Bool {
   match kind {
     :serial(serial) => self is :integers(span) and span.min == serial.start
+    :ordinal(_) => self is :integers(span) and span.min == 1
     :integer(range) => self is :integers(span) and span.min == range.min
     :decimal(range) => self is :decimals(units, places)
       and parse_decimal(range.min) returns low
