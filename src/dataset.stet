@@ -43,6 +43,7 @@ pub fn Dataset.new(described: Schema) -> Dataset uses nothing {
   listed = described.tables.map(table => Listed(table))
   tables = described.tables.map(table => Table(described, listed, table))
   proof circles_are_the_schemas(tables, described)
+  prove valid.is_valid(described) == has_no_circles(tables)
   refuse_circles(tables)
   Dataset { tables }
 }
@@ -315,9 +316,6 @@ pub proof fn combinations_differ(
 
   claim any name in list { dataset.tells_apart(described, t, name, a, b) }
 
-  table_is_valid(dataset, described, t)
-  prove valid.is_well_formed(table, list)
-  prove every name in list { valid.is_listed(table, name) }
   if list.first_where(name => valid.named(table, name) is some(column) and column.is_unique())
       is some(name) {
     unique_tells_apart(dataset, described, t, name, a, b)
@@ -332,7 +330,6 @@ pub proof fn combinations_differ(
       ordinal_tells_apart(dataset, described, t, name, a, b)
     }
   } else {
-    prove any one in valid.drawn_lists(table) { one == list }
     if valid.drawn_lists(table).find_where(one => one == list) is some(at) {
       draw_tells_apart(dataset, described, t, at, a, b)
     }
@@ -387,11 +384,6 @@ pub proof fn ordinals_count_children(
     (parents.at(earlier) == parents.at(row)) == (first <= earlier)
   } by {
     groups.position_counts_rows(row, earlier, parents.rows, parents.size)
-  }
-
-  prove 0 <= first <= row
-  prove if not dataset.column(via).is_null(row) {
-    dataset.cell(place, row) == signed_decimal(row - first + 1)
   }
 }
 

@@ -43,11 +43,7 @@ pub fn count_combinations(sizes: [Count]) -> Count {
   claim result == min(product(sizes), chance.max_count)
 
   var count: Count = 1
-  for at, size in sizes {
-    invariant count == min(product(sizes[..at]), chance.max_count)
-
-    count = Int(min(i128(count) * i128(size), chance.max_count))
-  }
+  for size in sizes { count = Int(min(i128(count) * i128(size), chance.max_count)) }
 
   count
 }
@@ -107,8 +103,8 @@ pub proof fn never_repeats(draw: Draw, a: RowCount, b: RowCount) {
   require group_of(a, draw.rows, draw.groups) == group_of(b, draw.rows, draw.groups)
   claim any column in 0..draw.sizes.size { draw.digit(column).at(a) != draw.digit(column).at(b) }
 
+  // They have different positions, so they get different numbers, which differ in some digit.
   groups.positions_differ(a, b, draw.rows, draw.groups)
-  prove draw.sizes.size > 0
   digit = draw.digit(0)
   shuffle.one_off_never_repeats(
     digit.combinations,

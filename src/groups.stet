@@ -25,8 +25,6 @@ pub proof fn positions_differ(a: RowCount, b: RowCount, rows: RowCount, count: C
   require a < rows, b < rows, a != b, count > 0
   require group_of(a, rows, count) == group_of(b, rows, count)
   claim position_in_group(a, rows, count) != position_in_group(b, rows, count)
-
-  positions_keep_step(a, b, rows, count)
 }
 
 // A row's group has just `position_in_group` rows before it, and they're the ones next to it.
@@ -34,16 +32,4 @@ pub proof fn position_counts_rows(row: RowCount, earlier: RowCount, rows: RowCou
   require earlier <= row < rows, count > 0
   claim (group_of(earlier, rows, count) == group_of(row, rows, count))
     == (row - earlier <= position_in_group(row, rows, count))
-
-  spec remainder = row * count % rows
-  prove earlier * count == group_of(row, rows, count) * rows + remainder - (row - earlier) * count
-  prove (row - earlier <= remainder / count) == ((row - earlier) * count <= remainder)
-}
-
-proof fn positions_keep_step(a: RowCount, b: RowCount, rows: RowCount, count: Count) {
-  require a < rows, b < rows, count > 0
-  require group_of(a, rows, count) == group_of(b, rows, count)
-  claim position_in_group(a, rows, count) - position_in_group(b, rows, count) == a - b
-
-  prove a * count % rows == b * count % rows + (a - b) * count
 }

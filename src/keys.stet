@@ -143,7 +143,6 @@ fn refuse_sharing(columns: ByName, drawn: [List<Name>]) {
 
   var seen = Set<Name>()
   for at, list in drawn {
-    invariant valid.share_only_grouped(columns.table, drawn[..at])
     invariant every name: Name {
       seen.has(name)
         == (not valid.is_grouped(columns.table, name) and any j in 0..at { drawn[j].has(name) })
@@ -184,6 +183,8 @@ fn draw_list(described: Schema, columns: ByName, list: [Name]) -> DrawnList {
   sizes = sizes_of(described, columns, names)
   parents = sizes_of(described, columns, grouped)
   groups = parents.first() else 1
+
+  // The product of the list is that of its groups and its other columns, in any order.
   proof sizes_multiply(sizes, described, table, names)
   proof sizes_multiply(parents, described, table, grouped)
   proof parts_multiply(described, table, list, grouped, names)

@@ -14,6 +14,8 @@ pub spec fn is_valid(described: Schema) -> Bool {
 }
 
 pub spec fn is_valid_table(described: Schema, table: Table) -> Bool {
+  opaque
+
   has_valid_lists(described, table) and has_valid_columns(described, table)
 }
 

@@ -45,7 +45,6 @@ proof fn chain_keeps_apart(
   claim dataset.cell_within(place, a, steps) != dataset.cell_within(place, b, steps)
 
   column = dataset.column(place)
-  column_is_as_described(dataset, described, place)
   pick.unique_never_repeats(column.pick, a, b)
   if column.source is :parent(_) { parent_is_unique(dataset, described, place) }
   match column.source {
@@ -120,12 +119,6 @@ proof fn digits_suit_the_table(drawn: [DrawnList], described: Schema, table: sch
   }
 }
 
-proof fn table_is_valid(dataset: Dataset, described: Schema, t: Size) {
-  require dataset.is_as_described(described), t < described.tables.size
-  claim t < dataset.tables.size and valid.has_valid_lists(described, described.tables[t])
-  claim keys.are_as_described(dataset.tables[t].drawn, described, described.tables[t])
-}
-
 // A reference that's unique or in a list names a column that's unique and never null.
 proof fn parent_is_unique(dataset: Dataset, described: Schema, place: Place) {
   require dataset.is_as_described(described),
@@ -149,10 +142,6 @@ proof fn parent_is_unique(dataset: Dataset, described: Schema, place: Place) {
     column,
     valid.is_listed(described.tables[place.table], column.name),
   )
-  if dataset.column(place).source is :parent(key) {
-    prove described.column(key).is_unique() and described.column(key).null_percent == 0
-    column_is_as_described(dataset, described, key)
-  }
 }
 
 proof fn place_is_named(dataset: Dataset, described: Schema, place: Place) {
@@ -186,7 +175,6 @@ proof fn ordinal_has_via(dataset: Dataset, described: Schema, place: Place, via:
     if dataset.column(via).is_null(row) { described.column(via).null_percent > 0 }
   }
 
-  place_is_named(dataset, described, place)
   place_is_named(dataset, described, via)
   column_is_as_described(dataset, described, place)
   column_is_as_described(dataset, described, via)
@@ -215,7 +203,6 @@ proof fn picks_tell_apart(
 
   claim dataset.tells_apart(described, place.table, name, a, b)
 
-  place_is_named(dataset, described, place)
   if not column.is_null(a) and not column.is_null(b) {
     match column.source {
       :values(own) => values.never_repeats(own, column.pick.at(a), column.pick.at(b))
@@ -227,10 +214,6 @@ proof fn picks_tell_apart(
         chain_keeps_apart(dataset, described, key, column.pick.at(a), column.pick.at(b), max_chain)
       }
     }
-
-    prove dataset.cell(place, a) != dataset.cell(place, b)
-  } else {
-    prove dataset.cell(place, a) == "null" or dataset.cell(place, b) == "null"
   }
 }
 
@@ -282,12 +265,9 @@ proof fn ordinal_tells_apart(
       and table.columns[column].kind.value is :ordinal(ordinal)
       and valid.is_listed(table, ordinal.via) {
     place = Place { table: t, column }
-    place_is_named(dataset, described, place)
     column_is_as_described(dataset, described, place)
-    prove described.locate(table.name, ordinal.via) is not none
     if described.locate(table.name, ordinal.via) is some(via) {
       ordinal_has_via(dataset, described, place, via)
-      place_is_named(dataset, described, via)
       parents = dataset.column(via).pick
       if parents.at(a) != parents.at(b) {
         grouped_tells_apart(dataset, described, via, a, b)
@@ -348,8 +328,6 @@ proof fn draw_tells_apart(
   spec list = valid.drawn_lists(table)[at]
   claim any name in list { dataset.tells_apart(described, t, name, a, b) }
 
-  table_is_valid(dataset, described, t)
-  prove at < dataset.tables[t].drawn.size
   spec drawn = dataset.tables[t].drawn[at]
   prove keys.is_as_described(drawn, described, table, list)
   prove every name in list { valid.is_listed(table, name) }
@@ -394,7 +372,6 @@ proof fn digit_tells_apart(
 
   if table.locate(name) is some(column) {
     place = Place { table: t, column }
-    table_is_valid(dataset, described, t)
     place_is_named(dataset, described, place)
     keys.digits_suit_their_columns(dataset.tables[t].drawn, described, table, table.columns[column])
     column_is_as_described(dataset, described, place)

@@ -21,8 +21,6 @@ proof fn digits_differ(draw: Draw, a: RowCount, b: RowCount, count: Size) {
     spec y = draw.digit(0).combination(b)
     spec lower = product(draw.sizes[..count - 1])
     spec size = draw.sizes[count - 1]
-    prove unit == lower * size
-    prove lower > 0 and size > 0
     if x % lower != y % lower {
       digits_differ(draw, a, b, count - 1)
     } else {
@@ -31,8 +29,6 @@ proof fn digits_differ(draw: Draw, a: RowCount, b: RowCount, count: Size) {
       next_digit(y, lower, size)
       prove x / lower % size != y / lower % size
       prove lower <= chance.max_count
-      prove digit.unit == lower
-      prove digit.combination(a) == x and digit.combination(b) == y
       shuffle.one_off_never_repeats(
         size,
         chance.bits(digit.value_key, x % digit.unit),

@@ -23,7 +23,6 @@ proof fn order_is_ignored(described: Schema, table: Table, a: [Name], b: [Name])
   decreases a.size
 
   if a.last() is some(last) {
-    prove b.has(last)
     if b.find(last) is some(at) {
       factor_comes_out(described, table, b, at)
       order_is_ignored(described, table, a[..a.size - 1], b.without(at))
@@ -39,7 +38,6 @@ proof fn factor_comes_out(described: Schema, table: Table, list: [Name], at: Siz
 
   if at < list.size - 1 {
     factor_comes_out(described, table, list[..list.size - 1], at)
-    prove list.without(at)[..list.size - 2] == list[..list.size - 1].without(at)
   }
 }
 
@@ -73,7 +71,6 @@ pub proof fn digit_is_its_lists(
 
   spec name = drawn[list].names[at]
   prove valid.drawn_lists(table)[list].has(name) and not valid.is_grouped(table, name)
-  prove every j in 0..list { not valid.drawn_lists(table)[j].has(name) }
   prove every j in 0..list { not drawn[j].names.has(name) }
   prove drawn[list].names.find(name) == some(at)
 }
