@@ -14,7 +14,7 @@ None.
 
 ## Other rules
 - A column's values follow from the seed, its table's name, its own name and its options. Adding or reordering tables and columns changes no other column, and renaming changes the values. In a drawn list, they also follow from the names of its other columns, and from how many values those have.
-- Adding rows to a table leaves its existing rows alone, apart from grouped references, their ordinals and their lookups. It changes the references that point to that table, directly or through others. A drawn list that has a grouped reference, or a reference straight to the table that grew, is drawn anew.
+- Adding rows to a table leaves its existing rows alone, apart from grouped references, their ordinals and their lookups. It changes the references that point to that table, directly or through others. A drawn list is drawn anew if it has a reference to that table, or is in that table and has a grouped reference.
 - Columns are independent of each other, apart from lookups, ordinals and drawn lists. A customer's e-mail address doesn't match their name.
 - Tables may be listed in any order, and a table may refer to itself. A reference may then point to its own row or to a later one, and may make circles, so load such a table with its foreign keys deferred. With `grouped`, every row points to itself.
 - Nulls may repeat in a unique column. It still needs a possible value for every row, so 100 rows of `first_name` are refused even if 90% are null.

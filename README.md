@@ -23,7 +23,7 @@ prints an order, and one of its lines:
     row o 2 {"id":"cb9726d5-2a2c-407c-8c3d-220229f304b4","customer_id":359045,"placed":"2026-12-28T18:50:20Z","status":"shipped"}
     row l 5 {"id":6,"order_id":"cb9726d5-2a2c-407c-8c3d-220229f304b4","sku":"GQ-0096","price":"1.95","quantity":2}
 
-[test/sqlite.py](test/sqlite.py) has a whole client, which loads the shop into SQLite.
+[test/sqlite.py](test/sqlite.py) has a whole client, which loads the shop and [the school](#keys-of-several-columns) into SQLite.
 
 ## The protocol
 Both sides send lines of UTF-8. Your first line is the schema, and the server answers `ready`. The rest are commands, which you can send without waiting for replies. But keep reading as you send, since the server holds [at most 4 MiB](#limits) of commands from a client that isn't.
@@ -41,7 +41,7 @@ Streams that have credit take turns, and one that has none is skipped. To resume
 `error REASON MESSAGE` ends the connection. The reasons are `bad_schema`, `bad_command`, `too_long`, `idle`, `full` and `shutting_down`.
 
 ## The schema
-A schema is one line of JSON, `{"seed": 42, "tables": […]}`. A table has a `name`, a number of `rows` and its `columns`. A column has a `name`, a `type` and that type's options.
+A schema is one line of JSON, `{"seed": 42, "tables": […]}`. A table has a `name`, a number of `rows`, its `columns` and perhaps [`unique_together`](#keys-of-several-columns). A column has a `name`, a `type` and that type's options.
 
 | Type | Options | Values |
 |-|-|-|
@@ -56,12 +56,44 @@ A schema is one line of JSON, `{"seed": 42, "tables": […]}`. A table has a `na
 | `uuid` | | Version 4 |
 | `first_name`, `last_name`, `full_name` | | 64, 64 and 4,096 names |
 | `email` | | 1.2 billion addresses, at example.com, .net and .org |
-| `reference` | `table`, `column`, `grouped` | That column's value in some row. The column has to be unique and never null. With `"grouped": true`, the rows are shared evenly among the parents in order, so each parent gets some if there are at least as many rows as parents, and the reference has no `null_percent`. |
+| `reference` | `table`, `column`, `grouped` | That column's value in some row. The column has to be unique and never null, or [part of a key](#references-to-a-key). With `"grouped": true`, the rows are shared evenly among the parents in order, so each parent gets some if there are at least as many rows as parents, and the reference has no `null_percent`. |
 | `lookup` | `via`, `column` | That column of the row that this table's reference `via` points to, such as a product's price. |
+| `ordinal` | `via` | 1, 2, 3 and so on, among the rows that this table's grouped reference `via` gives to each parent, such as an order's line numbers. It's null where that reference is, which leaves gaps. |
 
-Any column but a lookup can also have these:
+Any column but a lookup or an ordinal can also have these:
 - `"unique": true` gives each row a different value. The schema is refused if there are fewer possible values than rows. On a reference, it makes the relationship one to one, and can't be combined with `grouped`.
 - `"null_percent": 20` makes about that share of the rows null. On a grouped reference, the rows are shared out first and then made null, so a parent can be left with none. With 20%, 2,500 rows and 1,000 parents, about 24 are.
+
+## Keys of several columns
+A table's `unique_together` has lists of two or more different columns, none of them a lookup. No two rows have the same values in all of a list's columns, unless one of those values is null. [examples/school.json](examples/school.json) has each kind:
+
+| Table | `unique_together` | |
+|-|-|-|
+| `enrolments` | `[["student_id", "course"]]` | No student takes a course twice. |
+| `lessons` | `[["course", "lesson_no"], ["course", "day", "hour"]]` | Each course numbers its lessons from 1, and has no two at the same time. |
+| `marks` | | It refers to the key of `enrolments`, so each mark is for a course that its student takes. |
+
+Its lessons, from row 11, are:
+
+    row l 11 {"course":"FWW-465","lesson_no":12,"day":"Thu","hour":15}
+    row l 12 {"course":"FWW-465","lesson_no":13,"day":"Thu","hour":14}
+    row l 13 {"course":"PIZ-473","lesson_no":1,"day":"Mon","hour":16}
+
+A list that has a unique column, or an ordinal and its `via`, holds already, and changes no values. Any other list is *drawn*:
+- It can't have an ordinal or two grouped references, or share any column but a grouped reference with another drawn list.
+- The table can't have more rows than the product of the columns' possible values, each counted as for `unique`. Nulls make no extra room. The school with 50,001 enrolments gets `error bad_schema enrolments (student_id, course): too few possible combinations: 50000 for 50001 rows`.
+- A grouped reference keeps its values. The other columns get new ones, spread evenly and unrelated from one parent to the next, and lookups follow them. A choice's repeats carry no weight. Nulls stay in the same rows.
+- The order of the lists, and of the names in them, changes no value. Nor does adding rows to the table, unless the list has a grouped reference or one to its own table.
+
+Drawing takes longer: the shop's lines come at about half the speed with `["order_id", "sku"]`.
+
+### References to a key
+A reference may name any column of a list in which no column can be null. It points to one row, and lookups through it give the rest of that row's key:
+
+    {"name": "student_id", "type": "reference", "table": "enrolments", "column": "student_id"},
+    {"name": "course", "type": "lookup", "via": "student_id", "column": "course"}
+
+Unless the column that it names is unique by itself, such a reference can't be `unique` or in a list.
 
 ## Limits
 A name is 1 to 64 letters, digits, `_` or `-`. Numbers in columns, and counts of rows, have up to 18 digits. A schema can have 256 KiB, 1,000 tables, 1,000 columns in each, 1,024 bytes in a choice or a pattern, and chains of 32 references. A connection can have 1,000 open streams, and a command 256 bytes.
@@ -75,17 +107,19 @@ The server takes at most one connection for each 2 MiB of its memory, which you 
 ## What's proved, and what's tested
 ### Proved, for every input
 Of a schema, once its JSON has been parsed:
-- It's accepted if it's valid, and refused if it isn't. [src/valid.stet](src/valid.stet) says what valid means: names aren't used twice, options make sense, references name a unique column that's never null, chains end within 32 steps, and each column has enough possible values.
-- Possible values are counted rightly for every type, so a unique column is refused just when it has too few. A UUID or a long pattern counts as having 2^61, which is more than any table has rows. Reading the digits of a decimal's `min` and `max` is only tested.
+- It's accepted if it's valid, and refused if it isn't. [src/valid.stet](src/valid.stet) says what valid means: names aren't used twice, options make sense, references name a unique column or part of a key that's never null, lists keep to [their rules](#keys-of-several-columns), chains end within 32 steps, and each column and drawn list has enough possible values.
+- Possible values are counted rightly for every type, and multiplied exactly, so a unique column or a drawn list is refused for having too few just when it does. A UUID or a long pattern counts as having 2^61, which is more than any table has rows. Reading the digits of a decimal's `min` and `max` is only tested.
 - Checking it never panics. Nor does writing one of its rows, given the stack for 32 references.
 
 Of the text of its rows:
 - A row's text follows from the schema, the seed and the row's number. The compiler also checks that neither checking the schema nor writing the row uses a clock, a random source or other outside input.
 - Two rows of a unique column are written differently, unless both are null. That holds for every type, and through any chain of unique references.
+- Two rows are written differently in some column of each `unique_together` list, unless they have a null there. That holds whether the list is drawn or holds already.
+- An ordinal is null where `null_percent` has made its reference null. Elsewhere it counts from 1 at the first row that's shared out to its parent.
 - Unless it's null, an integer, a decimal, a date or a timestamp lies within its `min` and `max`, and a serial is its `start` plus the row's number.
 - A reference that isn't null is written just as the column that it names is, in a row that exists.
 - A grouped reference with no `null_percent` leaves no parent out, if there are at least as many rows as parents.
-- A lookup repeats its column from the very row that its reference points to, and is null where `null_percent` has made that reference null.
+- A lookup repeats its column from the very row that its reference points to, which is the same row for all of that reference's lookups. It's null where `null_percent` has made that reference null.
 
 Of a command, once it has been parsed, and of the streams:
 - A valid command is carried out, and any other is refused and changes nothing. Which reason is given is only tested.
@@ -98,20 +132,21 @@ Of a command, once it has been parsed, and of the streams:
 The proofs stop at the text that's handed to the connection. They take the standard library's claims as given, and that memory and time don't run out.
 
 ### Only tested
-- That a seed gives the same rows in every release. [src/pinned/](src/pinned) has rows of every type and all 128 names, and digests cover about 1,300 rows for each of five more seeds.
+- That a seed gives the same rows in every release. [src/pinned/](src/pinned) has rows of every type and all 128 names, and digests cover about 1,300 rows for each of five more seeds. Others cover about 900 rows with ordinals and drawn lists, for each of two seeds.
 - That a value of any other type looks as its type says, that values are spread evenly, that grouped shares are even and in order, and that the share of nulls is about right.
+- That drawn combinations look random, and that a list changes no value that it shouldn't: those of other columns, of a list that holds already, or after names are reordered or rows are added.
 - That a row is one line of valid JSON, and a refusal is one line.
 - Parsing schemas and commands, the limits on their sizes, and the wording of refusals.
 - The connection's loop, which carries commands to the streams and batches to the socket. That includes its timeouts, the 4 MiB limit, shutdowns, and that one client can't hold up another.
 
-Generated schemas and commands are also compared with plain models. The built server is tested against SQLite's own constraints, at the limits on size, and when it's short of memory or has too many connections.
+Generated schemas and commands are also compared with plain models. The built server is tested against SQLite's own constraints, on the whole shop with keys on its lines, at the limits on size, and when it's short of memory or has too many connections.
 
 ## The source
 | In src/ | |
 |-|-|
 | main, talk | Listening, and each connection's reads and writes |
 | session, streams, stream | Commands, turns and credit |
-| schema, dataset, column | Reading and checking a schema, and writing rows |
-| pick, shuffle, chance | Choosing a value's number from a row's number |
+| schema, dataset, column, keys | Reading and checking a schema, and writing rows |
+| pick, groups, draw, shuffle, chance | Choosing a value's number from a row's number |
 | values, template, people | Writing the value that has that number |
 | valid, session_rules, proofs/ | The terms that claims use, and lemmas. None of it is built. |
