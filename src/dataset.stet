@@ -40,12 +40,27 @@ pub fn Dataset.new(described: Schema) -> Dataset uses nothing {
   claim if succeeds { result.is_as_described(described) }
 
   refuse_repeats("tables", described.tables.map(table => table.name))
-  listed = described.tables.map(table => Listed(table))
-  tables = described.tables.map(table => Table(described, listed, table))
+  tables = tables_of(described)
   proof circles_are_the_schemas(tables, described)
   prove valid.is_valid(described) == has_no_circles(tables)
   refuse_circles(tables)
   Dataset { tables }
+}
+
+fn tables_of(described: Schema) -> List<Table> {
+  proved require described.tables.all_distinct(table => table.name)
+  claim never panics
+  claim succeeds == every table in described.tables {
+    table.columns.all_distinct(column => column.name) and valid.is_valid_table(described, table)
+  }
+
+  claim if succeeds {
+    result.size == described.tables.size
+      and every t in 0..result.size { result[t].is_as_described(described, described.tables[t]) }
+  }
+
+  listed = described.tables.map(table => Listed(table))
+  described.tables.map(table => Table(described, listed, table))
 }
 
 pub spec fn Dataset.is_as_described(self, described: Schema) -> Bool {

@@ -213,6 +213,8 @@ pub spec fn is_grouped(table: Table, name: Name) -> Bool {
 }
 
 pub spec fn can_be_drawn(described: Schema, table: Table, list: [Name]) -> Bool {
+  opaque
+
   (every name in list { not is_ordinal(table, name) })
     and list.count(name => is_grouped(table, name)) < 2
     and (every name in list { distinct_values(described, table, name) is not none })
