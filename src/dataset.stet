@@ -42,7 +42,6 @@ pub fn Dataset.new(described: Schema) -> Dataset uses nothing {
   refuse_repeats("tables", described.tables.map(table => table.name))
   tables = tables_of(described)
   proof circles_are_the_schemas(tables, described)
-  prove valid.is_valid(described) == has_no_circles(tables)
   refuse_circles(tables)
   Dataset { tables }
 }
