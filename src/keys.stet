@@ -64,8 +64,15 @@ pub fn draw_lists(described: Schema, table: Table) -> List<DrawnList> {
   columns = ByName(table)
   for list in table.unique_together { check_names(columns, list) }
 
+  // Each check settles one part of has_valid_lists. The proof is four times slower without these
+  // steps.
+  prove every list in table.unique_together { valid.is_well_formed(table, list) }
   drawn = table.unique_together.filter(list => not holds_already(columns, list))
+  prove drawn == valid.drawn_lists(table)
+  prove every list in drawn { valid.is_well_formed(table, list) }
   refuse_sharing(columns, drawn)
+  prove valid.has_valid_lists(described, table)
+    == every list in drawn { valid.can_be_drawn(described, table, list) }
   drawn.map(list => draw_list(described, columns, list))
 }
 
