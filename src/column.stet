@@ -1,6 +1,7 @@
 // Turns a column's description into the means of working out its cells.
 import ./chance { Count }
 import ./draw { DrawnList }
+import ./fit
 import ./name { Name }
 import ./pick { Order, Pick }
 import ./schema { BadSchema, Percent, Place, RowCount, Schema }
@@ -247,6 +248,10 @@ fn source_of(
 
   claim if succeeds and result is :values(own) {
     own.start_as(column.kind.value) and if is_distinct { own.are_all_different() }
+  }
+
+  if column.max_length is some(max_length) {
+    return :values(fit.values_within(column.kind.value, max_length, is_distinct, table.rows))
   }
 
   match column.kind.value {

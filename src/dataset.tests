@@ -581,6 +581,80 @@ test "one list without nulls is enough for a reference" {
   expect refusal(with_returns(lines, "gift", "die")) == ""
 }
 
+// The column c, of a type that's written as in `all_values`.
+fn column_of(type_and_options: Str) -> Text { "\{\"name\":\"c\",\"type\":{type_and_options}}" }
+
+fn limited(type_and_options: Str, max_length: Int) -> Text {
+  "{type_and_options},\"max_length\":{max_length}"
+}
+
+// Returns a table's only column, as it reads once its JSON is parsed.
+fn texts_of(rows: Int, type_and_options: Str) -> List<Text> {
+  build(table_of("t", rows, column_of(type_and_options)))
+    .cells(0, "c")
+    .map(cell => json.decode<Text>(cell))
+}
+
+fn nothing_fits(shortest: Int) -> Text {
+  "t.c: no value fits its max_length: the shortest has length {shortest}"
+}
+
+const statuses = `"choice","values":["new","paid","paid","returned"]`
+
+test "a choice gives only the values that fit, and one that's listed twice is twice as likely" {
+  texts = texts_of(30_000, limited(statuses, 4))
+  expect Set.of(texts) == Set.of<Text>(["new", "paid"])
+  expect 9500 <= texts.count(text => text == "new") <= 10_500
+  expect all_values(2, limited(statuses, 4)) == `"new" "paid"`
+  expect texts_of(100, limited(statuses, each(8, Int.max_value()))) == texts_of(100, statuses)
+}
+
+test "a length is counted in code points, once the JSON is parsed" {
+  choice = `"choice","values":["été","a\"b","😀😀😀","four"]`
+  expect Set.of(texts_of(100, limited(choice, 3))) == Set.of<Text>(["été", `a"b`, "😀😀😀"])
+
+  // An accent that's written by itself counts, and a surrogate pair counts once.
+  expect all_values(2, limited(`"choice","values":["e\u0301","\ud83d\ude00",""]`, 1)) == `"" "😀"`
+}
+
+test "a column in which nothing fits is refused with its shortest length, unless it has no rows" {
+  options = limited(statuses, 2) + each("", unique, `,"null_percent":100`)
+  columns = "{column_of(options)},{gift}"
+  lists = each("[]", `[["c","gift"]]`)
+  expect refusal(table_with("t", 1, columns, lists)) == nothing_fits(3)
+  expect refusal(table_with("t", 0, columns, lists)) == ""
+}
+
+test "a choice with no values has no shortest one" {
+  expect type_refusal(limited(`"choice","values":[]`, 1))
+    == "t.c: too few possible values: 0 for 1 rows"
+}
+
+test "a type that isn't text of its own can't have a max_length" {
+  kind = each(
+    `"serial"`,
+    `"integer","min":1,"max":6`,
+    `"decimal","min":"0.1","max":"0.9"`,
+    `"boolean"`,
+    `"date","min":"2026-01-01","max":"2026-01-31"`,
+    `"timestamp","min":"2026-01-01T00:00:00Z","max":"2026-01-31T00:00:00Z"`,
+    `"reference","table":"t","column":"id"`,
+    `"lookup","via":"to","column":"id"`,
+    `"ordinal","via":"to"`,
+  )
+  others = "{id},{reference("to", "t", "id", grouped)}"
+  rows = each(0, 1)
+  expect refusal(table_of("t", rows, "{others},{column_of(kind)}")) == ""
+  expect refusal(table_of("t", rows, "{others},{column_of(limited(kind, 99))}"))
+    == "t.c: its type can't have a max_length"
+}
+
+test "a max_length is a whole number of 1 or more" {
+  bad = each("0", "-1", "2.5", `"9"`, "null", "true")
+  expect type_refusal("{each(statuses, `"full_name"`)},\"max_length\":{bad}")
+    .starts_with(`"tables[0].columns[0].max_length": `)
+}
+
 const every_type: [u8] = embed "pinned/tables.json"
 
 test "a damaged schema is refused in one line, or gives rows of one line" (
@@ -609,11 +683,20 @@ type Few = Int where 0 <= it <= 12
 
 // Any column, with so few names to choose from that references often find something.
 type Sketch { kind: SketchKind, is_unique: Bool, has_nulls: Bool }
+type ShortLength = Int where 1 <= it <= 4
+
+// A choice's values are a, bb, ccc and dddd.
+fn Letter.word(self) -> Text { @name.repeat(Int(self) + 1) }
+
+fn words_that_fit(letters: [Letter], max_length: ShortLength?) -> Set<Text> {
+  words = letters.map(letter => letter.word())
+  Set.of(words.filter(word => if max_length is some(most) { word.size <= most } else { true }))
+}
 
 type SketchKind =
   | serial
   | integer(Few)
-  | choice(List<Letter>)
+  | choice(List<Letter>, max_length: ShortLength?)
   | reference(table: Bool, Letter, grouped: Bool)
   | lookup(via: Letter, Letter)
   | ordinal(via: Letter)
@@ -625,8 +708,10 @@ fn Sketch.json(self, name: Str) -> Text {
   own = match @kind {
     :serial => `"serial"`
     :integer(max) => "\"integer\",\"min\":0,\"max\":{max}"
-    :choice(letters) =>
-      "\"choice\",\"values\":{json.encode(letters.map(letter => "{letter.name}"))}"
+    :choice(letters, max_length) => {
+      choice = "\"choice\",\"values\":{json.encode(letters.map(letter => letter.word()))}"
+      if max_length is some(most) { limited(choice, most) } else { choice }
+    }
     :reference(table, column, is_grouped) =>
       return reference(name, "{table}", column.name, "{options},\"grouped\":{is_grouped}")
     :lookup(via, column) => return lookup(name, via.name, column.name, options)
@@ -663,7 +748,7 @@ fn Plan.allows(self, t: Int, letter: Letter, steps: Int = 0) -> Bool {
   match sketch.kind {
     :serial => true
     :integer(max) => max + 1 >= needed
-    :choice(letters) => Set.of(letters).size >= needed
+    :choice(letters, max_length) => words_that_fit(letters, max_length).size >= needed
     :reference(table, column, is_grouped) => {
       key = @columns[Int(table)][Int(column)]
       names_a_key = if key.never_repeats() {
@@ -714,7 +799,7 @@ fn Plan.allows_list(self, t: Int, at: Size) -> Bool {
     if is_shared and not @sketch(t, letter).is_grouped() { return false }
     product *= match @sketch(t, letter).kind {
       :integer(max) => max + 1
-      :choice(letters) => Set.of(letters).size
+      :choice(letters, max_length) => words_that_fit(letters, max_length).size
       :reference(table, _, _) => @rows[Int(table)]
       else => return false
     }
@@ -753,7 +838,9 @@ fn Plan.expect_promises(self, dataset: Dataset, t: Int, letter: Letter) {
   match sketch.kind {
     :serial => for row, cell in cells { expect cell == "{row + 1}" or cell == "null" }
     :integer(max) => expect filled.all(cell => cell.to_int() is some(n) and 0 <= n <= max)
-    :choice(letters) => expect filled.all(cell => letters.any(one => cell == "\"{one.name}\""))
+    :choice(letters, max_length) => expect filled.all(
+      cell => words_that_fit(letters, max_length).any(word => cell == "\"{word}\"")
+    )
     :reference(table, column, is_grouped) => {
       keys = dataset.cells(Int(table), column.name)
       expect filled.all(cell => keys.has(cell))

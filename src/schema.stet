@@ -10,6 +10,7 @@ pub const max_number = 999_999_999_999_999_999
 pub type Number = Int where -max_number <= it <= max_number
 pub type RowCount = Int where 0 <= it <= max_number
 pub type Percent = Int where 0 <= it <= 100
+pub type MaxLength = Int where it >= 1  // in Unicode code points
 
 pub data Schema is Json { seed: Int, tables: List<Table> where it.size <= 1000 }
 
@@ -20,12 +21,15 @@ pub data Table is Json {
   unique_together: List<List<Name>> = [],
 }
 
-pub data Column is Json {
+pub data Column {
   name: Name,
   kind: Flat<Kind>,
   unique: Bool = false,
   null_percent: Percent = 0,
+  max_length: MaxLength? = none,
 }
+
+pub Column is Json { null_is_none = false }
 
 pub fn Column.is_unique(self) -> Bool { @unique or @kind.value is :serial(_) }
 

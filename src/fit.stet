@@ -1,0 +1,39 @@
+// Narrows a column's usual values to those that fit its `max_length`. They're numbered anew from 0,
+// so no row has to search for one, and a unique column or a drawn list counts only those.
+import ./schema { BadSchema, Kind, MaxLength, RowCount, ShortText }
+import ./values { Values }
+
+// If all of the usual values fit, they keep their numbers, so that no row changes.
+pub fn values_within(
+  kind: Kind,
+  max_length: MaxLength,
+  is_distinct: Bool,
+  rows: RowCount,
+) -> Values {
+  narrow(kind, max_length, is_distinct) catch NothingFits(e) {
+    if rows > 0 {
+      fail BadSchema {
+        message: "no value fits its max_length: the shortest has length {e.shortest}",
+      }
+    }
+
+    :listed([])
+  }
+}
+
+type NothingFits { shortest: Int }
+
+fn narrow(kind: Kind, max_length: MaxLength, is_distinct: Bool) -> Values {
+  match kind {
+    :choice(choice) => values.choices(choices_within(choice.values, max_length), is_distinct)
+    else => fail BadSchema { message: "its type can't have a max_length" }
+  }
+}
+
+fn choices_within(texts: [ShortText], max_length: MaxLength) -> List<ShortText> {
+  if texts.map(text => text.char_count()).min() is some(shortest) and shortest > max_length {
+    fail NothingFits { shortest }
+  }
+
+  texts.filter(text => text.char_count() <= max_length)
+}
