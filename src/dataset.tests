@@ -625,6 +625,22 @@ test "a column in which nothing fits is refused with its shortest length, unless
   expect refusal(table_with("t", 0, columns, lists)) == ""
 }
 
+test "a pattern or a UUID fits as it is, or not at all" {
+  (kind, length) = each(
+    (`"pattern","pattern":"??-####"`, 7),
+    (`"pattern","pattern":"\\#\\\\é😀\"\u0001#"`, 7),
+    (`"uuid"`, 36),
+  )
+  expect texts_of(100, limited(kind, length)) == texts_of(100, kind)
+  expect type_refusal(limited(kind, length - 1)) == nothing_fits(length)
+  expect texts_of(0, limited(kind, length - 1)).is_empty()
+}
+
+test "a pattern has to make sense, even if it doesn't fit and there are no rows" {
+  expect refusal(table_of("t", 0, column_of(limited(`"pattern","pattern":"###\\"`, 1))))
+    == `t.c: the pattern ends in a lone \`
+}
+
 test "a choice with no values has no shortest one" {
   expect type_refusal(limited(`"choice","values":[]`, 1))
     == "t.c: too few possible values: 0 for 1 rows"

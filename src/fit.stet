@@ -1,6 +1,7 @@
 // Narrows a column's usual values to those that fit its `max_length`. They're numbered anew from 0,
 // so no row has to search for one, and a unique column or a drawn list counts only those.
 import ./schema { BadSchema, Kind, MaxLength, RowCount, ShortText }
+import ./template { Template }
 import ./values { Values }
 
 // If all of the usual values fit, they keep their numbers, so that no row changes.
@@ -26,6 +27,8 @@ type NothingFits { shortest: Int }
 fn narrow(kind: Kind, max_length: MaxLength, is_distinct: Bool) -> Values {
   match kind {
     :choice(choice) => values.choices(choices_within(choice.values, max_length), is_distinct)
+    :pattern(text) => all_or_none(template.pattern(text.pattern), max_length)
+    :uuid => all_or_none(template.uuid(), max_length)
     else => fail BadSchema { message: "its type can't have a max_length" }
   }
 }
@@ -36,4 +39,10 @@ fn choices_within(texts: [ShortText], max_length: MaxLength) -> List<ShortText> 
   }
 
   texts.filter(text => text.char_count() <= max_length)
+}
+
+// For a template whose texts all have the same length.
+fn all_or_none(take form: Template, max_length: MaxLength) -> Values {
+  if form.longest() > max_length { fail NothingFits { shortest: form.longest() } }
+  :texts(form)
 }

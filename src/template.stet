@@ -9,6 +9,7 @@ import ./schema { BadSchema }
 pub type Template { parts: List<Part>, pub readonly count: Count }
   claim @count == min(combinations(@parts), chance.max_count)
 
+// A fixed part is one character.
 type Part = fixed(escaped: Text) | slot(Slot)
 
 type Slot =
@@ -51,6 +52,11 @@ fn Slot.options(self) -> [Text] {
     :lower_last_name => people.lower_last_names
     :mail_domain => people.mail_domains
   }
+}
+
+// Options are ASCII, so this counts both bytes and code points.
+fn Slot.longest(self) -> Size {
+  @options().max_by(option => option.size)?.size else panic("a slot has no options")
 }
 
 spec fn Slot.choices(self) -> Int {
@@ -111,7 +117,7 @@ pub fn pattern(text: Str) -> Template {
       '#' if not is_escaped => parts.push(:slot(:digit))
       '?' if not is_escaped => parts.push(:slot(:letter))
       '\\' if not is_escaped => {}
-      else => parts.push(fixed("{c}"))
+      else => parts.push(fixed(c))
     }
 
     proof joined(before, parts[before.size..])
@@ -135,10 +141,10 @@ pub spec fn pattern_texts(chars: [Char], is_escaped: Bool) -> Int {
   }
 }
 
-fn fixed(text: Str) -> Part {
+fn fixed(c: Char) -> Part {
   claim result is :fixed(_)
 
-  quoted = json.quote(text)
+  quoted = json.quote("{c}")
   :fixed(quoted[1..quoted.size - 1])
 }
 
@@ -146,7 +152,7 @@ fn fixed(text: Str) -> Part {
 const uuid_template = Template("xxxxxxxx-xxxx-4xxx-yxxx-xxxxxxxxxxxx".char_list().map(c => match c {
   'x' => Part.slot(:hex_digit)
   'y' => Part.slot(:uuid_variant)
-  else => fixed("{c}")
+  else => fixed(c)
 }))
 
 pub fn uuid() -> Template {
@@ -170,22 +176,26 @@ pub fn last_name() -> Template {
 pub fn full_name() -> Template {
   claim result.count == 4096
 
-  Template([:slot(:first_name), fixed(" "), :slot(:last_name)])
+  Template([:slot(:first_name), fixed(' '), :slot(:last_name)])
 }
 
 pub fn email() -> Template {
   claim result.count == 1_228_800_000
 
-  name: List<Part> = [:slot(:lower_first_name), fixed("."), :slot(:lower_last_name)]
-  Template(name + List.filled(5, Part.slot(:digit)) + [fixed("@"), :slot(:mail_domain)])
+  name: List<Part> = [:slot(:lower_first_name), fixed('.'), :slot(:lower_last_name)]
+  Template(name + List.filled(5, Part.slot(:digit)) + [fixed('@'), :slot(:mail_domain)])
+}
+
+// How many code points the longest text has, once its JSON is parsed.
+pub fn Template.longest(self) -> Int {
+  @parts.sum(part => if part is :slot(slot) { slot.longest() } else { 1 })
 }
 
 // `write` never appends more bytes than this.
 pub fn Template.max_size(self) -> Int {
   `""`.size + @parts.sum(part => match part {
     :fixed(escaped) => escaped.size
-    :slot(slot) =>
-      slot.options().max_by(option => option.size)?.size else panic("a slot has no options")
+    :slot(slot) => slot.longest()
   })
 }
 

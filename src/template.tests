@@ -27,6 +27,7 @@ test "a backslash makes a character ordinary" {
 fn expect_written_as_is(text: Str) {
   form = pattern(text.char_list().map(c => "\\{c}").join(""))
   expect form.all_texts() == [text]
+  expect form.longest() == text.char_count()
 }
 
 // `text` reads the JSON back, which fails if it has a raw line break.
