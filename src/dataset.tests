@@ -641,6 +641,98 @@ test "a pattern has to make sense, even if it doesn't fit and there are no rows"
     == `t.c: the pattern ends in a lone \`
 }
 
+test "a name that has to be short is one of the usual ones, and its nulls stay where they were" {
+  (kind, names) = each((`"first_name"`, "Ada Kai Mei Sam Uma Wei Zoe"), (`"last_name"`, "Kim Lee"))
+  expect Set.of(texts_of(1000, limited(kind, 3))).keys().sorted().join(" ") == names
+
+  nullable = kind + `,"null_percent":30`
+  usual = build(table_of("t", 1000, column_of(nullable))).cells(0, "c")
+  short = build(table_of("t", 1000, column_of(limited(nullable, 3)))).cells(0, "c")
+  expect usual.has("null")
+    and short.map(cell => cell == "null") == usual.map(cell => cell == "null")
+}
+
+test "the full names that fit are equally likely" {
+  var counts = Map<Text, Int>()
+  for name in texts_of(78_000, limited(`"full_name"`, 8)) { counts.increment(name) }
+  expect counts.size == 78
+  expect counts.all((name, count) => name.size <= 8 and 800 <= count <= 1200)
+}
+
+test "a unique name uses up just the usual names that fit, at every limit" {
+  (kind, count, shortest, longest) =
+    each((`"first_name"`, 64, 3, 7), (`"last_name"`, 64, 3, 9), (`"full_name"`, 4096, 7, 17))
+  usual = texts_of(count, kind + unique).sorted()
+  for max_length in shortest..=longest {
+    fitting = usual.filter(name => name.char_count() <= max_length)
+    expect all_values(fitting.size, limited(kind, max_length)) == fitting.map(json.quote).join(" ")
+  }
+}
+
+test "a name or an address is refused below its shortest length, and unchanged at its longest" {
+  (kind, shortest, longest) =
+    each((`"first_name"`, 3, 7), (`"last_name"`, 3, 9), (`"full_name"`, 7, 17), (`"email"`, 24, 34))
+  for too_short in [1, shortest - 1] {
+    expect type_refusal(limited(kind, too_short)) == nothing_fits(shortest)
+    expect texts_of(0, limited(kind, too_short)).is_empty()
+  }
+
+  options = kind + each("", unique)
+  for roomy in [longest, longest + 1, Int.max_value()] {
+    expect texts_of(64, limited(options, roomy)) == texts_of(64, options)
+  }
+}
+
+test "the shortest addresses are whole, and at all three domains" {
+  addresses = texts_of(10_000, limited(`"email"`, 24))
+  expect addresses.all(address => address.size == 24)
+  expect Set.of(addresses.map(address => copy address[12..]))
+    == Set.of<Text>(["@example.com", "@example.net", "@example.org"])
+}
+
+test "an address has any usual name that fits, and five digits, at every limit" {
+  max_length = each(24..=34)
+  fitting = Set.of(
+    texts_of(4096, `"full_name"` + unique)
+      .map(name => name.lower_ascii().replace(" ", "."))
+      .filter(name => "{name}12345@example.com".size <= max_length)
+  )
+  count = fitting.size * 100_000 * 3
+  options = limited(`"email"`, max_length) + unique
+  expect refusal(table_of("t", count + 1, column_of(options)))
+    == "t.c: too few possible values: {count} for {count + 1} rows"
+  for address in texts_of(300, options) {
+    (name, rest) = (address[..address.size - 17], address.last_bytes(17))
+    expect fitting.has(name) and rest[..5].bytes.all(byte => byte.is_digit())
+    expect rest[5..] is "@example.com" | "@example.net" | "@example.org"
+  }
+}
+
+test "a drawn list combines just the values that fit" (seed: Int) {
+  columns = "{column_of(limited(`"last_name"`, 3))},{gift}"
+  dataset = build(table_with("t", 4, columns, `[["c","gift"]]`), seed)
+  expect dataset.pairs(0, "c", "gift").sorted().join(",")
+    == `"Kim" false,"Kim" true,"Lee" false,"Lee" true`
+  expect refusal(table_with("t", 5, columns, `[["c","gift"]]`))
+    == "t (c, gift): too few possible combinations: 4 for 5 rows"
+}
+
+test "a limit that every value meets changes no row of a drawn list" {
+  (kind, longest) = each((`"full_name"`, 17), (`"email"`, 34), (statuses, 8))
+  usual = table_with("t", 6, "{column_of(kind)},{gift}", `[["c","gift"]]`)
+  expect build(usual.replace(kind, limited(kind, longest))).all_rows(0) == build(usual).all_rows(0)
+}
+
+test "a lookup repeats a name that fits" {
+  people = table_of("people", 100, "{id},{column_of(limited(`"full_name"`, 9))}")
+  visits = table_of("visits", 500, "{reference("to", "people", "id")},{lookup("who", "to", "c")}")
+  dataset = build("{people},{visits}")
+  names = dataset.cells(0, "c")
+  expect names.all(cell => json.decode<Text>(cell).size <= 9)
+  expect dataset.cells(1, "who")
+    == dataset.cells(1, "to").map(to => names[(to.to_int() else panic("it isn't an id")) - 1])
+}
+
 test "a choice with no values has no shortest one" {
   expect type_refusal(limited(`"choice","values":[]`, 1))
     == "t.c: too few possible values: 0 for 1 rows"

@@ -1,6 +1,7 @@
 // Narrows a column's usual values to those that fit its `max_length`. They're numbered anew from 0,
 // so no row has to search for one, and a unique column or a drawn list counts only those.
 import ./schema { BadSchema, Kind, MaxLength, RowCount, ShortText }
+import ./shortlist { Shortlist }
 import ./template { Template }
 import ./values { Values }
 
@@ -29,6 +30,10 @@ fn narrow(kind: Kind, max_length: MaxLength, is_distinct: Bool) -> Values {
     :choice(choice) => values.choices(choices_within(choice.values, max_length), is_distinct)
     :pattern(text) => all_or_none(template.pattern(text.pattern), max_length)
     :uuid => all_or_none(template.uuid(), max_length)
+    :first_name => names_within(template.first_name(), :first, max_length)
+    :last_name => names_within(template.last_name(), :last, max_length)
+    :full_name => names_within(template.full_name(), :full, max_length)
+    :email => names_within(template.email(), :mailbox, max_length)
     else => fail BadSchema { message: "its type can't have a max_length" }
   }
 }
@@ -45,4 +50,12 @@ fn choices_within(texts: [ShortText], max_length: MaxLength) -> List<ShortText> 
 fn all_or_none(take form: Template, max_length: MaxLength) -> Values {
   if form.longest() > max_length { fail NothingFits { shortest: form.longest() } }
   :texts(form)
+}
+
+fn names_within(take usual: Template, kind: shortlist.Kind, max_length: MaxLength) -> Values {
+  if usual.longest() <= max_length { return :texts(usual) }
+  rest = template.after_name(kind).longest()
+  short = Shortlist.of(kind, max_length - rest)
+    else fail NothingFits { shortest: kind.shortest() + rest }
+  :texts(template.shortlisted(short))
 }

@@ -5,6 +5,7 @@ import json
 import ./chance { Count }
 import ./people
 import ./schema { BadSchema }
+import ./shortlist { Shortlist }
 
 pub type Template { parts: List<Part>, pub readonly count: Count }
   claim @count == min(combinations(@parts), chance.max_count)
@@ -22,6 +23,7 @@ type Slot =
   | lower_first_name
   | lower_last_name
   | mail_domain
+  | short_name(Shortlist)
 
 // No option begins with another, so a text splits into its slots in only one way. With both Ann and
 // Anna, two numbers could give the same text.
@@ -51,6 +53,7 @@ fn Slot.options(self) -> [Text] {
     :lower_first_name => people.lower_first_names
     :lower_last_name => people.lower_last_names
     :mail_domain => people.mail_domains
+    :short_name(short) => short.names()
   }
 }
 
@@ -67,6 +70,7 @@ spec fn Slot.choices(self) -> Int {
     :uuid_variant => 4
     :first_name | :last_name | :lower_first_name | :lower_last_name => 64
     :mail_domain => 3
+    :short_name(short) => short.count
   }
 }
 
@@ -183,7 +187,19 @@ pub fn email() -> Template {
   claim result.count == 1_228_800_000
 
   name: List<Part> = [:slot(:lower_first_name), fixed('.'), :slot(:lower_last_name)]
-  Template(name + List.filled(5, Part.slot(:digit)) + [fixed('@'), :slot(:mail_domain)])
+  Template(name + after_name(:mailbox).parts)
+}
+
+// What follows a name of this kind. It always has the same length.
+pub fn after_name(kind: shortlist.Kind) -> Template {
+  if kind is not :mailbox { return Template([]) }
+  Template(List.filled(5, Part.slot(:digit)) + [fixed('@'), :slot(:mail_domain)])
+}
+
+// The names, or the e-mail addresses, that have a name from the list.
+pub fn shortlisted(short: Shortlist) -> Template {
+  name: List<Part> = [:slot(:short_name(short))]
+  Template(name + after_name(short.kind).parts)
 }
 
 // How many code points the longest text has, once its JSON is parsed.

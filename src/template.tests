@@ -49,7 +49,19 @@ test "different numbers give different version 4 UUIDs" (a: Count, b: Count) {
 }
 
 test "no slot has the same option twice" {
-  options = each(Slot.all).options()
+  all_of = Shortlist.of(each(shortlist.Kind.all), 99) else panic("no name fits")
+  options = each<Slot>(
+    :digit,
+    :letter,
+    :hex_digit,
+    :uuid_variant,
+    :first_name,
+    :last_name,
+    :lower_first_name,
+    :lower_last_name,
+    :mail_domain,
+    :short_name(all_of),
+  ).options()
   expect Set.of(options).size == options.size
 }
 
