@@ -723,6 +723,27 @@ test "a limit that every value meets changes no row of a drawn list" {
   expect build(usual.replace(kind, limited(kind, longest))).all_rows(0) == build(usual).all_rows(0)
 }
 
+const shop: [u8] = embed "../examples/shop.json"
+
+fn shop_with_names_of(max_length: Int) -> Dataset {
+  Dataset(schema.parse(shop.replace(`"full_name"`, limited(`"full_name"`, max_length))))
+}
+
+test "the shop's customers can have names that fit, and keep their other columns" {
+  (usual, short, roomy) =
+    (Dataset(schema.parse(shop)), shop_with_names_of(12), shop_with_names_of(17))
+  var names = Set<Text>()
+  for row in 0..200_000 {
+    (before, after) = (usual.row_text(0, row), short.row_text(0, row))
+    name = json.parse(after).at("name").text()
+    expect name.size <= 12 and after == before.replace(json.parse(before).at("name").text(), name)
+    expect roomy.row_text(0, row) == before
+    names.add(name)
+  }
+
+  expect names.size == 3216
+}
+
 test "a lookup repeats a name that fits" {
   people = table_of("people", 100, "{id},{column_of(limited(`"full_name"`, 9))}")
   visits = table_of("visits", 500, "{reference("to", "people", "id")},{lookup("who", "to", "c")}")

@@ -393,3 +393,23 @@ test "a list with too few combinations ends the connection, and says why" {
       == "error bad_schema enrolments (student_id, course): too few possible combinations: 50000 for 50001 rows\n"
   })
 }
+
+fn short_names(max_length: Int) -> Text {
+  column = "\{\"name\":\"name\",\"type\":\"full_name\",\"max_length\":{max_length}}"
+  "\{\"seed\":1,\"tables\":[\{\"name\":\"people\",\"rows\":78000,\"columns\":[{column}]}]}"
+}
+
+test "a stream of short names has the same rows, wherever it started" {
+  with_server(() => {
+    whole = rows_in(send("a", "{short_names(8)}\nopen x people\ncredit x 78000\n"))
+    late = rows_in(send("b", "{short_names(8)}\nopen x people 77000\ncredit x 1000\n"))
+    expect whole.size == 78_000 and late == whole[77_000..]
+  })
+}
+
+test "a max_length that nothing fits ends the connection, and says why" {
+  with_server(() => {
+    expect last_reply("a", "{short_names(6)}\n")
+      == "error bad_schema people.name: no value fits its max_length: the shortest has length 7\n"
+  })
+}

@@ -15,6 +15,10 @@ const rows: [u8] = embed "pinned/rows.txt"
 // first server that had those.
 const keyed_tables: [u8] = embed "pinned/keys.json"
 
+// These have a max_length that leaves values out. Their rows were read from the first server that
+// had that option.
+const narrow_tables: [u8] = embed "pinned/lengths.json"
+
 fn with_seed(seed: Int, described: [u8] = tables) -> Dataset {
   Dataset(schema.parse("\{\"seed\":{seed},\"tables\":[{described.utf8_lossy()}]}"))
 }
@@ -49,6 +53,12 @@ test "the rows of ordinals and drawn lists never change" {
   (seed, digest) =
     each((0, "0eb3373ecd4af7423e26c055050ca33b"), (-42, "7032c68d9a77b4e2782ee36114e3304e"))
   expect digest_of_ends(with_seed(seed, keyed_tables), 3) == digest
+}
+
+test "the rows of a column with a max_length never change" {
+  (seed, digest) =
+    each((0, "393e95352b574304250a747b2aa15550"), (-42, "02dcbc9b8b6f7f4a3e2b823e73e0d879"))
+  expect digest_of_ends(with_seed(seed, narrow_tables), 2) == digest
 }
 
 fn digest_of_ends(dataset: Dataset, table_count: Size) -> Text {

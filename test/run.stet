@@ -117,6 +117,21 @@ fn largest_lists(port: net.Port) {
   }
 }
 
+// Each column has its own max_length, and nearly all of 4,096 names to choose from.
+fn most_limits(port: net.Port) {
+  columns = List.filled_by(1000, i => {
+    "\{\"name\":\"{i}\",\"type\":\"email\",\"max_length\":{30 + i % 4}}"
+  })
+
+  tables = List.filled_by(5, i => {
+    "\{\"name\":\"t{i}\",\"rows\":{most_rows},\"columns\":[{columns.join(",")}]}"
+  })
+
+  client = connect(port, "\{\"seed\":1,\"tables\":[{tables.join(",")}]}")
+  lines = ask(client, "open s t4 {most_rows - 10}\ncredit s 10\n", "end s\n")
+  if lines != 12 { panic("a schema of many limits gave {lines} lines") }
+}
+
 fn main() {
   program = Env.get("PROGRAM") else panic("PROGRAM isn't set")
   port = settings.port("PORT") else panic("PORT isn't set")
@@ -135,6 +150,7 @@ fn main() {
   largest_schemas(port)
   most_tables(port)
   largest_lists(port)
+  most_limits(port)
 
   if exec.stop(server, :term, 10s) is not :exited(0) { panic("the server didn't stop cleanly") }
 }
