@@ -58,6 +58,18 @@ pub fn Column.new(
     pick_for(described, table, drawn, leader, source.size(described))
   }
 
+  prove suits(drawn, described, table, leader)
+  if column.kind.value is :ordinal(_) {
+    prove valid.is_valid_column(described, table, column)
+  } else if column.kind.value is :lookup(_) {
+    prove valid.is_valid_column(described, table, column)
+  } else {
+    // A drawn column's values were counted without their repeats.
+    proof valid.repeats_only_add(described, table, column)
+    prove valid.can_fill(column, table.rows, source.size(described))
+    prove valid.is_valid_column(described, table, column)
+  }
+
   Column { name: column.name, pick, source, nulls: nulls_for(described, table, leader) }
 }
 
@@ -126,6 +138,7 @@ pub spec fn Column.is_as_described(
       == some(@pick.size)
     and valid.parent_of(described, table, column) == @source.parent_place()
     and (if @source is :values(own) { own.start_as(column.kind.value) })
+    and (if column.max_length is some(most) { @source is :values(own) and own.fit(most) })
     and (if column.kind.value is :serial(_) { @pick.is_in_order() })
     and (if column.unique or column.kind.value is :serial(_) { @pick.is_unique() })
     and (if digit is some(own) { identical(@pick, Pick.drawn(own)) })
@@ -183,6 +196,15 @@ spec fn picks_a_row_of(pick: Pick, described: Schema, place: Place) -> Bool {
 // Returns the column whose choices this one makes. A lookup makes those of its reference, so that
 // it lands on the same row, and an ordinal counts them. Any other column makes its own.
 fn leader_of(described: Schema, table: schema.Table, column: schema.Column) -> read schema.Column {
+  claim if succeeds {
+    match column.kind.value {
+      :lookup(lookup) => follows(described, table, column, lookup.via, result)
+      :ordinal(ordinal) =>
+        follows(described, table, column, ordinal.via, result) and result.is_grouped()
+      else => identical(result, column)
+    }
+  }
+
   match column.kind.value {
     :lookup(lookup) => {
       refuse_own_options("a lookup", column)
@@ -199,6 +221,19 @@ fn leader_of(described: Schema, table: schema.Table, column: schema.Column) -> r
     }
     else => column
   }
+}
+
+spec fn follows(
+  described: Schema,
+  table: schema.Table,
+  column: schema.Column,
+  via: Name,
+  leader: schema.Column,
+) -> Bool {
+  not column.unique
+    and column.null_percent == 0
+    and described.locate(table.name, via) is some(place)
+    and identical(leader, described.column(place))
 }
 
 fn refuse_own_options(what: Str, column: schema.Column) {
@@ -249,6 +284,8 @@ fn source_of(
   claim if succeeds and result is :values(own) {
     own.start_as(column.kind.value) and if is_distinct { own.are_all_different() }
   }
+
+  claim if succeeds and column.max_length is some(most) { result is :values(own) and own.fit(most) }
 
   if column.max_length is some(max_length) {
     return :values(fit.values_within(column.kind.value, max_length, is_distinct, table.rows))

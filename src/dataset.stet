@@ -7,6 +7,7 @@ import ./groups
 import ./column { Column, suits, suits_table }
 import ./draw { DrawnList }
 import ./keys { Listed }
+import ./length
 import ./name { Name }
 import ./schema { BadSchema, Place, RowCount, Schema }
 import ./pick
@@ -419,6 +420,23 @@ pub proof fn cells_keep_to_their_range(
     } else {
       values.is_in_range(kind, cell)
     }
+}
+
+// No value is longer than its column's `max_length`.
+pub proof fn cells_fit(dataset: Dataset, described: Schema, place: Place, row: RowCount) {
+  require dataset.is_as_described(described), described.has(place)
+  require row < described.tables[place.table].rows
+
+  spec cell = dataset.cell(place, row)
+  claim if described.column(place).max_length is some(max_length) {
+    (cell == "null" and described.column(place).null_percent > 0) or length.fits(cell, max_length)
+  }
+
+  column_is_as_described(dataset, described, place)
+  column = dataset.column(place)
+  if described.column(place).max_length is some(max_length) and column.source is :values(own) {
+    values.each_fits(own, max_length, column.pick.at(row))
+  }
 }
 
 // A reference is written just as the column that it names is in some row, unless it's null.

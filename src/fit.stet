@@ -3,6 +3,7 @@
 import ./schema { BadSchema, Kind, MaxLength, RowCount, ShortText }
 import ./shortlist { Shortlist }
 import ./template { Template }
+import ./valid
 import ./values { Values }
 
 // If all of the usual values fit, they keep their numbers, so that no row changes.
@@ -12,6 +13,17 @@ pub fn values_within(
   is_distinct: Bool,
   rows: RowCount,
 ) -> Values {
+  claim never panics
+  claim valid.values_within(kind, max_length, is_distinct, rows)
+    == if succeeds { some(result.count()) } else { none }
+  claim if succeeds {
+    result.fit(max_length) and if is_distinct { result.are_all_different() }
+  }
+
+  claim if succeeds {
+    kind is :choice(_) | :pattern(_) | :uuid | :first_name | :last_name | :full_name | :email
+  }
+
   narrow(kind, max_length, is_distinct) catch NothingFits(e) {
     if rows > 0 {
       fail BadSchema {
@@ -53,6 +65,15 @@ fn all_or_none(take form: Template, max_length: MaxLength) -> Values {
 }
 
 fn names_within(take usual: Template, kind: shortlist.Kind, max_length: MaxLength) -> Values {
+  spec endings = if kind is :mailbox { 300_000 } else { 1 }
+  spec ending_length = if kind is :mailbox { 17 } else { 0 }
+  spec count = kind.count_within(max_length - ending_length) * endings
+  proved require usual.length() == kind.longest() + ending_length
+  proved require usual.count == endings * if kind is :first | :last { 64 } else { 4096 }
+  claim count == if succeeds { result.count() } else { 0 }
+  claim if succeeds { count > 0 and result is :texts(_) and result.fit(max_length) }
+
+  proof shortlist.all_or_none_fit(kind, max_length - ending_length)
   if usual.longest() <= max_length { return :texts(usual) }
   rest = template.after_name(kind).longest()
   short = Shortlist.of(kind, max_length - rest)

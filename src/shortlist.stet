@@ -1,6 +1,11 @@
 // The names of one kind that fit a length. Each kind is listed once, from its shortest name to its
 // longest, so a column needs only a count of them, and a row only an index.
+part proofs/shortlist
+
+import ./length
 import ./people
+import ./template { prefix_free }
+import ./valid
 
 pub type Kind =
   | first    // Zoe
@@ -8,22 +13,35 @@ pub type Kind =
   | full     // Zoe Kim
   | mailbox  // zoe.kim
 
-// The sort is stable. Any other order would change the rows that every seed gives.
-const first_names: List<Text> = shortest_first(people.first_names)
-const last_names: List<Text> = shortest_first(people.last_names)
-const full_names: List<Text> = shortest_first(pairs(people.first_names, " ", people.last_names))
+type Ranking { names: List<Text> }
+  claim prefix_free(@names)
+  claim every i in 0..@names.size {
+    every j in 0..i { @names[j].size <= @names[i].size }
+  }
 
-const mailboxes: List<Text> =
-  shortest_first(pairs(people.lower_first_names, ".", people.lower_last_names))
+// Names are ASCII, so a name's size is its length. The sort is stable, and any other order would
+// change the rows that every seed gives.
+fn Ranking.new(names: [Text]) -> Ranking {
+  proved require prefix_free(names)
 
-fn pairs(firsts: [Text], between: Str, lasts: [Text]) -> List<Text> {
-  firsts.flat_map(first => lasts.map(last => "{first}{between}{last}"))
+  Ranking { names: names.sorted_by(name => name.size) }
 }
 
-// Names are ASCII, so a name's size is its length.
-fn shortest_first(names: [Text]) -> List<Text> { names.sorted_by(name => name.size) }
+const first_names = Ranking(people.first_names)
+const last_names = Ranking(people.last_names)
+const full_names = Ranking(pairs(people.first_names, " ", people.last_names))
+const mailboxes = Ranking(pairs(people.lower_first_names, ".", people.lower_last_names))
 
-fn Kind.names(self) -> [Text] {
+fn pairs(firsts: [Text], between: Str, lasts: [Text]) -> List<Text> {
+  claim if prefix_free(firsts) and prefix_free(lasts) { prefix_free(result) }
+
+  List.filled_by(
+    firsts.size * lasts.size,
+    i => "{firsts[i / lasts.size]}{between}{lasts[i % lasts.size]}",
+  )
+}
+
+fn Kind.ranking(self) -> read Ranking {
   match self {
     :first => first_names
     :last => last_names
@@ -32,14 +50,51 @@ fn Kind.names(self) -> [Text] {
   }
 }
 
-pub fn Kind.shortest(self) -> Size { @names()[0].size }
+pub fn Kind.shortest(self) -> Size { @ranking().names[0].size }
+
+pub spec fn Kind.longest(self) -> Int {
+  match self {
+    :first => 7
+    :last => 9
+    :full | :mailbox => 17
+  }
+}
+
+pub spec fn Kind.count_within(self, max_length: Int) -> Int {
+  match self {
+    :first => valid.names_within(people.first_names, max_length)
+    :last => valid.names_within(people.last_names, max_length)
+    :full | :mailbox => valid.pairs_within(max_length - 1)
+  }
+}
 
 pub type Shortlist { pub readonly kind: Kind, pub readonly count: Size }
+  claim 1 <= @count <= @kind.ranking().names.size
 
 // Returns none if no name is that short.
 pub fn Shortlist.of(kind: Kind, max_length: Int) -> Shortlist? {
-  count = kind.names().partition_point(name => name.size <= max_length)
+  claim kind.count_within(max_length) == if result is some(short) { short.count } else { 0 }
+  claim if result is some(short) { short.kind == kind and short.longest() <= max_length }
+
+  proof rankings_are_complete(kind, max_length)
+  count = kind.ranking().names.partition_point(name => name.size <= max_length)
+  proof count_is_cut(kind.ranking().names, max_length, count)
   if count == 0 { none } else { Shortlist { kind, count } }
 }
 
-pub fn Shortlist.names(self) -> [Text] { @kind.names()[..@count] }
+pub fn Shortlist.names(self) -> [Text] {
+  claim result.size == @count and prefix_free(result)
+  claim every name in result { length.is_plain(name) and name.size <= @longest() }
+
+  proof names_are_plain(@kind)
+  @kind.ranking().names[..@count]
+}
+
+pub type NameLength = Int where 0 <= it <= 17
+
+pub fn Shortlist.longest(self) -> NameLength {
+  claim never panics
+
+  proof names_are_plain(@kind)
+  @kind.ranking().names[@count - 1].size
+}

@@ -3,15 +3,18 @@ part proofs/template
 
 import json
 import ./chance { Count }
+import ./length
 import ./people
 import ./schema { BadSchema }
-import ./shortlist { Shortlist }
+import ./shortlist { NameLength, Shortlist }
 
 pub type Template { parts: List<Part>, pub readonly count: Count }
   claim @count == min(combinations(@parts), chance.max_count)
 
-// A fixed part is one character.
-type Part = fixed(escaped: Text) | slot(Slot)
+type Part = fixed(Character) | slot(Slot)
+
+type Character { escaped: Text }
+  claim length.piece_fits(@escaped, 1)
 
 type Slot =
   | digit
@@ -27,7 +30,7 @@ type Slot =
 
 // No option begins with another, so a text splits into its slots in only one way. With both Ann and
 // Anna, two numbers could give the same text.
-spec fn prefix_free(texts: [Text]) -> Bool {
+pub spec fn prefix_free(texts: [Text]) -> Bool {
   every i in 0..texts.size {
     every j in 0..texts.size { i == j or not texts[j].starts_with(texts[i]) }
   }
@@ -58,8 +61,14 @@ fn Slot.options(self) -> [Text] {
 }
 
 // Options are ASCII, so this counts both bytes and code points.
-fn Slot.longest(self) -> Size {
-  @options().max_by(option => option.size)?.size else panic("a slot has no options")
+fn Slot.longest(self) -> NameLength {
+  match self {
+    :digit | :letter | :hex_digit | :uuid_variant => 1
+    :first_name | :lower_first_name => 7
+    :last_name | :lower_last_name => 9
+    :mail_domain => 11
+    :short_name(short) => short.longest()
+  }
 }
 
 spec fn Slot.choices(self) -> Int {
@@ -110,11 +119,14 @@ pub fn pattern(text: Str) -> Template {
   spec texts = pattern_texts(text.char_list(), false)
   claim succeeds == (texts > 0)
   claim if succeeds { result.count == min(texts, chance.max_count) }
+  claim if succeeds { result.length() == pattern_length(text.char_list(), false) }
 
   chars = text.char_list()
   var parts = List<Part>(), is_escaped = false
   for at, c in chars {
     invariant combinations(parts) * pattern_texts(chars[at..], is_escaped) == texts
+    invariant length_of(parts) + pattern_length(chars[at..], is_escaped)
+      == pattern_length(chars, false)
 
     spec before = parts
     match c {
@@ -145,11 +157,19 @@ pub spec fn pattern_texts(chars: [Char], is_escaped: Bool) -> Int {
   }
 }
 
+// How many characters a pattern's texts have.
+pub spec fn pattern_length(chars: [Char], is_escaped: Bool) -> Int {
+  first = chars.first() else return 0
+  if first == '\\' and not is_escaped { return pattern_length(chars[1..], true) }
+  1 + pattern_length(chars[1..], false)
+}
+
 fn fixed(c: Char) -> Part {
   claim result is :fixed(_)
 
   quoted = json.quote("{c}")
-  :fixed(quoted[1..quoted.size - 1])
+  proof length.escaped_text_fits("{c}", 1)
+  :fixed(Character { escaped: quoted[1..quoted.size - 1] })
 }
 
 // As a constant, it's counted when the program is built, which is too long a loop for a proof.
@@ -160,31 +180,31 @@ const uuid_template = Template("xxxxxxxx-xxxx-4xxx-yxxx-xxxxxxxxxxxx".char_list(
 }))
 
 pub fn uuid() -> Template {
-  claim result.count == chance.max_count
+  claim result.count == chance.max_count and result.length() == 36
 
   uuid_template
 }
 
 pub fn first_name() -> Template {
-  claim result.count == 64
+  claim result.count == 64 and result.length() == 7
 
   Template([:slot(:first_name)])
 }
 
 pub fn last_name() -> Template {
-  claim result.count == 64
+  claim result.count == 64 and result.length() == 9
 
   Template([:slot(:last_name)])
 }
 
 pub fn full_name() -> Template {
-  claim result.count == 4096
+  claim result.count == 4096 and result.length() == 17
 
   Template([:slot(:first_name), fixed(' '), :slot(:last_name)])
 }
 
 pub fn email() -> Template {
-  claim result.count == 1_228_800_000
+  claim result.count == 1_228_800_000 and result.length() == 34
 
   name: List<Part> = [:slot(:lower_first_name), fixed('.'), :slot(:lower_last_name)]
   Template(name + after_name(:mailbox).parts)
@@ -192,25 +212,41 @@ pub fn email() -> Template {
 
 // What follows a name of this kind. It always has the same length.
 pub fn after_name(kind: shortlist.Kind) -> Template {
+  claim result.count == if kind is :mailbox { 300_000 } else { 1 }
+  claim result.length() == if kind is :mailbox { 17 } else { 0 }
+
   if kind is not :mailbox { return Template([]) }
   Template(List.filled(5, Part.slot(:digit)) + [fixed('@'), :slot(:mail_domain)])
 }
 
 // The names, or the e-mail addresses, that have a name from the list.
 pub fn shortlisted(short: Shortlist) -> Template {
+  claim result.count == short.count * if short.kind is :mailbox { 300_000 } else { 1 }
+  claim result.length() == short.longest() + if short.kind is :mailbox { 17 } else { 0 }
+
   name: List<Part> = [:slot(:short_name(short))]
   Template(name + after_name(short.kind).parts)
 }
 
 // How many code points the longest text has, once its JSON is parsed.
 pub fn Template.longest(self) -> Int {
-  @parts.sum(part => if part is :slot(slot) { slot.longest() } else { 1 })
+  claim result == @length()
+
+  @parts.sum(part => part.longest())
+}
+
+pub spec fn Template.length(self) -> Int { length_of(@parts) }
+
+spec fn length_of(parts: [Part]) -> Int { parts.sum(part => part.longest()) }
+
+fn Part.longest(self) -> NameLength {
+  if self is :slot(slot) { slot.longest() } else { 1 }
 }
 
 // `write` never appends more bytes than this.
 pub fn Template.max_size(self) -> Int {
   `""`.size + @parts.sum(part => match part {
-    :fixed(escaped) => escaped.size
+    :fixed(character) => character.escaped.size
     :slot(slot) => slot.longest()
   })
 }
@@ -230,7 +266,7 @@ pub fn Template.write(self, index: Count, edit out: Text) {
     invariant out + filled(@parts[at..], rest, hash) == old out + "\"" + filled(@parts, index, 0)
 
     match part {
-      :fixed(escaped) => out.add(escaped)
+      :fixed(character) => out.add(character.escaped)
       :slot(slot) => {
         options = slot.options()
         digit = rest % options.size
@@ -250,7 +286,7 @@ pub spec fn Template.json(self, index: Count) -> [u8] { "\"" + filled(@parts, in
 spec fn filled(parts: [Part], index: Int, hash: u64) -> [u8] {
   first = parts.first() else return []
   match first {
-    :fixed(escaped) => escaped + filled(parts[1..], index, hash)
+    :fixed(character) => character.escaped + filled(parts[1..], index, hash)
     :slot(slot) => {
       digit = index.floor_mod(slot.choices())
       slot.options()[(digit + chance.below(hash, 0, slot.choices())) % slot.choices()]
@@ -265,4 +301,11 @@ pub proof fn never_repeats(form: Template, a: Count, b: Count) {
   claim form.json(a) != form.json(b)
 
   fillings_differ(form.parts, a, b, 0)
+}
+
+// No text is longer than `longest` says.
+pub proof fn texts_fit(form: Template, index: Count) {
+  claim length.fits(form.json(index), form.length())
+
+  filling_fits(form.parts, index, 0)
 }

@@ -3,7 +3,8 @@
 import time
 import ./chance
 import ./name { Name }
-import ./schema { Column, Place, Schema, Table }
+import ./people
+import ./schema { Column, Kind, Place, Schema, Table }
 import ./template
 import ./values
 
@@ -68,6 +69,10 @@ pub spec fn possible_values(
   column: Column,
   is_distinct: Bool,
 ) -> Int? {
+  if column.max_length is some(max_length) {
+    return values_within(column.kind.value, max_length, is_distinct, table.rows)
+  }
+
   match column.kind.value {
     :serial(serial) => count_between(serial.start, 999_999_999_999_999_999)
     :integer(range) => count_between(range.min, range.max)
@@ -99,6 +104,55 @@ pub spec fn possible_values(
     :reference(_) | :lookup(_) =>
       described.tables[(try parent_of(described, table, column)).table].rows
   }
+}
+
+pub proof fn repeats_only_add(described: Schema, table: Table, column: Column) {
+  claim if possible_values(described, table, column, true) is some(distinct) {
+    possible_values(described, table, column, false) is some(all) and (all > 0 or distinct == 0)
+  }
+}
+
+// How many of a type's values fit. This is none if the type can't have a `max_length`, or if that
+// leaves a table with rows none of its values.
+pub spec fn values_within(kind: Kind, max_length: Int, is_distinct: Bool, rows: Int) -> Int? {
+  opaque
+
+  count = match kind {
+    :choice(choice) => {
+      if choice.values.is_empty() { return 0 }
+      fitting = choice.values.filter(text => text.char_count() <= max_length)
+      if is_distinct and fitting.size > 0 { Set.of(fitting).size } else { fitting.size }
+    }
+    :pattern(text) => {
+      chars = text.pattern.chars.remaining()
+      texts = template.pattern_texts(chars, false)
+      if texts == 0 { return none }
+      if template.pattern_length(chars, false) <= max_length {
+        min(texts, chance.max_count)
+      } else {
+        0
+      }
+    }
+    :uuid => if 36 <= max_length { chance.max_count } else { 0 }
+    :first_name => names_within(people.first_names, max_length)
+    :last_name => names_within(people.last_names, max_length)
+    :full_name => pairs_within(max_length - " ".size)
+    :email => pairs_within(max_length - ".12345@example.com".size) * 100_000 * 3
+    else => return none
+  }
+
+  if count == 0 and rows > 0 { none } else { count }
+}
+
+pub spec fn names_within(names: [Text], letters: Int) -> Int {
+  names.count(name => name.size <= letters)
+}
+
+// How many ways there are to choose a first and a last name, with at most this many letters in all.
+pub spec fn pairs_within(letters: Int) -> Int {
+  opaque
+
+  people.first_names.sum(first => names_within(people.last_names, letters - first.size))
 }
 
 spec fn count_between(min: Int, max: Int) -> Int? {

@@ -5,6 +5,7 @@ part proofs/values
 import json
 import time { Date, Timestamp }
 import ./chance { Count }
+import ./length
 import ./schema { BadSchema, Number, ShortText }
 import ./template { Template }
 
@@ -99,6 +100,24 @@ pub spec fn Values.start_as(self, kind: schema.Kind) -> Bool {
 // Only a list can have a value twice.
 pub spec fn Values.are_all_different(self) -> Bool {
   if self is :listed(texts) { texts.all_distinct(text => text) }
+}
+
+// Whether each is a string of at most `max_length` code points.
+pub spec fn Values.fit(self, max_length: Int) -> Bool {
+  opaque
+
+  match self {
+    :listed(texts) => every text in texts { length.fits(text, max_length) }
+    :texts(form) => form.length() <= max_length
+    else => false
+  }
+}
+
+pub proof fn each_fits(values: Values, max_length: Int, index: Count) {
+  require values.fit(max_length), index < values.count()
+  claim length.fits(values.json(index), max_length)
+
+  if values is :texts(form) { template.texts_fit(form, index) }
 }
 
 // No two numbers are written in the same way.
@@ -233,6 +252,9 @@ fn whole_seconds(timestamp: Timestamp) -> Number {
 pub fn choices(texts: [ShortText], is_unique: Bool) -> Values {
   claim result.count() == if is_unique { Set.of(texts).size } else { texts.size }
   claim if is_unique { result.are_all_different() }
+  claim result is :listed(quoted) and every one in quoted {
+    any text in texts { json.text_at(one, 0) == some(text.bytes) }
+  }
 
   if is_unique { :listed(quote_all(Set.of(texts).keys())) } else { :listed(quote_all(texts)) }
 }

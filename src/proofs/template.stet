@@ -29,3 +29,43 @@ proof fn joined(a: [Part], b: [Part]) {
 
   if a.size > 0 { joined(a[1..], b) }
 }
+
+proof fn filling_fits(parts: [Part], index: Int, hash: u64) {
+  claim length.piece_fits(filled(parts, index, hash), length_of(parts))
+
+  if parts.is_empty() {
+    length.plain_text_fits([], 0)
+  } else {
+    prove length_of(parts) == parts[0].longest() + length_of(parts[1..])
+    match parts[0] {
+      :fixed(character) => {
+        filling_fits(parts[1..], index, hash)
+        length.joined_pieces_fit(
+          character.escaped,
+          1,
+          filled(parts[1..], index, hash),
+          length_of(parts[1..]),
+        )
+      }
+      :slot(slot) => {
+        n = slot.choices()
+        digit = index.floor_mod(n)
+        option = slot.options()[(digit + chance.below(hash, 0, n)) % n]
+        spec rest = filled(parts[1..], index / n, chance.bits(hash, digit + 1))
+        options_fit(slot)
+        length.plain_text_fits(option, slot.longest())
+        filling_fits(parts[1..], index / n, chance.bits(hash, digit + 1))
+        length.joined_pieces_fit(option, slot.longest(), rest, length_of(parts[1..]))
+      }
+    }
+  }
+}
+
+proof fn options_fit(slot: Slot) {
+  claim every option in slot.options() { length.is_plain(option) and option.size <= slot.longest() }
+
+  prove every name in people.first_names { length.is_plain(name) and name.size <= 7 }
+  prove every name in people.lower_first_names { length.is_plain(name) and name.size <= 7 }
+  prove every name in people.last_names { length.is_plain(name) and name.size <= 9 }
+  prove every name in people.lower_last_names { length.is_plain(name) and name.size <= 9 }
+}
