@@ -64,6 +64,28 @@ Any column but a lookup or an ordinal can also have these:
 - `"unique": true` gives each row a different value. The schema is refused if there are fewer possible values than rows. On a reference, it makes the relationship one to one, and can't be combined with `grouped`.
 - `"null_percent": 20` makes about that share of the rows null. On a grouped reference, the rows are shared out first and then made null, so a parent can be left with none. With 20%, 2,500 rows and 1,000 parents, about 24 are.
 
+A column of text can also have a [`max_length`](#text-that-fits-a-column).
+
+## Text that fits a column
+A `first_name`, `last_name`, `full_name`, `email`, `choice`, `pattern` or `uuid` can have a `max_length` of 1 or more. For a VARCHAR(12):
+
+    {"name": "name", "type": "full_name", "max_length": 12}
+
+The column then gives only those of its usual values that fit, which here are 3,216 of the 4,096 names. Nothing is cut short, and the rows come as fast as with no limit. Length is counted in Unicode code points, once the JSON is parsed. Any other type refuses the option, and a reference or a lookup just repeats what its column has.
+
+| Type | Shortest | Longest |
+|-|-|-|
+| `first_name` | 3 | 7 |
+| `last_name` | 3 | 9 |
+| `full_name` | 7 | 17 |
+| `email` | 24 | 34 |
+| `uuid` | 36 | 36 |
+
+- All the values that fit are equally likely, except that a choice that's listed twice is still twice as likely. A pattern's values all have the same length, so they all fit or none does.
+- A limit that all of the column's values meet changes no row. A tighter one may give the column new values in any row, along with the other columns of its [drawn list](#keys-of-several-columns), if it's in one. Nulls stay in the same rows.
+- Only the values that fit count for `unique` and for a drawn list.
+- If none fits and the table has rows, the schema is refused. The shop's `name` with a limit of 6 gets `error bad_schema customers.name: no value fits its max_length: the shortest has length 7`.
+
 ## Keys of several columns
 A table's `unique_together` has lists of two or more different columns, none of them a lookup. No two rows have the same values in all of a list's columns, unless one of those values is null. [examples/school.json](examples/school.json) has each kind:
 
@@ -108,7 +130,7 @@ The server takes at most one connection for each 2 MiB of its memory, which you 
 ### Proved, for every input
 Of a schema, once its JSON has been parsed:
 - It's accepted if it's valid, and refused if it isn't. [src/valid.stet](src/valid.stet) says what valid means: names aren't used twice, options make sense, references name a unique column or part of a key that's never null, lists keep to [their rules](#keys-of-several-columns), chains end within 32 steps, and each column and drawn list has enough possible values.
-- Possible values are counted rightly for every type, and multiplied exactly, so a unique column or a drawn list is refused for having too few just when it does. A UUID or a long pattern counts as having 2^61, which is more than any table has rows. Reading the digits of a decimal's `min` and `max` is only tested.
+- Possible values are counted rightly for every type and every `max_length`, and multiplied exactly, so a unique column or a drawn list is refused for having too few just when it does. A UUID or a long pattern counts as having 2^61, which is more than any table has rows. Reading the digits of a decimal's `min` and `max` is only tested.
 - Checking it never panics. Nor does writing one of its rows, given the stack for 32 references.
 
 Of the text of its rows:
@@ -117,6 +139,7 @@ Of the text of its rows:
 - Two rows are written differently in some column of each `unique_together` list, unless they have a null there. That holds whether the list is drawn or holds already.
 - An ordinal is null where `null_percent` has made its reference null. Elsewhere it counts from 1 at the first row that's shared out to its parent.
 - Unless it's null, an integer, a decimal, a date or a timestamp lies within its `min` and `max`, and a serial is its `start` plus the row's number.
+- Unless it's null, a value in a column with a `max_length` is a JSON string of at most that many code points. That it's one of the column's usual values is only tested.
 - A reference that isn't null is written just as the column that it names is, in a row that exists.
 - A grouped reference with no `null_percent` leaves no parent out, if there are at least as many rows as parents.
 - A lookup repeats its column from the very row that its reference points to, which is the same row for all of that reference's lookups. It's null where `null_percent` has made that reference null.
@@ -132,9 +155,10 @@ Of a command, once it has been parsed, and of the streams:
 The proofs stop at the text that's handed to the connection. They take the standard library's claims as given, and that memory and time don't run out.
 
 ### Only tested
-- That a seed gives the same rows in every release. [src/pinned/](src/pinned) has rows of every type and all 128 names, and digests cover about 1,300 rows for each of five more seeds. Others cover about 900 rows with ordinals and drawn lists, for each of two seeds.
+- That a seed gives the same rows in every release. [src/pinned/](src/pinned) has rows of every type and all 128 names, and digests cover about 1,300 rows for each of five more seeds. Others cover about 900 rows with ordinals and drawn lists, for each of two seeds, and about 400 with a `max_length`.
 - That a value of any other type looks as its type says, that values are spread evenly, that grouped shares are even and in order, and that the share of nulls is about right.
 - That drawn combinations look random, and that a list changes no value that it shouldn't: those of other columns, of a list that holds already, or after names are reordered or rows are added.
+- That a `max_length` leaves just the usual values that fit, which is tried for every name at every limit, and for a sample of addresses. Also that they're equally likely, that nulls stay in their rows, that a limit which they all meet changes no row, and the shortest length that a refusal gives.
 - That a row is one line of valid JSON, and a refusal is one line.
 - Parsing schemas and commands, the limits on their sizes, and the wording of refusals.
 - The connection's loop, which carries commands to the streams and batches to the socket. That includes its timeouts, the 4 MiB limit, shutdowns, and that one client can't hold up another.
@@ -149,4 +173,5 @@ Generated schemas and commands are also compared with plain models. The built se
 | schema, dataset, column, keys | Reading and checking a schema, and writing rows |
 | pick, groups, draw, shuffle, chance | Choosing a value's number from a row's number |
 | values, template, people | Writing the value that has that number |
-| valid, session_rules, proofs/ | The terms that claims use, and lemmas. None of it is built. |
+| fit, shortlist | Keeping only the values that fit a `max_length` |
+| valid, length, session_rules, proofs/ | The terms that claims use, and lemmas. None of it is built. |
