@@ -432,7 +432,6 @@ pub proof fn cells_fit(dataset: Dataset, described: Schema, place: Place, row: R
     (cell == "null" and described.column(place).null_percent > 0) or length.fits(cell, max_length)
   }
 
-  column_is_as_described(dataset, described, place)
   column = dataset.column(place)
   if described.column(place).max_length is some(max_length) and column.source is :values(own) {
     values.each_fits(own, max_length, column.pick.at(row))

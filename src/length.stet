@@ -32,8 +32,6 @@ pub proof fn escaped_text_fits(text: [u8], max_length: Int) {
   require text.char_count() <= max_length
   claim piece_fits(escaped(text), max_length)
 
-  prove json.quoted(text) == "\"" + escaped(text) + "\""
-
   json.quote_round_trip([], text, [])
 }
 
@@ -52,7 +50,6 @@ pub proof fn joined_pieces_fit(a: [u8], a_length: Int, b: [u8], b_length: Int) {
   if json.text_at("\"" + a + "\"", 0) is some(first)
       and json.text_at("\"" + b + "\"", 0) is some(second) {
     escapes_join(first, second)
-    lengths_add(first, second)
     escaped_text_fits(first + second, a_length + b_length)
   }
 }
@@ -63,7 +60,3 @@ proof fn plain_needs_no_escapes(text: [u8]) {
 }
 
 proof fn escapes_join(a: [u8], b: [u8]) { claim escaped(a + b) == escaped(a) + escaped(b) }
-
-proof fn lengths_add(a: [u8], b: [u8]) {
-  claim (a + b).char_count() == a.char_count() + b.char_count()
-}

@@ -168,7 +168,6 @@ fn fixed(c: Char) -> Part {
   claim result is :fixed(_)
 
   quoted = json.quote("{c}")
-  proof length.escaped_text_fits("{c}", 1)
   :fixed(Character { escaped: quoted[1..quoted.size - 1] })
 }
 

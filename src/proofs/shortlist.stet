@@ -10,14 +10,7 @@ proof fn rankings_are_complete(kind: Kind, max_length: Int) {
     }
   }
 
-  prove Kind.all.has(kind)
-
-  if max_length < 0 {
-    all_or_none_fit(kind, max_length)
-  } else if max_length > 17 {
-    all_or_none_fit(kind, max_length)
-    all_or_none_fit(kind, 17)
-  }
+  if max_length < 0 or max_length > 17 { all_or_none_fit(kind, max_length) }
 }
 
 pub proof fn all_or_none_fit(kind: Kind, max_length: Int) {
@@ -42,8 +35,6 @@ proof fn names_are_plain(kind: Kind) {
   prove every one in Kind.all {
     every name in one.ranking().names { length.is_plain(name) and name.size <= one.longest() }
   }
-
-  prove Kind.all.has(kind)
 }
 
 proof fn pairs_have_bounds(letters: Int) {

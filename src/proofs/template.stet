@@ -36,7 +36,6 @@ proof fn filling_fits(parts: [Part], index: Int, hash: u64) {
   if parts.is_empty() {
     length.plain_text_fits([], 0)
   } else {
-    prove length_of(parts) == parts[0].longest() + length_of(parts[1..])
     match parts[0] {
       :fixed(character) => {
         filling_fits(parts[1..], index, hash)
@@ -52,6 +51,8 @@ proof fn filling_fits(parts: [Part], index: Int, hash: u64) {
         digit = index.floor_mod(n)
         option = slot.options()[(digit + chance.below(hash, 0, n)) % n]
         spec rest = filled(parts[1..], index / n, chance.bits(hash, digit + 1))
+
+        // An option has nothing to escape, so it reads as it's written.
         options_fit(slot)
         length.plain_text_fits(option, slot.longest())
         filling_fits(parts[1..], index / n, chance.bits(hash, digit + 1))
