@@ -68,7 +68,8 @@ pub spec fn Kind.count_within(self, max_length: Int) -> Int {
   }
 }
 
-pub type Shortlist { pub readonly kind: Kind, pub readonly count: Size }
+// A wider count would make every part of a template larger, and patterns have many.
+pub type Shortlist { pub readonly kind: Kind, pub readonly count: u16 }
   claim 1 <= @count <= @kind.ranking().names.size
 
 // Returns none if no name is that short.
@@ -79,7 +80,7 @@ pub fn Shortlist.of(kind: Kind, max_length: Int) -> Shortlist? {
   proof rankings_are_complete(kind, max_length)
   count = kind.ranking().names.partition_point(name => name.size <= max_length)
   proof count_is_cut(kind.ranking().names, max_length, count)
-  if count == 0 { none } else { Shortlist { kind, count } }
+  if count == 0 { none } else { Shortlist { kind, count: u16(count) } }
 }
 
 pub fn Shortlist.names(self) -> [Text] {
