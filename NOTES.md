@@ -19,7 +19,6 @@ None.
 - Columns are independent of each other, apart from lookups, ordinals and drawn lists. A customer's e-mail address doesn't match their name.
 - Tables may be listed in any order, and a table may refer to itself. A reference may then point to its own row or to a later one, and may make circles, so load such a table with its foreign keys deferred. With `grouped`, every row points to itself.
 - Nulls may repeat in a unique column. It still needs a possible value for every row, so 100 rows of `first_name` are refused even if 90% are null.
-- Only the values that fit its `max_length` count for a unique column or a drawn list. So a limit that leaves any out draws the whole list anew, including its other columns.
 - A column in which nothing fits is refused even if it's all null. A `choice` with no values has no shortest one, so it's refused for having too few, as it is with no limit.
 - A `max_length` of `null` is refused, and so is one on a type that can't have it, even if the table has no rows.
 - A drawn list's columns are spread as evenly as fair dice are, and not in exactly equal shares.
