@@ -130,8 +130,8 @@ The server takes at most one connection for each 2 MiB of its memory, which you 
 ### Proved, for every input
 Of a schema, once its JSON has been parsed:
 - It's accepted if it's valid, and refused if it isn't. [src/valid.stet](src/valid.stet) says what valid means: names aren't used twice, options make sense, references name a unique column or part of a key that's never null, lists keep to [their rules](#keys-of-several-columns), chains end within 32 steps, and each column and drawn list has enough possible values.
-- Possible values are counted rightly for every type and every `max_length`, and multiplied exactly, so a unique column or a drawn list is refused for having too few just when it does. A UUID or a long pattern counts as having 2^61, which is more than any table has rows. Reading the digits of a decimal's `min` and `max` is only tested.
-- Checking it never panics. Nor does writing one of its rows, given the stack for 32 references.
+- A unique column or a drawn list is refused for having too few values just when it has fewer than its table has rows, null or not. The count is right for every type and every `max_length`, though it stops at 2^61, which is more than any table has rows.
+- Checking it never panics. Nor does writing one of its rows.
 
 Of the text of its rows:
 - A row's text follows from the schema, the seed and the row's number. The compiler also checks that neither checking the schema nor writing the row uses a clock, a random source or other outside input.
@@ -139,7 +139,7 @@ Of the text of its rows:
 - Two rows are written differently in some column of each `unique_together` list, unless they have a null there. That holds whether the list is drawn or holds already.
 - An ordinal is null where `null_percent` has made its reference null. Elsewhere it counts from 1 at the first row that's shared out to its parent.
 - Unless it's null, an integer, a decimal, a date or a timestamp lies within its `min` and `max`, and a serial is its `start` plus the row's number.
-- Unless it's null, a value in a column with a `max_length` is a JSON string of at most that many code points. That it's one of the column's usual values is only tested.
+- Unless it's null, a value in a column with a `max_length` has at most that many code points. That it's one of the column's usual values, and not cut short, is only tested.
 - A reference that isn't null is written just as the column that it names is, in a row that exists.
 - A grouped reference with no `null_percent` leaves no parent out, if there are at least as many rows as parents.
 - A lookup repeats its column from the very row that its reference points to, which is the same row for all of that reference's lookups. It's null where `null_percent` has made that reference null.
@@ -152,16 +152,16 @@ Of a command, once it has been parsed, and of the streams:
 - When turns are joined into a batch, every row that they took is in its text. That the batch has nothing else, and keeps their order, is only tested.
 - If any stream has credit and rows left, such a stream gets the next turn and sends at least one row, and every other such stream moves up the line.
 
-The proofs stop at the text that's handed to the connection. They take the standard library's claims as given, and that memory and time don't run out.
+The proofs stop at the text that's handed to the connection, so they don't show that a row reaches you. They take the standard library's claims as given, and that memory, stack and time don't run out.
 
 ### Only tested
 - That a seed gives the same rows in every release. [src/pinned/](src/pinned) has rows of every type and all 128 names, and digests cover about 1,300 rows for each of five more seeds. Others cover about 900 rows with ordinals and drawn lists, for each of two seeds, and about 400 with a `max_length`.
-- That a value of any other type looks as its type says, that values are spread evenly, that grouped shares are even and in order, and that the share of nulls is about right.
+- That a boolean, a choice, a pattern, a UUID, a name or an address looks as its type says, that values are spread evenly, that grouped shares are even and in order, and that the share of nulls is about right.
 - That drawn combinations look random, and that a list changes no value that it shouldn't: those of other columns, of a list that holds already, or after names are reordered or rows are added.
 - That a `max_length` leaves just the usual values that fit, which is tried for every name at every limit, and for a sample of addresses. Also that they're equally likely, that nulls stay in their rows, that a limit which they all meet changes no row, and the shortest length that a refusal gives.
 - That a row is one line of valid JSON, and a refusal is one line.
-- Parsing schemas and commands, the limits on their sizes, and the wording of refusals.
-- The connection's loop, which carries commands to the streams and batches to the socket. That includes its timeouts, the 4 MiB limit, shutdowns, and that one client can't hold up another.
+- Parsing schemas and commands, the limits on their sizes, and the wording of refusals. That includes reading a decimal's `min` and `max`, which the proofs of its range and its count rely on.
+- The connection's loop, which carries commands to the streams and batches to the socket. That includes its timeouts, the 4 MiB limit, shutdowns, and that one client can't hold up another. The hour-long waits are only tested on a simulated network.
 
 Generated schemas and commands are also compared with plain models. The built server is tested against SQLite's own constraints, on the whole shop with keys on its lines, at the limits on size, and when it's short of memory or has too many connections.
 
