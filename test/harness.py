@@ -1,0 +1,59 @@
+"""A built server with 128 MB, and its clients, for the scripts that pause, close and crowd it."""
+import contextlib
+import json
+import os
+import pathlib
+import socket
+import subprocess
+
+PORT = int(os.environ["PORT"])
+SHOP = json.loads((pathlib.Path(__file__).parent / "../examples/shop.json").read_text())
+
+
+@contextlib.contextmanager
+def server(cores=1):
+    command = [os.environ["PROGRAM"], "--listen", f"127.0.0.1:{PORT}"]
+    limits = {"STET_MEMORY": "128M", "STET_CORES": str(cores)}
+    with subprocess.Popen(command, stdout=subprocess.PIPE, env=os.environ | limits) as process:
+        try:
+            assert process.stdout.readline().startswith(b"listening")
+            yield process
+        finally:
+            process.terminate()
+
+    assert process.returncode == 0, "the server didn't stop cleanly"
+
+
+class Client:
+    def __init__(self, schema, commands=""):
+        """Connects, and sends the schema and the commands together."""
+        self.socket = socket.socket()
+        self.socket.settimeout(45)
+        self.socket.connect(("127.0.0.1", PORT))
+        self.lines = self.socket.makefile("rb")
+        self.send(json.dumps(schema, separators=(",", ":")) + "\n" + commands)
+
+    def send(self, text):
+        self.socket.sendall(text.encode())
+
+    def stop_sending(self):
+        self.socket.shutdown(socket.SHUT_WR)
+
+    def close(self):
+        self.lines.close()
+        self.socket.close()
+
+    def expect(self, *starts):
+        for start in starts:
+            try:
+                line = self.lines.readline()
+            except OSError as error:
+                raise AssertionError(f"expected {start!r}, but got {error}") from None
+            assert line.startswith(start.encode()), f"expected {start!r}, but got {line[:80]}"
+
+    def expect_rows(self, count):
+        """Reads all of the stream s."""
+        self.expect(f"opened s {count}\n", *(f"row s {row} " for row in range(count)), "end s\n")
+
+    def expect_clean_end(self):
+        assert self.lines.read() == b""
