@@ -12,6 +12,7 @@ None.
 6. A stalled stream never holds up another.
 7. I can read and send at my own pace. Once my schema is accepted, no timeout is shorter than an hour, unless the server is short of memory or stopping.
 8. No value is longer than its column's `max_length`, and each is a whole value of its type.
+9. Closing my sending side never costs me a row that I'd have got without closing it.
 
 ## Other rules
 - A column's values follow from the seed, its table's name, its own name and its options. Adding or reordering tables and columns changes no other column, and renaming changes the values. In a drawn list, they also follow from the names of its other columns, and from how many values those have.
@@ -32,5 +33,6 @@ None.
 - A stream stays open after its `end` until it's closed, and ignores further credit. One with no rows ends at once, without credit.
 - `close` drops a stream's unspent credit, even if it was granted just before. To get every row, wait for `end`.
 - A turn is about 8 KiB, or one row if that's longer, so a stream with very wide rows gets more of the connection.
-- A client that closes its sending side still gets the rows that it has granted. A last line with no line break is ignored.
+- When a client closes its sending side, a last line with no line break is ignored.
+- After a `bad_command`, or a command that's `too_long`, unspent credit is dropped. The client has the usual hour to read what was sent, and the `error`.
 - At a shutdown, a client gets whole rows and then `error shutting_down`, even if it has credit left. It has about three seconds to read the batch that's being sent, and a slower one is cut off with no `error`.

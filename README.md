@@ -36,6 +36,8 @@ Both sides send lines of UTF-8. Your first line is the schema, and the server an
 
 Streams that have credit take turns, and one that has none is skipped. To resume after a lost connection, send the same schema, and open a stream at the next row's number.
 
+You can close your sending side after your last command. You get the rows that you've granted, with the [usual time](#limits) to read them, and then the connection ends.
+
 `refused STREAM REASON` means that a command did nothing. The reasons are `no_such_table`, `past_the_end`, `already_open`, `too_many_streams` and `not_open`.
 
 `error REASON MESSAGE` ends the connection. The reasons are `bad_schema`, `bad_command`, `too_long`, `idle`, `full` and `shutting_down`.
@@ -168,7 +170,7 @@ Generated schemas and commands are also compared with plain models. The built se
 ## The source
 | In src/ | |
 |-|-|
-| main, talk | Listening, and each connection's reads and writes |
+| main, talk, peer | Listening, and each connection's reads, writes and waits |
 | session, streams, stream | Commands, turns and credit |
 | schema, dataset, column, keys | Reading and checking a schema, and writing rows |
 | pick, groups, draw, shuffle, chance | Choosing a value's number from a row's number |

@@ -3,6 +3,7 @@ import net
 import tasks
 import server/listener
 import ./dataset { Dataset }
+import ./peer
 import ./schema
 import ./session { Session, parse_command }
 
@@ -20,6 +21,9 @@ const max_unread_commands = 4 << 20
 
 // Patterns take the most, at about 45 bytes for each character.
 const memory_per_schema_byte = 64
+
+const too_long_error = "error too_long the line is over the limit\n"
+const bad_command_error = "error bad_command expected open, credit or close\n"
 
 // Only the client can make a stream ready, so nothing else ever has to wake a connection.
 const never_woken = tasks.Notify.new()
@@ -51,6 +55,8 @@ pub fn handle_connection(edit connection: listener.Connection) {
       send_batch(edit connection, edit session, "")
     }
   }
+
+  peer.finish_sending(connection.socket, patience)
 }
 
 // Alternates between the commands that have arrived and a batch of rows, so that neither can hold
@@ -65,13 +71,12 @@ fn serve_commands(edit connection: listener.Connection, edit session: Session) {
     var replies = ""
     while replies.size < batch_size and has_line(connection) {
       line = connection.read_line(max_command_size) catch :too_long {
-        send_lines(edit connection, replies)
-        fail listener.EndReason.too_long
+        return send_lines(edit connection, replies + too_long_error)
       }
 
       // The connection ends here, since the client may be speaking some other protocol.
-      command = parse_command(line)
-        else return connection.send("{replies}error bad_command expected open, credit or close\n")
+      command =
+        parse_command(line) else return send_lines(edit connection, replies + bad_command_error)
       session.run(command, edit replies)
     }
 
@@ -118,7 +123,7 @@ pub fn send_goodbye(socket: net.Conn, reason: listener.EndReason) {
     :full => "error full the server has no room for this connection\n"
     :idle => "error idle nothing arrived for too long\n"
     :draining => "error shutting_down the server is stopping\n"
-    :too_long => "error too_long the line is over the limit\n"
+    :too_long => too_long_error
     :stopped(_) | :closed | :aborted => return
   }
 

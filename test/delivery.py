@@ -80,8 +80,20 @@ def places_are_freed():
         time.sleep(3)
 
 
+def quick_clients_leave_no_crowd():
+    for _ in range(300):
+        client = granting(2000)
+        client.stop_sending()
+        time.sleep(0.005)
+        assert client.lines.read().endswith(b"end s\n")
+        client.close()
+
+    for client in [granting(1) for _ in range(60)]:
+        client.expect("ready\n")
+
+
 def shutdown_loses_nothing(process):
-    client = granting(1500)
+    client = granting(2000)
     client.stop_sending()
     time.sleep(2)
     process.terminate()
@@ -95,6 +107,7 @@ if SOCKETS.exists():
         nothing_is_abandoned()
     with server() as process:
         places_are_freed()
+        quick_clients_leave_no_crowd()
         shutdown_loses_nothing(process)
 else:
     pathlib.Path(os.environ["SKIP_FILE"]).write_text("it needs Linux's list of sockets")
