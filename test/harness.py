@@ -25,10 +25,12 @@ def server(cores=1):
 
 
 class Client:
-    def __init__(self, schema, commands=""):
+    def __init__(self, schema, commands="", receive_buffer=None):
         """Connects, and sends the schema and the commands together."""
         self.socket = socket.socket()
         self.socket.settimeout(45)
+        if receive_buffer:
+            self.socket.setsockopt(socket.SOL_SOCKET, socket.SO_RCVBUF, receive_buffer)
         self.socket.connect(("127.0.0.1", PORT))
         self.lines = self.socket.makefile("rb")
         self.send(json.dumps(schema, separators=(",", ":")) + "\n" + commands)
@@ -57,3 +59,41 @@ class Client:
 
     def expect_clean_end(self):
         assert self.lines.read() == b""
+
+
+def accepted(schema):
+    client = Client(schema)
+    client.expect("ready\n")
+    return client
+
+
+def schema_of(*tables):
+    return {"seed": 1, "tables": tables}
+
+
+def table(name, rows, columns):
+    return {"name": name, "rows": rows, "columns": columns}
+
+
+def numbered(count, **options):
+    return [{"name": f"c{i}", **options} for i in range(count)]
+
+
+def wide_table(lookups=997, **repeated):
+    """Each of its ten rows repeats one value, in all of its lookups."""
+    reference = {"name": "r", "type": "reference", "table": "w", "column": "id"}
+    copies = numbered(lookups, type="lookup", via="r", column="c")
+    return table("w", 10, [SERIAL, {"name": "c", **repeated}, reference, *copies])
+
+
+SERIAL = {"name": "id", "type": "serial"}
+HEAVY = schema_of(table("t", 10, numbered(244, type="pattern", pattern="x" * 1024)))
+
+
+@contextlib.contextmanager
+def crowd():
+    """Leaves the server short of memory."""
+    others = [accepted(HEAVY) for _ in range(7)]
+    yield
+    for other in others:
+        other.close()
