@@ -1100,3 +1100,42 @@ test "lists keep their promises, whatever their columns and the references to th
   keyed.lists[0].retain(list => list.size == 2)
   keyed.expect_refusals_then_promises(seed, mended: Sketch { ..small, kind: :integer(2) })
 }
+
+// A column whose cells all have one size, so that any row shows how long its table's can be.
+type Steady { kind: SteadyKind, length: Int where 1 <= it <= 1024, is_all_null: Bool }
+type SteadyKind = serial | pattern | escaped_choice | lookup(Letter)
+
+fn Steady.json(self, name: Str, has_parent: Bool) -> Text {
+  options = match @kind {
+    :lookup(column) if has_parent => return lookup(name, "parent", column.name)
+    :serial | :lookup(_) => `"serial"`
+    :pattern => "\"pattern\",\"pattern\":\"{"?".repeat(@length)}\""
+    :escaped_choice => "\"choice\",\"values\":[\"{`\u0001`.repeat(@length)}\"]"
+  }
+
+  "\{\"name\":\"{name}\",\"type\":{options}{all_null_if(@is_all_null)}}"
+}
+
+fn all_null_if(is_so: Bool) -> Str {
+  if is_so { `,"null_percent":100` } else { "" }
+}
+
+// A client whose rows are taken to be large has to wait for memory, and has less time to read.
+test "rows aren't taken to be larger than they can be, but for room for each number's digits" (
+  chain: [([Steady; 4], Bool); 3],
+) {
+  var tables = List<Text>()
+  for t, (steadies, has_null_parent) in chain {
+    var columns: List<Text> = [id]
+    if t > 0 {
+      columns.push(reference("parent", "t{t - 1}", "id", all_null_if(has_null_parent)))
+    }
+
+    for letter in Letter.all { columns.push(steadies[Int(letter)].json(letter.name, t > 0)) }
+    tables.push(table_of("t{t}", 1, columns.join(",")))
+  }
+
+  dataset = build(tables.join(","))
+  sizes = List.filled_by(3, t => dataset.row_text(t, 0).size)
+  expect sizes.any(size => dataset.max_row_size() <= size + 6 * 22)
+}
