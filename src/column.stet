@@ -39,6 +39,8 @@ pub fn Column.is_null(self, row: RowCount) -> Bool {
   @nulls.percent > 0 and chance.below(@nulls.key, row, 100) < @nulls.percent
 }
 
+pub fn Column.is_all_null(self) -> Bool { @nulls.percent == 100 }
+
 pub fn Column.new(
   described: Schema,
   table: schema.Table,

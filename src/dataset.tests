@@ -17,7 +17,7 @@ fn refusal(tables: Str) -> Text {
 fn Dataset.row_text(self, table: Size, row: RowCount) -> Text {
   var out = ""
   @write_row(table, row, edit out)
-  expect out.size <= @max_row_size()
+  expect out.size <= @max_row_sizes()[table]
   out
 }
 
@@ -1136,6 +1136,7 @@ test "rows aren't taken to be larger than they can be, but for room for each num
   }
 
   dataset = build(tables.join(","))
-  sizes = List.filled_by(3, t => dataset.row_text(t, 0).size)
-  expect sizes.any(size => dataset.max_row_size() <= size + 6 * 22)
+  for t, max_size in dataset.max_row_sizes() {
+    expect max_size <= dataset.row_text(t, 0).size + 6 * 22
+  }
 }

@@ -16,7 +16,7 @@ pub type Session { dataset: Dataset, streams: Streams, pub readonly max_row_size
 pub fn Session.new(take dataset: Dataset) -> Session {
   claim identical(result.dataset, old dataset) and result.streams.line.size == 0
 
-  max_row_size = dataset.max_row_size()
+  max_row_size = dataset.max_row_sizes().max() else 0
   Session { dataset, streams: Streams(), max_row_size }
 }
 

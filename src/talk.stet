@@ -45,7 +45,7 @@ pub fn handle_connection(edit connection: listener.Connection) {
     return connection.send("error bad_schema {e.message}\n")
   }
 
-  connection.send("ready\n")
+  send_lines(edit connection, "ready\n")
   connection.idle_timeout = patience
   var session = Session(dataset)
   serve_commands(edit connection, edit session) catch :closed {
@@ -111,7 +111,8 @@ fn wait_for_memory(edit connection: listener.Connection, bytes: Int) {
   connection.reserve_memory(bytes - options.memory_per_connection)
 }
 
-// Sends whole lines, so that the connection can end cleanly after them, with a goodbye.
+// Sends whole lines, so that the connection can end cleanly after them, with a goodbye. This also
+// ends any reservation of memory, and with it the shorter time that the client has to read.
 fn send_lines(edit connection: listener.Connection, lines: Str) {
   connection.send_while_reading(lines, max_unread_commands)
   connection.mark_idle()
