@@ -87,6 +87,7 @@ def wide_table(lookups=997, **repeated):
 
 
 SERIAL = {"name": "id", "type": "serial"}
+WIDEST = wide_table(type="choice", values=["\1" * 1024])  # A row has 6 MB.
 HEAVY = schema_of(table("t", 10, numbered(244, type="pattern", pattern="x" * 1024)))
 
 
