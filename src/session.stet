@@ -10,14 +10,15 @@ import ./streams { Refusal, Streams }
 // bytes and not by rows. But a row is never split, so one with longer rows than this gets more.
 const turn_size = 8 << 10
 
-pub type Session { dataset: Dataset, streams: Streams, pub readonly max_row_size: Int }
+pub type Session { dataset: Dataset, streams: Streams, max_row_sizes: List<Int> }
+  claim @max_row_sizes == @dataset.max_row_sizes()
   claim every stream in @streams.line { is_inside(@dataset, stream) }
 
 pub fn Session.new(take dataset: Dataset) -> Session {
   claim identical(result.dataset, old dataset) and result.streams.line.size == 0
 
-  max_row_size = dataset.max_row_sizes().max() else 0
-  Session { dataset, streams: Streams(), max_row_size }
+  max_row_sizes = dataset.max_row_sizes()
+  Session { dataset, streams: Streams(), max_row_sizes }
 }
 
 pub data Command { stream: Name, action: Action }
@@ -88,6 +89,19 @@ pub fn Session.has_rows_to_send(self) -> Bool {
   claim result == @streams.line.any(stream => stream.is_ready())
 
   @streams.any_ready()
+}
+
+// No row that `write_rows` would now write is longer than this.
+pub fn Session.max_row_size(self) -> Int {
+  claim every stream in @streams.line {
+    if stream.is_ready() { @max_row_sizes[stream.table] <= result }
+  }
+
+  // A table counts only while one of its streams has credit and rows left.
+  claim result == 0
+    or any stream in @streams.line { stream.is_ready() and result == @max_row_sizes[stream.table] }
+
+  @max_row_sizes.max() else 0
 }
 
 // Appends rows until `out` has reached `size` bytes at the end of a turn, or no stream is ready.
