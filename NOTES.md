@@ -13,6 +13,7 @@ None.
 7. I can read and send at my own pace. Once my schema is accepted, no timeout is shorter than an hour, unless the server is short of memory or stopping.
 8. No value is longer than its column's `max_length`, and each is a whole value of its type.
 9. Closing my sending side never costs me a row that I'd have got without closing it.
+10. How long I may pause, and whether my rows wait for memory, never depends on the size of rows in a table of mine for which I've granted no credit.
 
 ## Other rules
 - A column's values follow from the seed, its table's name, its own name and its options. Adding or reordering tables and columns changes no other column, and renaming changes the values. In a drawn list, they also follow from the names of its other columns, and from how many values those have.

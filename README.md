@@ -126,7 +126,7 @@ A connection ends if it's silent for a minute before its schema has arrived. Aft
 
 While the server waits for you to read, it takes in up to 4 MiB of your commands, or less if it's short of memory. After that your writes block too. So a client that sends `credit s 1` a million times before it reads is stuck for that hour, and then disconnected. Read as you send, or grant the credit in one command.
 
-The server takes at most one connection for each 2 MiB of its memory, which you can limit with `STET_MEMORY=2G`, and tells any more `error full`. The largest schemas and rows need over 10 MB. If memory is short, they wait for up to half a minute, and then get `error full`. A client whose rows may be over about 350 KB then has only a few seconds to read them, and one that has megabytes of commands waiting may be disconnected too.
+The server takes at most one connection for each 2 MiB of its memory, which you can limit with `STET_MEMORY=2G`, and tells any more `error full`. The largest schemas and rows need over 10 MB. If memory is short, they wait for up to half a minute, and then get `error full`. A client that's being sent rows that may be over about 350 KB then has only a few seconds to read them, and one that has megabytes of commands waiting may be disconnected too. A table's rows only count while one of its streams has credit and rows left, but then your whole connection may wait with them.
 
 ## What's proved, and what's tested
 ### Proved, for every input
@@ -153,6 +153,7 @@ Of a command, once it has been parsed, and of the streams:
 - A turn writes just the rows that it takes, from its stream's table, under its stream's name, with `end` after the stream's last. It changes no other stream.
 - When turns are joined into a batch, every row that they took is in its text. That the batch has nothing else, and keeps their order, is only tested.
 - If any stream has credit and rows left, such a stream gets the next turn and sends at least one row, and every other such stream moves up the line.
+- The size of row that a batch needs memory for is the largest among the tables whose streams have credit and rows left. No other table counts. The estimate of each table's size, and the wait for that memory, are only tested.
 
 The proofs stop at the text that's handed to the connection, so they don't show that a row reaches you. They take the standard library's claims as given, and that memory, stack and time don't run out.
 

@@ -11,7 +11,7 @@ import ./streams { Refusal, Streams }
 const turn_size = 8 << 10
 
 pub type Session { dataset: Dataset, streams: Streams, max_row_sizes: List<Int> }
-  claim @max_row_sizes == @dataset.max_row_sizes()
+  claim @max_row_sizes.size == @dataset.table_count() and @max_row_sizes == @dataset.max_row_sizes()
   claim every stream in @streams.line { is_inside(@dataset, stream) }
 
 pub fn Session.new(take dataset: Dataset) -> Session {
@@ -101,7 +101,12 @@ pub fn Session.max_row_size(self) -> Int {
   claim result == 0
     or any stream in @streams.line { stream.is_ready() and result == @max_row_sizes[stream.table] }
 
-  @max_row_sizes.max() else 0
+  var largest = 0
+  for stream in @streams.line {
+    if stream.is_ready() { largest = max(largest, @max_row_sizes[stream.table]) }
+  }
+
+  largest
 }
 
 // Appends rows until `out` has reached `size` bytes at the end of a turn, or no stream is ready.

@@ -99,7 +99,7 @@ fn wait_for_commands(edit connection: listener.Connection, has_rows_to_send: Boo
 
 fn send_batch(edit connection: listener.Connection, edit session: Session, take out: Text) {
   // A text can take three times its size as it grows.
-  if session.has_rows_to_send() { wait_for_memory(edit connection, 3 * session.max_row_size()) }
+  wait_for_memory(edit connection, 3 * session.max_row_size())
   session.write_rows(out.size + batch_size, edit out)
   send_lines(edit connection, out)
   if listener.is_draining() { fail listener.EndReason.draining }
