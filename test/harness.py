@@ -88,13 +88,16 @@ def wide_table(lookups=997, **repeated):
 
 SERIAL = {"name": "id", "type": "serial"}
 WIDEST = wide_table(type="choice", values=["\1" * 1024])  # A row has 6 MB.
-HEAVY = schema_of(table("t", 10, numbered(244, type="pattern", pattern="x" * 1024)))
+
+
+def heavy_schema(patterns=244):
+    return schema_of(table("w", 10, numbered(patterns, type="pattern", pattern="x" * 1024)))
 
 
 @contextlib.contextmanager
 def crowd():
     """Leaves the server short of memory."""
-    others = [accepted(HEAVY) for _ in range(7)]
+    others = [accepted(heavy_schema()) for _ in range(7)]
     yield
     for other in others:
         other.close()
