@@ -1,7 +1,7 @@
 # Notes
 
 ## Open questions
-None.
+- A client that has gone away should free its place promptly, but TCP can't tell it from one that has only closed its sending side until something is written. If it leaves while it waits for memory, with no reply due or unread, rule 9 wins, and it keeps its place until that wait ends. Freeing it sooner would take a new kind of line to send. Is that wanted?
 
 ## Rules that must always hold
 1. The same schema, seed and row number always give me the same row, in every release, wherever my stream started and whatever else is running.

@@ -33,3 +33,32 @@ fn discard_input(socket: net.Conn, timeout: Duration) {
 }
 
 fn has_gone(socket: net.Conn) -> Bool { Net.peek(socket) is :broken }
+
+fn wait_until_gone(socket: net.Conn) {
+  while not has_gone(socket) and tasks.sleep(check_interval) is :woke {}
+}
+
+// A socket whose other end is held here, and so never sends or closes. Each core needs its own.
+pub type StandIn { socket: net.Conn, other_end: net.Conn }
+
+pub fn StandIn.new() -> StandIn {
+  match Sockets.pair() {
+    :ok(socket, other_end) => StandIn { socket, other_end }
+    :failed(why) => fail why
+  }
+}
+
+// The connection's own `reserve_memory` gives up as soon as the client stops sending, so this gives
+// it a stand-in to watch. Just calling it again would lose the client's place in line each time,
+// and starve it for as long as others are waiting.
+pub fn reserve_memory(edit connection: listener.Connection, stand_in: StandIn, bytes: Int) {
+  claim connection.socket == old connection.socket
+
+  socket = replace(edit connection.socket, stand_in.socket.id())
+  tasks.cancel_when(() => connection.reserve_memory(bytes), () => wait_until_gone(socket)) catch e {
+    connection.socket = socket
+    fail e
+  }
+
+  connection.socket = socket
+}

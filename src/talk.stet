@@ -3,7 +3,7 @@ import net
 import tasks
 import server/listener
 import ./dataset { Dataset }
-import ./peer
+import ./peer { StandIn }
 import ./schema
 import ./session { Session, parse_command }
 
@@ -37,10 +37,13 @@ pub const options: listener.Options = listener.Options {
   memory_per_connection: 1 << 20,
 }
 
-pub fn handle_connection(edit connection: listener.Connection) {
+pub fn handle_connection(edit connection: listener.Connection, stand_in: StandIn) {
   connection.mark_idle()
   line = connection.read_line(max_schema_size)
-  wait_for_memory(edit connection, line.size * memory_per_schema_byte)
+  if memory_to_reserve(line.size * memory_per_schema_byte) is some(bytes) {
+    peer.reserve_memory(edit connection, stand_in, bytes)
+  }
+
   dataset = Dataset(schema.parse(line)) catch e {
     return connection.send("error bad_schema {e.message}\n")
   }
@@ -48,11 +51,11 @@ pub fn handle_connection(edit connection: listener.Connection) {
   send_lines(edit connection, "ready\n")
   connection.idle_timeout = patience
   var session = Session(dataset)
-  serve_commands(edit connection, edit session) catch :closed {
+  serve_commands(edit connection, stand_in, edit session) catch :closed {
     // A client that has only closed its sending side is still owed the rows that it has granted.
     while session.has_rows_to_send() {
       if not tasks.yield_now() { fail listener.EndReason.aborted }
-      send_batch(edit connection, edit session, "")
+      send_batch(edit connection, stand_in, edit session, "")
     }
   }
 
@@ -61,7 +64,7 @@ pub fn handle_connection(edit connection: listener.Connection) {
 
 // Alternates between the commands that have arrived and a batch of rows, so that neither can hold
 // up the other.
-fn serve_commands(edit connection: listener.Connection, edit session: Session) {
+fn serve_commands(edit connection: listener.Connection, stand_in: StandIn, edit session: Session) {
   loop {
     // Commands can also arrive while a batch is being sent.
     if not has_line(connection) {
@@ -80,7 +83,7 @@ fn serve_commands(edit connection: listener.Connection, edit session: Session) {
       session.run(command, edit replies)
     }
 
-    send_batch(edit connection, edit session, replies)
+    send_batch(edit connection, stand_in, edit session, replies)
   }
 }
 
@@ -97,18 +100,29 @@ fn wait_for_commands(edit connection: listener.Connection, has_rows_to_send: Boo
   if event is :timed_out and not has_rows_to_send { fail listener.EndReason.idle }
 }
 
-fn send_batch(edit connection: listener.Connection, edit session: Session, take out: Text) {
+fn send_batch(
+  edit connection: listener.Connection,
+  stand_in: StandIn,
+  edit session: Session,
+  take out: Text,
+) {
   // A text can take three times its size as it grows.
-  wait_for_memory(edit connection, 3 * session.max_row_size())
+  if memory_to_reserve(3 * session.max_row_size()) is some(bytes) {
+    // Replies go first, since only a write can show that a client has gone, and needn't wait.
+    send_lines(edit connection, out)
+    out.clear()
+    peer.reserve_memory(edit connection, stand_in, bytes)
+  }
+
   session.write_rows(out.size + batch_size, edit out)
   send_lines(edit connection, out)
   if listener.is_draining() { fail listener.EndReason.draining }
 }
 
-// Call this before work that takes `bytes`. If there's no room, the client is told that the server
-// is full, where running out would reset it. The listener has already allowed for some of them.
-fn wait_for_memory(edit connection: listener.Connection, bytes: Int) {
-  connection.reserve_memory(bytes - options.memory_per_connection)
+// What to reserve for work that takes `bytes`, beyond what the listener has allowed for. If there's
+// no room, the client is then told that the server is full, where running out would reset it.
+fn memory_to_reserve(bytes: Int) -> Int? {
+  if bytes > options.memory_per_connection { bytes - options.memory_per_connection } else { none }
 }
 
 // Sends whole lines, so that the connection can end cleanly after them, with a goodbye. This also
