@@ -413,3 +413,22 @@ test "a max_length that nothing fits ends the connection, and says why" {
       == "error bad_schema people.name: no value fits its max_length: the shortest has length 7\n"
   })
 }
+
+test "an empty line after the schema is ignored" {
+  with_server(() => {
+    rows = rows_in(send("plain", "{shop()}\nopen s orders 0 3\ncredit s 3\n"))
+    expect rows.size == 3
+    expect send("a", "{shop()}\n") == "ready\n"
+    expect send("a", "\nopen s orders 0 3\n\r\ncredit s 3\n\n")
+      == "opened s 3\n{rows.join("\n")}\nend s\n"
+    expect send("a", "close s\n") == "closed s\n"
+    expect last_reply("a", each("  \n", "\t\n", "\r\r\n"))
+      == "error bad_command expected open, credit or close\n"
+  })
+}
+
+test "an empty first line is a bad schema" {
+  with_server(() => {
+    expect last_reply("a", "{each("\n", "\r\n")}{numbers}\n").starts_with("error bad_schema ")
+  })
+}
