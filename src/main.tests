@@ -432,3 +432,44 @@ test "an empty first line is a bad schema" {
     expect last_reply("a", "{each("\n", "\r\n")}{numbers}\n").starts_with("error bad_schema ")
   })
 }
+
+type Gap = List<LineBreak> where it.size <= 3
+
+table LineBreak | text: Str {
+  lf            | "\n"
+  crlf          | "\r\n"
+}
+
+type PieceSize = Int where 1 <= it <= 100
+
+test "empty lines change no reply, wherever they are and however they arrive" (
+  gaps: [Gap; 5],
+  piece_size: PieceSize,
+) {
+  var text = ""
+  for at, command in ["open x t 3\n", "close y\n", "credit x 1\r\n", "credit x 1\n", ""] {
+    for line_break in gaps[at] { text.add(line_break.text) }
+    text.add(command)
+  }
+
+  with_server(() => {
+    var replies = send("a", "{numbers}\n")
+    for piece in text.bytes.chunks(piece_size) { replies.add(send("a", piece.utf8_lossy())) }
+    expect replies
+      == "ready\nopened x 2\nrefused y not_open\nrow x 3 \{\"id\":4}\nrow x 4 \{\"id\":5}\nend x\n"
+  })
+}
+
+test "an empty line keeps a connection from being idle for another hour" {
+  line_break = each(LineBreak.all)
+  with_server(() => {
+    _ = send("a", "{numbers}\n")
+    for _ in 0..3 {
+      wait(59m)
+      expect send("a", line_break.text) == ""
+    }
+
+    wait(65m)
+    expect last_reply("a", "") == "error idle nothing arrived for too long\n"
+  })
+}
