@@ -28,6 +28,8 @@ prints an order, and one of its lines:
 ## The protocol
 Both sides send lines of UTF-8. Your first line is the schema, and the server answers `ready`. The rest are commands, which you can send without waiting for replies. But keep reading as you send, since the server holds [at most 4 MiB](#limits) of commands from a client that isn't.
 
+After the schema, an empty line gets no reply, but keeps the connection from being idle. It may end in LF or CR LF. Any other line that isn't a command is a `bad_command`, even one of only spaces.
+
 | You send | The server sends | |
 |-|-|-|
 | `open STREAM TABLE [FIRST [COUNT]]` | `opened STREAM ROWS` | Opens a stream with no credit, under a name of your choice. Rows are numbered from 0. It stops after COUNT rows or at the table's end, and ROWS says how many that is. |

@@ -77,6 +77,8 @@ fn serve_commands(edit connection: listener.Connection, stand_in: StandIn, edit 
         return send_lines(edit connection, replies + too_long_error)
       }
 
+      if line.is_empty() { continue }
+
       // The connection ends here, since the client may be speaking some other protocol.
       command =
         parse_command(line) else return send_lines(edit connection, replies + bad_command_error)
