@@ -18,7 +18,7 @@
 ## Other rules
 - A column's values follow from the seed, its table's name, its own name and its options. Adding or reordering tables and columns changes no other column, and renaming changes the values. In a drawn list, they also follow from the names of its other columns, and from how many values those have.
 - Adding rows to a table leaves its existing rows alone, apart from grouped references, their ordinals and their lookups. It changes the references that point to that table, directly or through others. A drawn list is drawn anew if it has a reference to that table, or is in that table and has a grouped reference.
-- Columns are independent of each other, apart from lookups, ordinals and drawn lists. A customer's e-mail address doesn't match their name.
+- Columns are independent of each other, apart from lookups, ordinals, grouped references and drawn lists. A customer's e-mail address doesn't match their name.
 - Tables may be listed in any order, and a table may refer to itself. A reference may then point to its own row or to a later one, and may make circles, so load such a table with its foreign keys deferred. With `grouped`, every row points to itself.
 - Nulls may repeat in a unique column. It still needs a possible value for every row, so 100 rows of `first_name` are refused even if 90% are null.
 - A column in which nothing fits is refused even if it's all null. A `choice` with no values has no shortest one, so it's refused for having too few, as it is with no limit.
@@ -29,7 +29,7 @@
 - An ordinal counts the children of a parent row. If its `via` names only part of a key, two parents can look alike, and each has a child 1.
 - A table may have no rows. A reference to it is refused, unless its own table has none either.
 - An unknown option in a schema is refused, so that a misspelled `unique` can't go unnoticed.
-- A stalled stream is one that has no credit. A client that stops reading its socket stalls all the streams of that connection, but no other connection.
+- A stalled stream is one that has no credit. A client that stops reading its socket stalls all the streams of that connection. When memory is short, its unread large rows can also delay other clients' large rows and schemas.
 - A connection has one schema for its whole life.
 - A stream stays open after its `end` until it's closed, and ignores further credit. One with no rows ends at once, without credit.
 - `close` drops a stream's unspent credit, even if it was granted just before. To get every row, wait for `end`.

@@ -65,10 +65,12 @@ A schema is one line of JSON, `{"seed": 42, "tables": […]}`. A table has a `na
 | `ordinal` | `via` | 1, 2, 3 and so on, among the rows that this table's grouped reference `via` gives to each parent, such as an order's line numbers. It's null where that reference is, which leaves gaps. |
 
 Any column but a lookup or an ordinal can also have these:
-- `"unique": true` gives each row a different value. The schema is refused if there are fewer possible values than rows. On a reference, it makes the relationship one to one, and can't be combined with `grouped`.
+- `"unique": true` gives each row a different value. The schema is refused if there are fewer possible values than rows. It compares exact text, so case and trailing spaces count. On a reference, it makes the relationship one to one, and can't be combined with `grouped`.
 - `"null_percent": 20` makes about that share of the rows null. On a grouped reference, the rows are shared out first and then made null, so a parent can be left with none. With 20%, 2,500 rows and 1,000 parents, about 24 are.
 
-A column of text can also have a [`max_length`](#text-that-fits-a-column).
+A column of text can also have a [`max_length`](#text-that-fits-a-column). Values repeat unless the column is `unique`, and more often with a tight `max_length`.
+
+Two grouped references in one table move in step. Two references to one table may point to the same row, even in a [drawn list](#keys-of-several-columns).
 
 ## Text that fits a column
 A `first_name`, `last_name`, `full_name`, `email`, `choice`, `pattern` or `uuid` can have a `max_length` of 1 or more. For a VARCHAR(12):
@@ -128,7 +130,9 @@ A connection ends if it's silent for a minute before its schema has arrived. Aft
 
 While the server waits for you to read, it takes in up to 4 MiB of your commands, or less if it's short of memory. After that your writes block too. So a client that sends `credit s 1` a million times before it reads is stuck for that hour, and then disconnected. Read as you send, or grant the credit in one command.
 
-The server takes at most one connection for each 2 MiB of its memory, which you can limit with `STET_MEMORY=2G`, and tells any more `error full`. The largest schemas and rows need over 10 MB. If memory is short, they wait for up to half a minute, whether or not you've closed your sending side, and then get `error full`. A client that's being sent rows that may be over about 350 KB then has only a few seconds to read them, and one that has megabytes of commands waiting may be disconnected too. A table's rows only count while one of its streams has credit and rows left, but then your whole connection may wait with them.
+The server takes at most one connection for each 2 MiB of its memory, which you can limit with `STET_MEMORY=2G`, and tells any more `error full`. The largest schemas and rows need over 10 MB. If memory is short, they wait for up to half a minute, whether or not you've closed your sending side, and then get `error full`. A server with very little memory never has room for them, however often you try.
+
+When memory is short, a client that's being sent rows that may be over about 350 KB has only a few seconds to read them, and one that has megabytes of commands waiting may be disconnected too. A table's rows only count while one of its streams has credit and rows left, but then your whole connection may wait with them. Clients that leave large rows unread can then delay other clients' large rows and schemas.
 
 ## What's proved, and what's tested
 ### Proved, for every input
@@ -166,7 +170,7 @@ The proofs stop at the text that's handed to the connection, so they don't show 
 - That a `max_length` leaves just the usual values that fit, which is tried for every name at every limit, and for a sample of addresses. Also that they're equally likely, that nulls stay in their rows, that a limit which they all meet changes no row, and the shortest length that a refusal gives.
 - That a row is one line of valid JSON, and a refusal is one line.
 - Parsing schemas and commands, the limits on their sizes, and the wording of refusals. That includes reading a decimal's `min` and `max`, which the proofs of its range and its count rely on.
-- The connection's loop, which carries commands to the streams and batches to the socket. That includes its timeouts, the 4 MiB limit, shutdowns, and that one client can't hold up another. The hour-long waits are only tested on a simulated network.
+- The connection's loop, which carries commands to the streams and batches to the socket. That includes its timeouts, the 4 MiB limit, shutdowns, and that one client can't hold up another. It also includes ignoring empty lines, and that closing your sending side costs you no row. The hour-long waits are only tested on a simulated network, and [slow/long_pause.py](slow/long_pause.py) tries eight minutes on a real one.
 
 Generated schemas and commands are also compared with plain models. The built server is tested against SQLite's own constraints, on the whole shop with keys on its lines, at the limits on size, and when it's short of memory or has too many connections.
 
