@@ -50,6 +50,12 @@ pub fn handle_connection(edit connection: listener.Connection, stand_in: StandIn
 
   send_lines(edit connection, "ready\n")
   connection.idle_timeout = patience
+  serve_session(edit connection, stand_in, dataset)
+  peer.finish_sending(connection.socket, patience)
+}
+
+// This takes the dataset, so that its memory is freed as soon as the last row is written.
+fn serve_session(edit connection: listener.Connection, stand_in: StandIn, take dataset: Dataset) {
   var session = Session(dataset)
   serve_commands(edit connection, stand_in, edit session) catch :closed {
     // A client that has only closed its sending side is still owed the rows that it has granted.
@@ -58,8 +64,6 @@ pub fn handle_connection(edit connection: listener.Connection, stand_in: StandIn
       send_batch(edit connection, stand_in, edit session, "")
     }
   }
-
-  peer.finish_sending(connection.socket, patience)
 }
 
 // Alternates between the commands that have arrived and a batch of rows, so that neither can hold
@@ -110,7 +114,7 @@ fn send_batch(
 ) {
   // A text can take three times its size as it grows.
   if memory_to_reserve(3 * session.max_row_size()) is some(bytes) {
-    // Replies go first, since only a write can show that a client has gone, and needn't wait.
+    // Replies go first, since only a write can show that the client has gone.
     send_lines(edit connection, out)
     out.clear()
     peer.reserve_memory(edit connection, stand_in, bytes)
