@@ -92,6 +92,14 @@ def quick_clients_leave_no_crowd():
         client.expect("ready\n")
 
 
+def commands_after_a_bad_one_do_not_block():
+    client = granting(1500)
+    time.sleep(1)
+    client.send("nonsense\n" + "credit s 1\n" * 2_000_000)
+    assert client.lines.readlines()[-1].startswith(b"error bad_command ")
+    client.close()
+
+
 def shutdown_loses_nothing(process):
     client = granting(2000)
     client.stop_sending()
@@ -108,6 +116,7 @@ if SOCKETS.exists():
     with server() as process:
         places_are_freed()
         quick_clients_leave_no_crowd()
+        commands_after_a_bad_one_do_not_block()
         shutdown_loses_nothing(process)
 else:
     pathlib.Path(os.environ["SKIP_FILE"]).write_text("it needs Linux's list of sockets")
