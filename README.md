@@ -130,7 +130,11 @@ A connection ends if it's silent for a minute before its schema has arrived. Aft
 
 While the server waits for you to read, it takes in up to 4 MiB of your commands, or less if it's short of memory. After that your writes block too. So a client that sends `credit s 1` a million times before it reads is stuck for that hour, and then disconnected. Read as you send, or grant the credit in one command.
 
-The server takes at most one connection for each 2 MiB of its memory, which you can limit with `STET_MEMORY=2G`, and tells any more `error full`. The largest schemas and rows need over 10 MB. If memory is short, they wait for up to half a minute, whether or not you've closed your sending side, and then get `error full`. A server with very little memory never has room for them, however often you try.
+The server takes at most one connection for each 2 MiB of its memory, which you can limit with `STET_MEMORY=2G`, and tells any more `error full`.
+
+The largest schemas and rows need over 10 MB. If memory is short, they wait in line for it, whether or not you've closed your sending side, and get `error full` if the wait runs out. That usually takes half a minute, but it can take up to a minute while other clients are getting memory. If the waiting clients themselves hold the memory that they need, some get `error full` after only a second, so that the rest can go on. A server with very little memory never has room for them, however often you try.
+
+A client that leaves while it waits for memory may keep its place, both in that line and among the connections, until that wait ends. Until the server writes to it, TCP can't tell it from one that has only closed its sending side.
 
 When memory is short, a client that's being sent rows that may be over about 350 KB has only a few seconds to read them, and one that has megabytes of commands waiting may be disconnected too. A table's rows only count while one of its streams has credit and rows left, but then your whole connection may wait with them. Clients that leave large rows unread can then delay other clients' large rows and schemas.
 
