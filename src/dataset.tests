@@ -91,6 +91,10 @@ test "a unique column with too few possible values is refused" {
   expect refusal(table_of("t", 7, unique_die)) == "t.die: too few possible values: 6 for 7 rows"
 }
 
+test "a unique column compares exact text, so case and trailing spaces count" {
+  expect all_values(3, `"choice","values":["a","A","a "]`) == `"A" "a " "a"`
+}
+
 fn reference(name: Str, table: Str, column: Str, options: Str = "") -> Text {
   "\{\"name\":\"{name}\",\"type\":\"reference\",\"table\":\"{table}\",\"column\":\"{column}\"{options}}"
 }
@@ -160,6 +164,13 @@ test "a grouped reference gives every parent a run of rows" {
   lines = table_of("lines", 10, reference("order", "orders", "id", grouped))
   dataset = build("{table_of("orders", 4, id)},{lines}")
   expect dataset.cells(1, "order").join(" ") == "1 1 1 2 2 3 3 3 4 4"
+}
+
+test "two grouped references move in step" {
+  columns = "{reference("a", "a", "id", grouped)},{reference("b", "b", "id", grouped)}"
+  dataset = build("{table_of("a", 4, id)},{table_of("b", 2, id)},{table_of("t", 8, columns)}")
+  expect dataset.cells(2, "a").join(" ") == "1 1 2 2 3 3 4 4"
+  expect dataset.cells(2, "b").join(" ") == "1 1 1 1 2 2 2 2"
 }
 
 test "a grouped reference is exact in the largest tables" {
@@ -293,6 +304,11 @@ test "a share of a column can be null, and the rest keeps its values" {
   expect build(table_of("t", 500, nullable_die(100))).cells(0, "die").all(cell => cell == "null")
 }
 
+test "nulls make no room in a unique column" {
+  expect refusal(table_of("t", 100, column_of(`"first_name"` + unique + `,"null_percent":90`)))
+    == "t.c: too few possible values: 64 for 100 rows"
+}
+
 test "a lookup is null wherever its reference is" {
   columns = "{id},{reference("to", "t", "id", `,"null_percent":50`)},{lookup("again", "to", "id")}"
   dataset = build(table_of("t", 40, columns))
@@ -340,6 +356,22 @@ test "an ordinal is exact in the largest tables" {
   lines = table_of("lines", schema.max_number, numbered_lines())
   expect build("{table_of("orders", orders, id)},{lines}").row_text(1, schema.max_number - 1)
     == last
+}
+
+test "with a grouped reference to its own table, each row is its own first child" {
+  columns = "{id},{reference("boss", "t", "id", grouped)},{ordinal("n", "boss")}"
+  dataset = build(table_of("t", 5, columns))
+  expect dataset.cells(0, "boss") == dataset.cells(0, "id")
+  expect dataset.cells(0, "n").join(" ") == "1 1 1 1 1"
+}
+
+test "an ordinal starts again for each parent row, even where two parents look alike" {
+  line_columns = "{reference("o", "orders", "id", grouped)},{ordinal("n", "o")}"
+  parts = table_of("parts", 8, "{reference("o", "lines", "o", grouped)},{ordinal("k", "o")}")
+  lines = table_with("lines", 4, line_columns, `[["o","n"]]`)
+  dataset = build("{table_of("orders", 2, id)},{lines},{parts}")
+  expect dataset.cells(2, "o").join(" ") == "1 1 1 1 2 2 2 2"
+  expect dataset.cells(2, "k").join(" ") == "1 2 1 2 1 2 1 2"
 }
 
 test "an ordinal is null where its reference is, which leaves gaps" {
@@ -425,6 +457,12 @@ test "a join table has each pair once, and keeps its rows as it grows" (seed: In
   expect build(enrolments(7, `["student","course"]`), seed).all_rows(0) == dataset.all_rows(0)[..7]
   expect refusal(enrolments(13, `["student","course"]`))
     == "enrolments (student, course): too few possible combinations: 12 for 13 rows"
+}
+
+test "two references to one table may point to the same row, even in a drawn list" {
+  columns = "{reference("a", "p", "id")},{reference("b", "p", "id")}"
+  dataset = build("{table_of("p", 2, id)},{table_with("t", 4, columns, `[["a","b"]]`)}")
+  expect dataset.pairs(1, "a", "b").sorted().join(",") == "1 1,1 2,2 1,2 2"
 }
 
 test "a choice's repeats make no room in a drawn list, and carry no weight" {

@@ -29,6 +29,15 @@ test "a connection starts with a schema" {
   with_server(() => { expect send("a", "{numbers}\n") == "ready\n" })
 }
 
+test "a schema may have no tables, and can't be sent twice" {
+  empty = `{"seed":1,"tables":[]}`
+  with_server(() => {
+    expect send("a", "{empty}\n") == "ready\n"
+    expect send("a", "open s t\n") == "refused s no_such_table\n"
+    expect last_reply("a", "{empty}\n") == "error bad_command expected open, credit or close\n"
+  })
+}
+
 test "a refused schema ends the connection" {
   with_server(() => {
     expect last_reply("a", `{"tables":[]}` + "\n") == "error bad_schema \"seed\": is needed\n"
@@ -163,6 +172,17 @@ test "a client that closes its sending side still gets the rows that it granted"
     Net.shutdown(client)
     expect arrives(client, "", "row x 19999 \{\"id\":20000}\nend x\n")
     expect client.next() is none
+  })
+}
+
+test "when a client closes its sending side, a last line with no line break is ignored" {
+  with_server(() => {
+    client = connect()
+    expect arrives(client, "{numbers}\n", "ready\n")
+    client.add("open s t\ncredit s 2\ncredit s 3".bytes)
+    Net.shutdown(client)
+    expect read_to_end(client) == "opened s 5\nrow s 0 \{\"id\":1}\nrow s 1 \{\"id\":2}\n"
+    expect tasks.limit_waits(1s, () => client.next()) is none
   })
 }
 
