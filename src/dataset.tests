@@ -1,12 +1,10 @@
 import json
-
-fn build(tables: Str, seed: Int = 1) -> Dataset {
-  Dataset(schema.parse("\{\"seed\":{seed},\"tables\":[{tables}]}"))
+import ./tests/helpers {
+  code, column_of, die, gift, grouped, id, integer, limited, lookup, null_percent, numbered_lines,
+  orders_and_lines, ordinal, reference, schema_of, table_of, unique,
 }
 
-fn table_of(name: Str, rows: Int, columns: Str) -> Text {
-  "\{\"name\":\"{name}\",\"rows\":{rows},\"columns\":[{columns}]}"
-}
+fn build(tables: Str, seed: Int = 1) -> Dataset { Dataset(schema.parse(schema_of(tables, seed))) }
 
 // Returns the message that the tables are refused with, or "" if they're accepted.
 fn refusal(tables: Str) -> Text {
@@ -21,10 +19,8 @@ fn Dataset.row_text(self, table: Size, row: RowCount) -> Text {
   out
 }
 
-const id = `{"name":"id","type":"serial"}`
-
 test "a serial column counts up from its start" {
-  dataset = build(table_of("t", 10, id + `,{"name":"n","type":"serial","start":-3}`))
+  dataset = build(table_of("t", 10, "{id},{column_of("n", `"serial","start":-3`)}"))
   expect dataset.row_text(0, 0) == `{"id":1,"n":-3}`
   expect dataset.row_text(0, 9) == `{"id":10,"n":6}`
 }
@@ -39,17 +35,22 @@ test "a malformed schema is refused with the place and the reason" {
     == `"tables[0].name": must be 1 to 64 letters, digits, _ or -`
   expect refusal(table_of("t", -1, id)) == `"tables[0].rows": must be 0 to 999999999999999999`
   expect refusal(table_of("t", 1, "")) == `"tables[0].columns": must have 1 to 1000 items`
-  expect refusal(table_of("t", 1, `{"name":"id","type":"cereal"}`))
+  expect refusal(table_of("t", 1, column_of("id", `"cereal"`)))
     .starts_with(`"tables[0].columns[0].type": must be `)
 }
 
 test "a misspelled option is refused, and can't put a line break in the message" {
-  expect refusal(table_of("t", 1, `{"name":"id","type":"serial","st\nart":5}`))
+  expect refusal(table_of("t", 1, column_of("id", `"serial","st\nart":5`)))
     == `"tables[0].columns[0]": line 1: the name at column 82 isn't allowed here. Did you mean start?`
 }
 
+test "an option may come before the type" {
+  expect refusal(table_of("t", 3, `{"name":"c","unique":true,"type":"boolean"}`))
+    == "t.c: too few possible values: 2 for 3 rows"
+}
+
 test "a serial column can't count past the largest number" {
-  column = `{"name":"id","type":"serial","start":999999999999999998}`
+  column = column_of("id", `"serial","start":999999999999999998`)
   expect build(table_of("t", 2, column)).row_text(0, 1) == `{"id":999999999999999999}`
   expect refusal(table_of("t", 3, column)) == "t.id: too few possible values: 2 for 3 rows"
 }
@@ -59,48 +60,36 @@ fn Dataset.cells(self, table: Size, column: Str) -> List<Text> {
   List.filled_by(@row_count(table), row => json.parse(@row_text(table, row)).at(column).json())
 }
 
-const die = `{"name":"die","type":"integer","min":1,"max":6}`
-
 test "an integer column spreads evenly over its range, including both ends" {
-  rolls = build(table_of("t", 6000, die)).cells(0, "die")
+  rolls = build(table_of("t", 6000, die())).cells(0, "die")
   expect Set.of(rolls) == Set.of<Text>(["1", "2", "3", "4", "5", "6"])
   for side in 1..=6 { expect 900 < rolls.count(roll => roll == "{side}") < 1100 }
 }
 
 test "an empty range is refused" {
-  expect refusal(table_of("t", 1, `{"name":"n","type":"integer","min":2,"max":1}`))
-    == "t.n: min can't be over max"
+  expect refusal(table_of("t", 1, integer("n", 2, 1))) == "t.n: min can't be over max"
 }
 
 test "a column's values depend on the seed and its names, and not on what's around it" {
-  rolls = build(table_of("t", 20, die)).cells(0, "die")
-  larger = build("{table_of("u", 20, die)},{table_of("t", 30, "{id},{die}")}")
+  rolls = build(table_of("t", 20, die())).cells(0, "die")
+  larger = build("{table_of("u", 20, die())},{table_of("t", 30, "{id},{die()}")}")
   expect larger.cells(1, "die")[..20] == rolls
   expect larger.cells(0, "die") != rolls
-  expect build(table_of("t", 20, die), seed: 2).cells(0, "die") != rolls
+  expect build(table_of("t", 20, die()), seed: 2).cells(0, "die") != rolls
 }
 
-const unique_die = `{"name":"die","type":"integer","min":1,"max":6,"unique":true}`
-
 test "a unique column can use up all of its values" {
-  rolls = build(table_of("t", 6, unique_die)).cells(0, "die")
+  rolls = build(table_of("t", 6, die(unique))).cells(0, "die")
   expect rolls.sorted() == ["1", "2", "3", "4", "5", "6"]
 }
 
 test "a unique column with too few possible values is refused" {
-  expect refusal(table_of("t", 7, unique_die)) == "t.die: too few possible values: 6 for 7 rows"
+  expect refusal(table_of("t", 7, die(unique))) == "t.die: too few possible values: 6 for 7 rows"
 }
 
 test "a unique column compares exact text, so case and trailing spaces count" {
   expect all_values(3, `"choice","values":["a","A","a "]`) == `"A" "a " "a"`
 }
-
-fn reference(name: Str, table: Str, column: Str, options: Str = "") -> Text {
-  "\{\"name\":\"{name}\",\"type\":\"reference\",\"table\":\"{table}\",\"column\":\"{column}\"{options}}"
-}
-
-const code = `{"name":"code","type":"integer","min":0,"max":999999999,"unique":true}`
-const unique = `,"unique":true`
 
 type SomeRows = Int where 1 <= it <= 255
 
@@ -141,7 +130,7 @@ test "a reference with too few rows to point to is refused" {
 test "a reference has to name a unique column" {
   expect refusal(table_of("t", 1, reference("p", "u", "id"))) == "t.p: there's no table named u"
   expect refusal(table_of("t", 1, reference("p", "t", "id"))) == "t.p: t has no column named id"
-  expect refusal(table_of("t", 1, "{die},{reference("p", "t", "die")}"))
+  expect refusal(table_of("t", 1, "{die()},{reference("p", "t", "die")}"))
     == "t.p: it refers to t.die, which isn't unique"
 }
 
@@ -152,13 +141,11 @@ test "references that never reach a value are refused" {
 }
 
 test "a chain can have 32 references" {
-  var columns = `{"name":"c0","type":"serial"}`
+  var columns = column_of("c0", `"serial"`)
   for i in 1..=32 { columns.add(",{reference("c{i}", "t", "c{i - 1}", unique)}") }
   expect build(table_of("t", 3, columns)).cells(0, "c32").sorted() == ["1", "2", "3"]
   expect refusal(table_of("t", 3, "{columns},{reference("c33", "t", "c32")}")).starts_with("t.c33:")
 }
-
-const grouped = `,"grouped":true`
 
 test "a grouped reference gives every parent a run of rows" {
   lines = table_of("lines", 10, reference("order", "orders", "id", grouped))
@@ -182,8 +169,7 @@ test "a grouped reference is exact in the largest tables" {
 test "nulls take the place of a grouped reference's rows, so they can leave a parent with none" {
   orders = table_of("orders", 1000, id)
   whole = table_of("lines", 2500, reference("order", "orders", "id", grouped))
-  gapped =
-    table_of("lines", 2500, reference("order", "orders", "id", grouped + `,"null_percent":20`))
+  gapped = table_of("lines", 2500, reference("order", "orders", "id", grouped + null_percent(20)))
   shared = build("{orders},{whole}").cells(1, "order")
   some_null = build("{orders},{gapped}").cells(1, "order")
   for row, cell in some_null { expect cell == "null" or cell == shared[row] }
@@ -198,14 +184,14 @@ test "a reference can't be both grouped and unique" {
 
 // Returns every possible value of a type that has exactly `count` of them, sorted as text.
 fn all_values(count: Int, type_and_options: Str) -> Text {
-  column = "\{\"name\":\"c\",\"unique\":true,\"type\":{type_and_options}}"
+  column = column_of("c", type_and_options + unique)
   expect refusal(table_of("t", count + 1, column))
     == "t.c: too few possible values: {count} for {count + 1} rows"
   build(table_of("t", count, column)).cells(0, "c").sorted().join(" ")
 }
 
 fn type_refusal(type_and_options: Str) -> Text {
-  refusal(table_of("t", 1, "\{\"name\":\"c\",\"type\":{type_and_options}}"))
+  refusal(table_of("t", 1, column_of("c", type_and_options)))
 }
 
 test "decimals keep their places and their sign" {
@@ -241,7 +227,7 @@ test "the first and last seconds of the calendar can be written" {
 
 test "a choice that's listed twice is one possible value, and twice as likely" {
   expect all_values(2, `"choice","values":["a","b\n\"","\u0061"]`) == `"a" "b\n\""`
-  column = `{"name":"c","type":"choice","values":["a","b","a"]}`
+  column = column_of("c", `"choice","values":["a","b","a"]`)
   expect 1900 < build(table_of("t", 3000, column)).cells(0, "c").count(cell => cell == `"a"`) < 2100
   expect type_refusal(`"choice","values":[]`) == "t.c: too few possible values: 0 for 1 rows"
 }
@@ -254,11 +240,7 @@ test "a pattern has as many values as its slots allow" {
 test "a table can have more rows than there are names, unless they have to be unique" {
   kind = each("first_name", "last_name")
   expect Set.of(all_values(64, "\"{kind}\"").words().list()).size == 64
-  expect refusal(table_of("t", 65, "\{\"name\":\"c\",\"type\":\"{kind}\"}")) == ""
-}
-
-fn lookup(name: Str, via: Str, column: Str, options: Str = "") -> Text {
-  "\{\"name\":\"{name}\",\"type\":\"lookup\",\"via\":\"{via}\",\"column\":\"{column}\"{options}}"
+  expect refusal(table_of("t", 65, column_of("c", "\"{kind}\""))) == ""
 }
 
 // Checks that `copied` in the second table is `column` of the row that its "to" has the code of.
@@ -271,7 +253,7 @@ fn Dataset.expect_lookup(self, copied: Str, column: Str) {
 
 test "a lookup repeats a column of the row that its reference points to" (seed: Int) {
   options = each("", unique, grouped)
-  parents = table_of("parent", 20, code + `,{"name":"who","type":"full_name"}`)
+  parents = table_of("parent", 20, "{code},{column_of("who", `"full_name"`)}")
   columns = "{lookup("who", "to", "who")},{reference("to", "parent", "code", options)}"
   build("{parents},{table_of("child", 20, columns)}", seed).expect_lookup("who", "who")
 }
@@ -293,43 +275,34 @@ test "a lookup needs a reference, a column and an end, and can't be unique" {
     == "t.c: its references go in a circle, or more than 32 deep"
 }
 
-fn nullable_die(percent: Int) -> Text { die.replace("}", ",\"null_percent\":{percent}}") }
-
 test "a share of a column can be null, and the rest keeps its values" {
-  rolls = build(table_of("t", 4000, die)).cells(0, "die")
-  some_null = build(table_of("t", 4000, nullable_die(25))).cells(0, "die")
+  rolls = build(table_of("t", 4000, die())).cells(0, "die")
+  some_null = build(table_of("t", 4000, die(null_percent(25)))).cells(0, "die")
   expect 900 < some_null.count(cell => cell == "null") < 1100
   expect Set.of(some_null).size == 7
   for row, cell in some_null { expect cell == "null" or cell == rolls[row] }
-  expect build(table_of("t", 500, nullable_die(100))).cells(0, "die").all(cell => cell == "null")
+  expect build(table_of("t", 500, die(null_percent(100))))
+    .cells(0, "die")
+    .all(cell => cell == "null")
 }
 
 test "nulls make no room in a unique column" {
-  expect refusal(table_of("t", 100, column_of(`"first_name"` + unique + `,"null_percent":90`)))
+  expect refusal(table_of("t", 100, column_of("c", `"first_name"` + unique + null_percent(90))))
     == "t.c: too few possible values: 64 for 100 rows"
 }
 
 test "a lookup is null wherever its reference is" {
-  columns = "{id},{reference("to", "t", "id", `,"null_percent":50`)},{lookup("again", "to", "id")}"
+  columns = "{id},{reference("to", "t", "id", null_percent(50))},{lookup("again", "to", "id")}"
   dataset = build(table_of("t", 40, columns))
   expect dataset.cells(0, "to").has("null")
   expect dataset.cells(0, "again") == dataset.cells(0, "to")
-  expect refusal(table_of("t", 1, "{columns},{lookup("c", "to", "id", `,"null_percent":1`)}"))
+  expect refusal(table_of("t", 1, "{columns},{lookup("c", "to", "id", null_percent(1))}"))
     == "t.c: a lookup can't have nulls of its own"
 }
 
 test "a reference to a column that can be null is refused" {
-  columns = `{"name":"id","type":"serial","null_percent":1},` + reference("to", "t", "id")
+  columns = "{column_of("id", `"serial"` + null_percent(1))},{reference("to", "t", "id")}"
   expect refusal(table_of("t", 1, columns)) == "t.to: it refers to t.id, which can be null"
-}
-
-fn ordinal(name: Str, via: Str, options: Str = "") -> Text {
-  "\{\"name\":\"{name}\",\"type\":\"ordinal\",\"via\":\"{via}\"{options}}"
-}
-
-// The columns order_id and line_no, where the reference has these options.
-fn numbered_lines(options: Str = grouped) -> Text {
-  "{reference("order_id", "orders", "id", options)},{ordinal("line_no", "order_id")}"
 }
 
 test "an ordinal numbers each parent's rows from 1" {
@@ -368,7 +341,7 @@ test "with a grouped reference to its own table, each row is its own first child
 test "an ordinal starts again for each parent row, even where two parents look alike" {
   line_columns = "{reference("o", "orders", "id", grouped)},{ordinal("n", "o")}"
   parts = table_of("parts", 8, "{reference("o", "lines", "o", grouped)},{ordinal("k", "o")}")
-  lines = table_with("lines", 4, line_columns, `[["o","n"]]`)
+  lines = table_of("lines", 4, line_columns, `[["o","n"]]`)
   dataset = build("{table_of("orders", 2, id)},{lines},{parts}")
   expect dataset.cells(2, "o").join(" ") == "1 1 1 1 2 2 2 2"
   expect dataset.cells(2, "k").join(" ") == "1 2 1 2 1 2 1 2"
@@ -377,7 +350,7 @@ test "an ordinal starts again for each parent row, even where two parents look a
 test "an ordinal is null where its reference is, which leaves gaps" {
   orders = table_of("orders", 10, id)
   whole = build("{orders},{table_of("lines", 50, numbered_lines())}").cells(1, "line_no")
-  gapped = build("{orders},{table_of("lines", 50, numbered_lines(grouped + `,"null_percent":30`))}")
+  gapped = build("{orders},{table_of("lines", 50, numbered_lines(grouped + null_percent(30)))}")
   parents = gapped.cells(1, "order_id")
   expect parents.has("null")
   for row, cell in gapped.cells(1, "line_no") {
@@ -403,19 +376,11 @@ test "an ordinal needs a grouped reference, and can't be unique or have nulls" {
       "orders.n: an ordinal can't be unique",
     ),
     (
-      "{numbered_lines()},{ordinal("n", "order_id", `,"null_percent":1`)}",
+      "{numbered_lines()},{ordinal("n", "order_id", null_percent(1))}",
       "orders.n: an ordinal can't have nulls of its own",
     ),
   )
   expect refusal(table_of("orders", 4, "{id},{columns}")) == message
-}
-
-fn table_with(name: Str, rows: Int, columns: Str, lists: Str) -> Text {
-  "\{\"name\":\"{name}\",\"rows\":{rows},\"columns\":[{columns}],\"unique_together\":{lists}}"
-}
-
-fn integer(name: Str, min: Int, max: Int, options: Str = "") -> Text {
-  "\{\"name\":\"{name}\",\"type\":\"integer\",\"min\":{min},\"max\":{max}{options}}"
 }
 
 fn Dataset.all_rows(self, table: Size) -> List<Text> {
@@ -425,12 +390,6 @@ fn Dataset.all_rows(self, table: Size) -> List<Text> {
 fn Dataset.pairs(self, table: Size, first: Str, second: Str) -> List<Text> {
   (firsts, seconds) = (@cells(table, first), @cells(table, second))
   List.filled_by(firsts.size, row => "{firsts[row]} {seconds[row]}")
-}
-
-const gift = `{"name":"gift","type":"boolean"}`
-
-fn orders_and_lines(rows: Int, columns: Str, lists: Str) -> Text {
-  "{table_of("orders", 4, id)},{table_with("lines", rows, columns, lists)}"
 }
 
 test "a list with a grouped reference can use up each parent's combinations" (seed: Int) {
@@ -445,7 +404,7 @@ test "a list with a grouped reference can use up each parent's combinations" (se
 
 fn enrolments(rows: Int, list: Str, more_columns: Str = "") -> Text {
   columns = "{reference("student", "students", "id")},{reference("course", "courses", "id")}"
-  joined = table_with("enrolments", rows, "{columns}{more_columns}", "[{list}]")
+  joined = table_of("enrolments", rows, "{columns}{more_columns}", "[{list}]")
   "{joined},{table_of("students", 3, id)},{table_of("courses", 4, id)}"
 }
 
@@ -461,24 +420,24 @@ test "a join table has each pair once, and keeps its rows as it grows" (seed: In
 
 test "two references to one table may point to the same row, even in a drawn list" {
   columns = "{reference("a", "p", "id")},{reference("b", "p", "id")}"
-  dataset = build("{table_of("p", 2, id)},{table_with("t", 4, columns, `[["a","b"]]`)}")
+  dataset = build("{table_of("p", 2, id)},{table_of("t", 4, columns, `[["a","b"]]`)}")
   expect dataset.pairs(1, "a", "b").sorted().join(",") == "1 1,1 2,2 1,2 2"
 }
 
 test "a choice's repeats make no room in a drawn list, and carry no weight" {
-  choice = `,{"name":"c","type":"choice","values":["a","a","b"]}`
+  choice = column_of("c", `"choice","values":["a","a","b"]`)
   list = `["student","course","c"]`
-  expect Set.of(build(enrolments(24, list, choice)).all_rows(0)).size == 24
-  expect refusal(enrolments(25, list, choice))
+  expect Set.of(build(enrolments(24, list, ",{choice}")).all_rows(0)).size == 24
+  expect refusal(enrolments(25, list, ",{choice}"))
     == "enrolments (student, course, c): too few possible combinations: 24 for 25 rows"
-  roomy = build(table_with("t", 3000, "{integer("n", 1, 1_000_000)}{choice}", `[["n","c"]]`))
+  roomy = build(table_of("t", 3000, "{integer("n", 1, 1_000_000)},{choice}", `[["n","c"]]`))
   expect 1400 < roomy.cells(0, "c").count(cell => cell == `"a"`) < 1600
 }
 
 test "no product is too large, and any row of it comes at once" {
   names = ["a", "b", "c"]
   columns = names.map(name => integer(name, 0, schema.max_number)).join(",")
-  dataset = build(table_with("t", schema.max_number, columns, `[["a","b","c"]]`))
+  dataset = build(table_of("t", schema.max_number, columns, `[["a","b","c"]]`))
   first = each(0, 900_000_000_000_000_000)
   rows = List.filled_by(1000, i => json.parse(dataset.row_text(0, first + i)))
   for name in names {
@@ -491,22 +450,23 @@ test "the largest table can exactly fill its product" {
   // 999,999,999 times 1,000,000,001 is the most rows that a table can have.
   fits = "{integer("a", 1, 999_999_999)},{integer("b", 1, 1_000_000_001)}"
   short = "{integer("a", 1, 2)},{integer("b", 1, 499_999_999_999_999_999)}"
-  expect refusal(table_with("t", schema.max_number, fits, `[["a","b"]]`)) == ""
-  expect refusal(table_with("t", schema.max_number, short, `[["a","b"]]`))
+  expect refusal(table_of("t", schema.max_number, fits, `[["a","b"]]`)) == ""
+  expect refusal(table_of("t", schema.max_number, short, `[["a","b"]]`))
     == "t (a, b): too few possible combinations: 999999999999999998 for 999999999999999999 rows"
 }
 
-fn digits(lists: Str) -> Text {
-  table_with("t", 50, "{id},{["a", "b", "c"].map(name => integer(name, 1, 10)).join(",")}", lists)
+// Beside its id, each of 50 rows has a, b and c, which are from 1 to 10.
+fn abc_table(lists: Str? = none) -> Text {
+  table_of("t", 50, "{id},{["a", "b", "c"].map(name => integer(name, 1, 10)).join(",")}", lists)
 }
 
 test "a list that holds already changes no values, and nor does one that a column isn't in" {
-  plain = build(digits("[]").replace(`,"unique_together":[]`, ""))
-  expect build(digits(each("[]", `[["a","id"]]`, `[["a","id"],["id","a"]]`))).all_rows(0)
+  plain = build(abc_table())
+  expect build(abc_table(each("[]", `[["a","id"]]`, `[["a","id"],["id","a"]]`))).all_rows(0)
     == plain.all_rows(0)
-  drawn = build(digits(`[["a","b"]]`))
+  drawn = build(abc_table(`[["a","b"]]`))
   expect Set.of(drawn.pairs(0, "a", "b")).size == 50
-  expect build(digits(`[["a","b"],["a","id"]]`)).all_rows(0) == drawn.all_rows(0)
+  expect build(abc_table(`[["a","b"],["a","id"]]`)).all_rows(0) == drawn.all_rows(0)
   expect drawn.cells(0, "c") == plain.cells(0, "c")
 
   columns = "{numbered_lines()},{gift}"
@@ -525,7 +485,7 @@ test "a list needs two or more different columns, and can't share one that it dr
     (`[["a","nope"]]`, "t (a, nope): there's no column named nope"),
     (`[["a","b\n"]]`, `"tables[0].unique_together[0][1]": must be 1 to 64 letters, digits, _ or -`),
   )
-  expect refusal(digits(lists)) == message
+  expect refusal(abc_table(lists)) == message
 }
 
 test "no list can have a lookup, and no drawn one an ordinal or two grouped references" {
@@ -558,18 +518,18 @@ test "lists can share a grouped reference, and the order of lists and columns ch
 }
 
 test "nulls stay in their rows, and make no room in a drawn list" {
-  columns = "{nullable_die(50)},{integer("n", 1, 10)}"
+  columns = "{die(null_percent(50))},{integer("n", 1, 10)}"
   plain = build(table_of("t", 60, columns)).cells(0, "die")
-  drawn = build(table_with("t", 60, columns, `[["die","n"]]`)).cells(0, "die")
+  drawn = build(table_of("t", 60, columns, `[["die","n"]]`)).cells(0, "die")
   expect drawn.map(cell => cell == "null") == plain.map(cell => cell == "null")
-  expect refusal(table_with("t", 61, columns, `[["die","n"]]`))
+  expect refusal(table_of("t", 61, columns, `[["die","n"]]`))
     == "t (die, n): too few possible combinations: 60 for 61 rows"
 }
 
 test "a lookup follows a reference that's drawn" {
-  parents = table_of("parent", 20, code + `,{"name":"who","type":"full_name"}`)
+  parents = table_of("parent", 20, "{code},{column_of("who", `"full_name"`)}")
   columns = "{lookup("who", "to", "who")},{reference("to", "parent", "code")},{gift}"
-  dataset = build("{parents},{table_with("child", 40, columns, `[["to","gift"]]`)}")
+  dataset = build("{parents},{table_of("child", 40, columns, `[["to","gift"]]`)}")
   dataset.expect_lookup("who", "who")
   expect Set.of(dataset.pairs(1, "to", "gift")).size == 40
 }
@@ -579,7 +539,7 @@ const line_key = `[["order_id","line_no"]]`
 // The table returns refers to `named` in `lines`, and looks up `rest`.
 fn with_returns(lines: Str, named: Str, rest: Str, options: Str = "", lists: Str = "[]") -> Text {
   columns = "{id},{reference(named, "lines", named, options)},{lookup(rest, named, rest)}"
-  "{lines},{table_with("returns", 200, columns, lists)}"
+  "{lines},{table_of("returns", 200, columns, lists)}"
 }
 
 test "a reference to part of a key, with a lookup of the rest, gives the key of a row" {
@@ -600,7 +560,7 @@ test "a reference to part of a key can't be unique or in a list" {
 }
 
 test "a reference can't name a column that's in no list, or only in lists that can have nulls" {
-  nullable = grouped + `,"null_percent":10`
+  nullable = grouped + null_percent(10)
   (options, lists, named, reason) = each(
     (grouped[..], "[]", "order_id", "isn't unique"),
     (nullable[..], line_key, "order_id", "can be null"),
@@ -609,26 +569,20 @@ test "a reference can't name a column that's in no list, or only in lists that c
     (nullable[..], `[["id","gift","line_no"]]`, "gift", "is only in lists that can have nulls"),
   )
   lines = orders_and_lines(10, "{id},{numbered_lines(options)},{gift}", lists)
-  expect refusal(with_returns(lines, named, "id").replace(lookup("id", named, "id"), die))
+  columns = "{id},{reference(named, "lines", named)},{die()}"
+  expect refusal("{lines},{table_of("returns", 200, columns, "[]")}")
     == "returns.{named}: it refers to lines.{named}, which {reason}"
 }
 
 test "one list without nulls is enough for a reference" {
   lists = `[["gift","die"],["gift","id"]]`
-  lines = orders_and_lines(10, "{id},{gift},{nullable_die(50)}", lists)
+  lines = orders_and_lines(10, "{id},{gift},{die(null_percent(50))}", lists)
   expect refusal(with_returns(lines, "gift", "die")) == ""
-}
-
-// The column c, of a type that's written as in `all_values`.
-fn column_of(type_and_options: Str) -> Text { "\{\"name\":\"c\",\"type\":{type_and_options}}" }
-
-fn limited(type_and_options: Str, max_length: Int) -> Text {
-  "{type_and_options},\"max_length\":{max_length}"
 }
 
 // Returns a table's only column, as it reads once its JSON is parsed.
 fn texts_of(rows: Int, type_and_options: Str) -> List<Text> {
-  build(table_of("t", rows, column_of(type_and_options)))
+  build(table_of("t", rows, column_of("c", type_and_options)))
     .cells(0, "c")
     .map(cell => json.decode<Text>(cell))
 }
@@ -656,11 +610,11 @@ test "a length is counted in code points, once the JSON is parsed" {
 }
 
 test "a column in which nothing fits is refused with its shortest length, unless it has no rows" {
-  options = limited(statuses, 2) + each("", unique, `,"null_percent":100`)
-  columns = "{column_of(options)},{gift}"
+  options = limited(statuses, 2) + each("", unique, null_percent(100))
+  columns = "{column_of("c", options)},{gift}"
   lists = each("[]", `[["c","gift"]]`)
-  expect refusal(table_with("t", 1, columns, lists)) == nothing_fits(3)
-  expect refusal(table_with("t", 0, columns, lists)) == ""
+  expect refusal(table_of("t", 1, columns, lists)) == nothing_fits(3)
+  expect refusal(table_of("t", 0, columns, lists)) == ""
 }
 
 test "a pattern or a UUID fits as it is, or not at all" {
@@ -675,7 +629,7 @@ test "a pattern or a UUID fits as it is, or not at all" {
 }
 
 test "a pattern has to make sense, even if it doesn't fit and there are no rows" {
-  expect refusal(table_of("t", 0, column_of(limited(`"pattern","pattern":"###\\"`, 1))))
+  expect refusal(table_of("t", 0, column_of("c", limited(`"pattern","pattern":"###\\"`, 1))))
     == `t.c: the pattern ends in a lone \`
 }
 
@@ -683,9 +637,9 @@ test "a name that has to be short is one of the usual ones, and its nulls stay w
   (kind, names) = each((`"first_name"`, "Ada Kai Mei Sam Uma Wei Zoe"), (`"last_name"`, "Kim Lee"))
   expect Set.of(texts_of(1000, limited(kind, 3))).keys().sorted().join(" ") == names
 
-  nullable = kind + `,"null_percent":30`
-  usual = build(table_of("t", 1000, column_of(nullable))).cells(0, "c")
-  short = build(table_of("t", 1000, column_of(limited(nullable, 3)))).cells(0, "c")
+  nullable = kind + null_percent(30)
+  usual = build(table_of("t", 1000, column_of("c", nullable))).cells(0, "c")
+  short = build(table_of("t", 1000, column_of("c", limited(nullable, 3)))).cells(0, "c")
   expect usual.has("null")
     and short.map(cell => cell == "null") == usual.map(cell => cell == "null")
 }
@@ -737,7 +691,7 @@ test "an address has any usual name that fits, and five digits, at every limit" 
   )
   count = fitting.size * 100_000 * 3
   options = limited(`"email"`, max_length) + unique
-  expect refusal(table_of("t", count + 1, column_of(options)))
+  expect refusal(table_of("t", count + 1, column_of("c", options)))
     == "t.c: too few possible values: {count} for {count + 1} rows"
   for address in texts_of(300, options) {
     (name, rest) = (address[..address.size - 17], address.last_bytes(17))
@@ -747,24 +701,28 @@ test "an address has any usual name that fits, and five digits, at every limit" 
 }
 
 test "a drawn list combines just the values that fit" (seed: Int) {
-  columns = "{column_of(limited(`"last_name"`, 3))},{gift}"
-  dataset = build(table_with("t", 4, columns, `[["c","gift"]]`), seed)
+  columns = "{column_of("c", limited(`"last_name"`, 3))},{gift}"
+  dataset = build(table_of("t", 4, columns, `[["c","gift"]]`), seed)
   expect dataset.pairs(0, "c", "gift").sorted().join(",")
     == `"Kim" false,"Kim" true,"Lee" false,"Lee" true`
-  expect refusal(table_with("t", 5, columns, `[["c","gift"]]`))
+  expect refusal(table_of("t", 5, columns, `[["c","gift"]]`))
     == "t (c, gift): too few possible combinations: 4 for 5 rows"
 }
 
 test "a limit that every value meets changes no row of a drawn list" {
   (kind, longest) = each((`"full_name"`, 17), (`"email"`, 34), (statuses, 8))
-  usual = table_with("t", 6, "{column_of(kind)},{gift}", `[["c","gift"]]`)
-  expect build(usual.replace(kind, limited(kind, longest))).all_rows(0) == build(usual).all_rows(0)
+  usual = table_of("t", 6, "{column_of("c", kind)},{gift}", `[["c","gift"]]`)
+  roomy = table_of("t", 6, "{column_of("c", limited(kind, longest))},{gift}", `[["c","gift"]]`)
+  expect build(roomy).all_rows(0) == build(usual).all_rows(0)
 }
 
 const shop: [u8] = embed "../examples/shop.json"
 
 fn shop_with_names_of(max_length: Int) -> Dataset {
-  Dataset(schema.parse(shop.replace(`"full_name"`, limited(`"full_name"`, max_length))))
+  var described = schema.parse(shop)
+  name = described.find("customers", "name")
+  described.tables[name.table].columns[name.column].max_length = max_length
+  Dataset(described)
 }
 
 test "the shop's customers can have names that fit, and keep their other columns" {
@@ -783,7 +741,7 @@ test "the shop's customers can have names that fit, and keep their other columns
 }
 
 test "a lookup repeats a name that fits" {
-  people = table_of("people", 100, "{id},{column_of(limited(`"full_name"`, 9))}")
+  people = table_of("people", 100, "{id},{column_of("c", limited(`"full_name"`, 9))}")
   visits = table_of("visits", 500, "{reference("to", "people", "id")},{lookup("who", "to", "c")}")
   dataset = build("{people},{visits}")
   names = dataset.cells(0, "c")
@@ -811,8 +769,8 @@ test "a type that isn't text of its own can't have a max_length" {
   )
   others = "{id},{reference("to", "t", "id", grouped)}"
   rows = each(0, 1)
-  expect refusal(table_of("t", rows, "{others},{column_of(kind)}")) == ""
-  expect refusal(table_of("t", rows, "{others},{column_of(limited(kind, 99))}"))
+  expect refusal(table_of("t", rows, "{others},{column_of("c", kind)}")) == ""
+  expect refusal(table_of("t", rows, "{others},{column_of("c", limited(kind, 99))}"))
     == "t.c: its type can't have a max_length"
 }
 
@@ -871,21 +829,19 @@ type SketchKind =
 const serial_sketch = Sketch { kind: :serial, is_unique: false, has_nulls: false }
 
 fn Sketch.json(self, name: Str) -> Text {
-  options = ",\"unique\":{@is_unique},\"null_percent\":{if @has_nulls { 30 } else { 0 }}"
-  own = match @kind {
-    :serial => `"serial"`
-    :integer(max) => "\"integer\",\"min\":0,\"max\":{max}"
+  options = ",\"unique\":{@is_unique}" + null_percent(if @has_nulls { 30 } else { 0 })
+  match @kind {
+    :serial => column_of(name, `"serial"` + options)
+    :integer(max) => integer(name, 0, max, options)
     :choice(letters, max_length) => {
-      choice = "\"choice\",\"values\":{json.encode(letters.map(letter => letter.word()))}"
-      if max_length is some(most) { limited(choice, most) } else { choice }
+      choice = "\"choice\",\"values\":{json.encode(letters.map(letter => letter.word()))}{options}"
+      column_of(name, if max_length is some(most) { limited(choice, most) } else { choice })
     }
     :reference(table, column, is_grouped) =>
-      return reference(name, "{table}", column.name, "{options},\"grouped\":{is_grouped}")
-    :lookup(via, column) => return lookup(name, via.name, column.name, options)
-    :ordinal(via) => return ordinal(name, via.name, options)
+      reference(name, "{table}", column.name, "{options},\"grouped\":{is_grouped}")
+    :lookup(via, column) => lookup(name, via.name, column.name, options)
+    :ordinal(via) => ordinal(name, via.name, options)
   }
-
-  "\{\"name\":\"{name}\",\"type\":{own}{options}}"
 }
 
 fn Sketch.never_repeats(self) -> Bool { @is_unique or @kind is :serial }
@@ -901,7 +857,7 @@ fn Plan.json(self) -> Text {
     .filled_by(2, t => {
       columns = Letter.all.map(letter => @columns[t][Int(letter)].json(letter.name))
       lists = @lists[t].map(list => list.map(letter => "{letter.name}"))
-      table_with("{t == 1}", @rows[t], columns.join(","), json.encode(lists))
+      table_of("{t == 1}", @rows[t], columns.join(","), json.encode(lists))
     })
     .join(",")
 }
@@ -1151,11 +1107,11 @@ fn Steady.json(self, name: Str, has_parent: Bool) -> Text {
     :escaped_choice => "\"choice\",\"values\":[\"{`\u0001`.repeat(@length)}\"]"
   }
 
-  "\{\"name\":\"{name}\",\"type\":{options}{all_null_if(@is_all_null)}}"
+  column_of(name, options + all_null_if(@is_all_null))
 }
 
-fn all_null_if(is_so: Bool) -> Str {
-  if is_so { `,"null_percent":100` } else { "" }
+fn all_null_if(is_so: Bool) -> Text {
+  if is_so { null_percent(100) } else { "" }
 }
 
 // A client whose rows are taken to be large has to wait for memory, and has less time to read.
