@@ -1,22 +1,8 @@
 import json
 import ./tests/helpers {
-  code, column_of, die, gift, grouped, id, integer, limited, lookup, null_percent, numbered_lines,
-  orders_and_lines, ordinal, reference, schema_of, table_of, unique,
-}
-
-fn build(tables: Str, seed: Int = 1) -> Dataset { Dataset(schema.parse(schema_of(tables, seed))) }
-
-// Returns the message that the tables are refused with, or "" if they're accepted.
-fn refusal(tables: Str) -> Text {
-  _ = build(tables) catch e { return e.message }
-  ""
-}
-
-fn Dataset.row_text(self, table: Size, row: RowCount) -> Text {
-  var out = ""
-  @write_row(table, row, edit out)
-  expect out.size <= @max_row_sizes()[table]
-  out
+  Built, SomeRows, all_values, build, code, column_of, die, gift, grouped, id, integer, limited,
+  lookup, null_percent, numbered_lines, orders_and_lines, ordinal, reference, refusal, table_of,
+  type_refusal, unique,
 }
 
 test "a serial column counts up from its start" {
@@ -55,11 +41,6 @@ test "a serial column can't count past the largest number" {
   expect refusal(table_of("t", 3, column)) == "t.id: too few possible values: 2 for 3 rows"
 }
 
-// Returns the JSON of one column's values, in every row of a table.
-fn Dataset.cells(self, table: Size, column: Str) -> List<Text> {
-  List.filled_by(@row_count(table), row => json.parse(@row_text(table, row)).at(column).json())
-}
-
 test "an integer column spreads evenly over its range, including both ends" {
   rolls = build(table_of("t", 6000, die())).cells(0, "die")
   expect Set.of(rolls) == Set.of<Text>(["1", "2", "3", "4", "5", "6"])
@@ -90,8 +71,6 @@ test "a unique column with too few possible values is refused" {
 test "a unique column compares exact text, so case and trailing spaces count" {
   expect all_values(3, `"choice","values":["a","A","a "]`) == `"A" "a " "a"`
 }
-
-type SomeRows = Int where 1 <= it <= 255
 
 test "every reference is the key of a row, whichever table comes first" (
   seed: Int,
@@ -182,18 +161,6 @@ test "a reference can't be both grouped and unique" {
     == "t.p: it can't be both grouped and unique"
 }
 
-// Returns every possible value of a type that has exactly `count` of them, sorted as text.
-fn all_values(count: Int, type_and_options: Str) -> Text {
-  column = column_of("c", type_and_options + unique)
-  expect refusal(table_of("t", count + 1, column))
-    == "t.c: too few possible values: {count} for {count + 1} rows"
-  build(table_of("t", count, column)).cells(0, "c").sorted().join(" ")
-}
-
-fn type_refusal(type_and_options: Str) -> Text {
-  refusal(table_of("t", 1, column_of("c", type_and_options)))
-}
-
 test "decimals keep their places and their sign" {
   expect all_values(4, `"decimal","min":"-0.02","max":"0.01"`) == `"-0.01" "-0.02" "0.00" "0.01"`
   expect all_values(2, `"decimal","min":"9.9","max":"10.0"`) == `"10.0" "9.9"`
@@ -244,7 +211,7 @@ test "a table can have more rows than there are names, unless they have to be un
 }
 
 // Checks that `copied` in the second table is `column` of the row that its "to" has the code of.
-fn Dataset.expect_lookup(self, copied: Str, column: Str) {
+fn Built.expect_lookup(self, copied: Str, column: Str) {
   codes = @cells(0, "code")
   originals = @cells(0, column)
   expect @cells(1, copied)
@@ -381,15 +348,6 @@ test "an ordinal needs a grouped reference, and can't be unique or have nulls" {
     ),
   )
   expect refusal(table_of("orders", 4, "{id},{columns}")) == message
-}
-
-fn Dataset.all_rows(self, table: Size) -> List<Text> {
-  List.filled_by(@row_count(table), row => @row_text(table, row))
-}
-
-fn Dataset.pairs(self, table: Size, first: Str, second: Str) -> List<Text> {
-  (firsts, seconds) = (@cells(table, first), @cells(table, second))
-  List.filled_by(firsts.size, row => "{firsts[row]} {seconds[row]}")
 }
 
 test "a list with a grouped reference can use up each parent's combinations" (seed: Int) {
@@ -718,16 +676,16 @@ test "a limit that every value meets changes no row of a drawn list" {
 
 const shop: [u8] = embed "../examples/shop.json"
 
-fn shop_with_names_of(max_length: Int) -> Dataset {
+fn shop_with_names_of(max_length: Int) -> Built {
   var described = schema.parse(shop)
   name = described.find("customers", "name")
   described.tables[name.table].columns[name.column].max_length = max_length
-  Dataset(described)
+  Built { dataset: Dataset(described) }
 }
 
 test "the shop's customers can have names that fit, and keep their other columns" {
-  (usual, short, roomy) =
-    (Dataset(schema.parse(shop)), shop_with_names_of(12), shop_with_names_of(17))
+  usual = Built { dataset: Dataset(schema.parse(shop)) }
+  (short, roomy) = (shop_with_names_of(12), shop_with_names_of(17))
   var names = Set<Text>()
   for row in 0..200_000 {
     (before, after) = (usual.row_text(0, row), short.row_text(0, row))
@@ -797,7 +755,7 @@ test "a damaged schema is refused in one line, or gives rows of one line" (
 
   for t, table in dataset.tables {
     if table.rows == 0 { continue }
-    row = dataset.row_text(t, table.rows - 1)
+    row = Built { dataset }.row_text(t, table.rows - 1)
     expect not row.has('\n') and not row.has('\r')
     _ = json.parse(row)
   }
@@ -951,7 +909,7 @@ fn Plan.first_fault(self) -> (Int, Letter)? {
   none
 }
 
-fn Plan.expect_promises(self, dataset: Dataset, t: Int, letter: Letter) {
+fn Plan.expect_promises(self, dataset: Built, t: Int, letter: Letter) {
   sketch = @columns[t][Int(letter)]
   cells = dataset.cells(t, letter.name)
   filled = cells.filter(cell => cell != "null")
@@ -1005,13 +963,13 @@ fn Plan.expect_promises(self, dataset: Dataset, t: Int, letter: Letter) {
 }
 
 // Returns each row's cells in these columns.
-fn Dataset.tuples(self, t: Size, letters: [Letter]) -> List<List<Text>> {
+fn Built.tuples(self, t: Size, letters: [Letter]) -> List<List<Text>> {
   columns = letters.map(letter => @cells(t, letter.name))
-  List.filled_by(@row_count(t), row => columns.map(cells => cells[row]))
+  List.filled_by(@dataset.row_count(t), row => columns.map(cells => cells[row]))
 }
 
 // A reference and all of its lookups come from one row.
-fn Plan.expect_one_parent(self, dataset: Dataset, t: Int, letter: Letter) {
+fn Plan.expect_one_parent(self, dataset: Built, t: Int, letter: Letter) {
   :reference(table, key, _) = @sketch(t, letter).kind else panic("it isn't a reference")
   var copies: List<Letter> = [letter], originals: List<Letter> = [key]
   for other in Letter.all {
@@ -1129,8 +1087,8 @@ test "rows aren't taken to be larger than they can be, but for room for each num
     tables.push(table_of("t{t}", 1, columns.join(",")))
   }
 
-  dataset = build(tables.join(","))
-  for t, max_size in dataset.max_row_sizes() {
-    expect max_size <= dataset.row_text(t, 0).size + 6 * 22
+  built = build(tables.join(","))
+  for t, max_size in built.dataset.max_row_sizes() {
+    expect max_size <= built.row_text(t, 0).size + 6 * 22
   }
 }

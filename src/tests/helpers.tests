@@ -1,4 +1,8 @@
-// Builds schemas as JSON, as a client would. Several tables or columns are joined with commas.
+// Writes schemas as JSON, as a client would, and reads their rows. Several tables or columns are
+// joined with commas.
+import json
+import ../dataset { Dataset }
+import ../schema
 
 pub fn schema_of(tables: Str, seed: Int = 1) -> Text { "\{\"seed\":{seed},\"tables\":[{tables}]}" }
 
@@ -54,4 +58,55 @@ pub fn numbered_lines(options: Str = grouped) -> Text {
 // Four orders, and then a table of lines.
 pub fn orders_and_lines(rows: Int, columns: Str, lists: Str) -> Text {
   "{table_of("orders", 4, id)},{table_of("lines", rows, columns, lists)}"
+}
+
+pub type SomeRows = Int where 1 <= it <= 255
+
+// A schema that has been accepted. It's wrapped so that other test files can see these methods.
+pub data Built { dataset: Dataset }
+
+pub fn build(tables: Str, seed: Int = 1) -> Built {
+  Built { dataset: Dataset(schema.parse(schema_of(tables, seed))) }
+}
+
+pub fn Built.row_text(self, table: Size, row: schema.RowCount) -> Text {
+  var out = ""
+  @dataset.write_row(table, row, edit out)
+  expect out.size <= @dataset.max_row_sizes()[table]
+  out
+}
+
+pub fn Built.all_rows(self, table: Size) -> List<Text> {
+  List.filled_by(@dataset.row_count(table), row => @row_text(table, row))
+}
+
+// Returns the JSON of one column's values, in every row of a table.
+pub fn Built.cells(self, table: Size, column: Str) -> List<Text> {
+  List.filled_by(
+    @dataset.row_count(table),
+    row => json.parse(@row_text(table, row)).at(column).json(),
+  )
+}
+
+pub fn Built.pairs(self, table: Size, first: Str, second: Str) -> List<Text> {
+  (firsts, seconds) = (@cells(table, first), @cells(table, second))
+  List.filled_by(firsts.size, row => "{firsts[row]} {seconds[row]}")
+}
+
+// Returns the message that the tables are refused with, or "" if they're accepted.
+pub fn refusal(tables: Str) -> Text {
+  _ = build(tables) catch e { return e.message }
+  ""
+}
+
+pub fn type_refusal(type_and_options: Str) -> Text {
+  refusal(table_of("t", 1, column_of("c", type_and_options)))
+}
+
+// Returns every possible value of a type that has exactly `count` of them, sorted as text.
+pub fn all_values(count: Int, type_and_options: Str) -> Text {
+  column = column_of("c", type_and_options + unique)
+  expect refusal(table_of("t", count + 1, column))
+    == "t.c: too few possible values: {count} for {count + 1} rows"
+  build(table_of("t", count, column)).cells(0, "c").sorted().join(" ")
 }
