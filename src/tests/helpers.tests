@@ -60,6 +60,9 @@ pub fn orders_and_lines(rows: Int, columns: Str, lists: Str) -> Text {
   "{table_of("orders", 4, id)},{table_of("lines", rows, columns, lists)}"
 }
 
+// Small values, for generated tests.
+pub type Letter = a | b | c | d
+pub type Few = Int where 0 <= it <= 12
 pub type SomeRows = Int where 1 <= it <= 255
 
 // A schema that has been accepted. It's wrapped so that other test files can see these methods.
