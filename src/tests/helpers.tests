@@ -96,6 +96,14 @@ pub fn Built.pairs(self, table: Size, first: Str, second: Str) -> List<Text> {
   List.filled_by(firsts.size, row => "{firsts[row]} {seconds[row]}")
 }
 
+// Checks that `copied` in the second table is `column` of the row that its "to" has the code of.
+pub fn Built.expect_lookup(self, copied: Str, column: Str) {
+  codes = @cells(0, "code")
+  originals = @cells(0, column)
+  expect @cells(1, copied)
+    == @cells(1, "to").map(to => originals[codes.find(to) else panic("lost")])
+}
+
 // Returns the message that the tables are refused with, or "" if they're accepted.
 pub fn refusal(tables: Str) -> Text {
   _ = build(tables) catch e { return e.message }
