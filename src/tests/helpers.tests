@@ -72,6 +72,8 @@ pub fn build(tables: Str, seed: Int = 1) -> Built {
   Built { dataset: Dataset(schema.parse(schema_of(tables, seed))) }
 }
 
+pub fn Built.table_count(self) -> Size { @dataset.max_row_sizes().size }
+
 pub fn Built.row_text(self, table: Size, row: schema.RowCount) -> Text {
   var out = ""
   @dataset.write_row(table, row, edit out)
