@@ -1,29 +1,13 @@
-// These tests run the real main on a simulated network and clock, so a wait takes no time and a
-// race can be repeated.
+// The protocol's lines, as a client sees them. tests/ has the other subjects.
 import net
 import tasks
 import server/scenarios { checkpoint, send_sigterm, wait, write_bytes }
+import ./tests/client {
+  arrives, connect, connect_without_reading, endless, last_reply, numbers, read_once, read_to_end,
+  rows_in, school, send, shop, with_server,
+}
 
 with scenarios
-
-fn with_server(scenario: fn()) {
-  scenarios.run(main, settings: ["--listen", "127.0.0.1:8090"], scenario)
-}
-
-// Sends text on the named connection, which stays open, and returns what arrives within a second.
-fn send(connection: Str, text: Str) -> Text {
-  write_bytes(connection, text, 1s).bytes().utf8_lossy()
-}
-
-// Sends text, and returns the reply, after which the server has to close the connection.
-fn last_reply(connection: Str, text: Str) -> Text {
-  reply = write_bytes(connection, text, 1s)
-  expect reply.is_closed()
-  reply.bytes().utf8_lossy()
-}
-
-const numbers =
-  `{"seed":1,"tables":[{"name":"t","rows":5,"columns":[{"name":"id","type":"serial"}]}]}`
 
 test "a connection starts with a schema" {
   with_server(() => { expect send("a", "{numbers}\n") == "ready\n" })
@@ -60,23 +44,6 @@ test "a line that isn't a command ends the connection" {
     expect last_reply("a", "{numbers}\nopen x t\nshow x\ncredit x 1\n")
       == "ready\nopened x 5\nerror bad_command expected open, credit or close\n"
   })
-}
-
-const endless = `{"seed":1,"tables":[{"name":"t","rows":1000000000000,"columns":[{"name":"id","type":"serial"}]}]}`
-
-// A client that reads only as far as it's told to, where `send` reads until the server pauses.
-fn connect() -> net.Conn { net.connect("127.0.0.1", 8090) }
-
-// Sends text, and reads until `wanted` has arrived. It gives up after a megabyte of other rows.
-fn arrives(client: net.Conn, text: Str, wanted: Str) -> Bool {
-  client.add(text.bytes)
-  var received = List<u8>()
-  while received.size < 1 << 20 {
-    received.extend(tasks.limit_waits(1s, () => client.next()) else return false)
-    if received.contains(wanted) { return true }
-  }
-
-  false
 }
 
 test "a stream with endless credit doesn't hold up commands or other streams" {
@@ -184,27 +151,6 @@ test "when a client closes its sending side, a last line with no line break is i
     expect read_to_end(client) == "opened s 5\nrow s 0 \{\"id\":1}\nrow s 1 \{\"id\":2}\n"
     expect tasks.limit_waits(1s, () => client.next()) is none
   })
-}
-
-// Returns none if the connection has ended, or nothing arrives.
-fn read_once(client: net.Conn) -> List<u8>? {
-  tasks.limit_waits(5s, () => client.next()) catch _ { none }
-}
-
-// Reads until the connection ends, cleanly or not.
-fn read_to_end(client: net.Conn) -> Text {
-  var received = List<u8>()
-  while read_once(client) is some(chunk) { received.extend(chunk) }
-
-  received.utf8_lossy()
-}
-
-// Connects, and leaves the server waiting to send more rows than the socket can hold.
-fn connect_without_reading() -> net.Conn {
-  client = connect()
-  client.add("{endless}\nopen x t\ncredit x 20000\n".bytes)
-  wait(1s)
-  client
 }
 
 // Returns `size` bytes of commands that have no replies.
@@ -334,10 +280,6 @@ test "a command can have 256 bytes, and no more" {
   })
 }
 
-const shop_file: [u8] = embed "../examples/shop.json"
-
-fn shop() -> Text { shop_file.utf8_lossy().replace("\n", "") }
-
 // Users rely on getting the same rows from every release. If this fails, mend the code.
 test "the example's rows never change" {
   (table, row, expected) = each(
@@ -369,10 +311,6 @@ test "the example's rows never change" {
   })
 }
 
-fn rows_in(reply: Str) -> List<Text> {
-  reply.lines().filter(line => line.starts_with("row ")).map(line => copy line)
-}
-
 // `simulate` runs this many times, with the server's tasks in different orders.
 test "clients that read parts of a table at once get the rows that one reader would" {
   with_server(() => {
@@ -388,10 +326,6 @@ test "clients that read parts of a table at once get the rows that one reader wo
     expect parts[0] + parts[1] + parts[2] == whole
   })
 }
-
-const school_file: [u8] = embed "../examples/school.json"
-
-fn school() -> Text { school_file.utf8_lossy().replace("\n", "") }
 
 test "a stream can start among a parent's rows, while other clients read the rest" {
   with_server(() => {
