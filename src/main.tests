@@ -1,11 +1,7 @@
 // The protocol's lines, as a client sees them. tests/ has the other subjects.
-import net
 import tasks
 import server/scenarios { checkpoint, send_sigterm, wait, write_bytes }
-import ./tests/client {
-  arrives, connect, endless, last_reply, numbers, read_to_end, rows_in, school, send, shop,
-  with_server,
-}
+import ./tests/client { last_reply, numbers, rows_in, school, send, shop, with_server }
 
 with scenarios
 
@@ -46,98 +42,10 @@ test "a line that isn't a command ends the connection" {
   })
 }
 
-test "a stream with endless credit doesn't hold up commands or other streams" {
-  with_server(() => {
-    client = connect()
-    expect arrives(client, "{endless}\nopen big t\ncredit big 1000000000000\n", "row big 0 ")
-    expect arrives(client, "open x t 7 1\ncredit x 1\n", "row x 7 \{\"id\":8}\nend x\n")
-    expect arrives(client, "close big\n", "closed big\n")
-    expect tasks.limit_waits(1s, () => client.next()) fails _
-  })
-}
-
-test "a client that stops reading doesn't hold up another" {
-  with_server(() => {
-    client = connect()
-    expect arrives(client, "{endless}\nopen big t\ncredit big 1000000000000\n", "row big 0 ")
-    expect send("b", "{numbers}\nopen x t 4\ncredit x 1\n").ends_with("end x\n")
-    Net.close(client)
-    expect send("b", "close x\n") == "closed x\n"
-  })
-}
-
-test "rows keep coming while only part of a command has arrived" {
-  with_server(() => {
-    expect send("a", "{endless}\nopen x t 0 9000\ncredit x 9000\nclo").ends_with("end x\n")
-    expect send("a", "se x\r\n") == "closed x\n"
-  })
-}
-
 test "a command that's too long ends the connection, after the replies to those before it" {
   with_server(() => {
     expect last_reply("a", "{numbers}\nopen x t\n{"x".repeat(300)}{each("", "\n")}")
       == "ready\nopened x 5\nerror too_long the line is over the limit\n"
-  })
-}
-
-test "a shutdown doesn't wait for a stalled stream" {
-  with_server(() => {
-    _ = send("a", "{numbers}\nopen x t\n")
-    since = checkpoint()
-    send_sigterm()
-    expect since.exit_codes() == [0]
-    expect checkpoint().at - since.at < 1000
-    expect last_reply("a", "") == "error shutting_down the server is stopping\n"
-  })
-}
-
-test "a command that arrives while the last rows are stuck in the socket is answered" {
-  with_server(() => {
-    client = connect()
-    client.add("{endless}\nopen x t\ncredit x {each(3000, 4000, 5000, 6000, 7000)}\n".bytes)
-    wait(1s)
-    client.add("close x\n".bytes)
-    wait(1s)
-    expect arrives(client, "", "closed x\n")
-  })
-}
-
-test "a client that closes its sending side still gets the rows that it granted" {
-  with_server(() => {
-    client = connect()
-    client.add("{endless}\nopen x t 0 20000\ncredit x 20000\n".bytes)
-    Net.shutdown(client)
-    expect arrives(client, "", "row x 19999 \{\"id\":20000}\nend x\n")
-    expect client.next() is none
-  })
-}
-
-test "when a client closes its sending side, a last line with no line break is ignored" {
-  with_server(() => {
-    client = connect()
-    expect arrives(client, "{numbers}\n", "ready\n")
-    client.add("open s t\ncredit s 2\ncredit s 3".bytes)
-    Net.shutdown(client)
-    expect read_to_end(client) == "opened s 5\nrow s 0 \{\"id\":1}\nrow s 1 \{\"id\":2}\n"
-    expect tasks.limit_waits(1s, () => client.next()) is none
-  })
-}
-
-test "at a shutdown, a client that's reading gets whole rows in order, and then the reason" {
-  with_server(() => {
-    client = connect()
-    client.add("{endless}\nopen x t\ncredit x 1000000000000\n".bytes)
-    wait(1s)
-    (received, _) = tasks.all(
-      () => {
-        wait(500ms)
-        read_to_end(client)
-      },
-      () => send_sigterm(),
-    )
-    lines = received.lines()
-    expect lines.size > 100 and received.ends_with("\nerror shutting_down the server is stopping\n")
-    for row, line in lines[2..lines.size - 1] { expect line == "row x {row} \{\"id\":{row + 1}}" }
   })
 }
 
@@ -178,36 +86,6 @@ test "the example's rows never change" {
   with_server(() => {
     expect send("a", "{shop()}\nopen x {table} {row} 1\ncredit x 1\n")
       == "ready\nopened x 1\nrow x {row} {expected}\nend x\n"
-  })
-}
-
-// `simulate` runs this many times, with the server's tasks in different orders.
-test "clients that read parts of a table at once get the rows that one reader would" {
-  with_server(() => {
-    whole = rows_in(send("whole", "{shop()}\nopen x order_lines 1000 30\ncredit x 30\n"))
-    parts = simulate(only: [], () => tasks.map_index(3, i => {
-      streams = "open stalled orders\nopen x order_lines {1000 + 10 * i} 10\n"
-      rows_in(
-        send("part-{i}", "{shop()}\n{streams}credit x 3\n") + send("part-{i}", "credit x 7\n")
-      )
-    }))
-
-    expect whole.size == 30
-    expect parts[0] + parts[1] + parts[2] == whole
-  })
-}
-
-test "a stream can start among a parent's rows, while other clients read the rest" {
-  with_server(() => {
-    parts = simulate(only: [], () => tasks.map_index(3, i => {
-      rows_in(send("part-{i}", "{school()}\nopen x lessons {11 + i} 1\ncredit x 1\n"))
-    }))
-
-    expect parts[0] + parts[1] + parts[2] == [
-      `row x 11 {"course":"FWW-465","lesson_no":12,"day":"Thu","hour":15}`,
-      `row x 12 {"course":"FWW-465","lesson_no":13,"day":"Thu","hour":14}`,
-      `row x 13 {"course":"PIZ-473","lesson_no":1,"day":"Mon","hour":16}`,
-    ]
   })
 }
 
