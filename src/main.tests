@@ -1,9 +1,10 @@
 // The protocol's lines, as a client sees them. tests/ has the other subjects.
-import tasks
-import server/scenarios { checkpoint, send_sigterm, wait, write_bytes }
-import ./tests/client { last_reply, numbers, rows_in, school, send, shop, with_server }
+import server/scenarios
+import ./tests/client { last_reply, numbers, rows_in, send, shop, with_server }
 
 with scenarios
+
+// The schema
 
 test "a connection starts with a schema" {
   with_server(() => { expect send("a", "{numbers}\n") == "ready\n" })
@@ -26,6 +27,14 @@ test "a refused schema ends the connection" {
   })
 }
 
+test "an empty first line is a bad schema" {
+  with_server(() => {
+    expect last_reply("a", "{each("\n", "\r\n")}{numbers}\n").starts_with("error bad_schema ")
+  })
+}
+
+// Commands
+
 test "streams send rows as they're granted credit" {
   with_server(() => {
     expect send("a", "{numbers}\nopen x t\nopen y t 4\n") == "ready\nopened x 5\nopened y 1\n"
@@ -42,13 +51,6 @@ test "a line that isn't a command ends the connection" {
   })
 }
 
-test "a command that's too long ends the connection, after the replies to those before it" {
-  with_server(() => {
-    expect last_reply("a", "{numbers}\nopen x t\n{"x".repeat(300)}{each("", "\n")}")
-      == "ready\nopened x 5\nerror too_long the line is over the limit\n"
-  })
-}
-
 test "a command can have 256 bytes, and no more" {
   ending = each("\n", "\r\n")
   with_server(() => {
@@ -58,63 +60,14 @@ test "a command can have 256 bytes, and no more" {
   })
 }
 
-// Users rely on getting the same rows from every release. If this fails, mend the code.
-test "the example's rows never change" {
-  (table, row, expected) = each(
-    (
-      "customers",
-      0,
-      `{"id":1,"name":"Kofi Baker","email":"priya.silva83473@example.org","born":"2004-05-23","subscribed":false}`,
-    ),
-    (
-      "customers",
-      9,
-      `{"id":10,"name":"Farah Petrov","email":"chloe.smith31105@example.org","born":null,"subscribed":false}`,
-    ),
-    ("products", 5, `{"sku":"KG-5112","price":"113.12"}`),
-    (
-      "orders",
-      2,
-      `{"id":"cb9726d5-2a2c-407c-8c3d-220229f304b4","customer_id":359045,"placed":"2026-12-28T18:50:20Z","status":"shipped"}`,
-    ),
-    (
-      "order_lines",
-      5,
-      `{"id":6,"order_id":"cb9726d5-2a2c-407c-8c3d-220229f304b4","sku":"GQ-0096","price":"1.95","quantity":2}`,
-    ),
-  )
+test "a command that's too long ends the connection, after the replies to those before it" {
   with_server(() => {
-    expect send("a", "{shop()}\nopen x {table} {row} 1\ncredit x 1\n")
-      == "ready\nopened x 1\nrow x {row} {expected}\nend x\n"
+    expect last_reply("a", "{numbers}\nopen x t\n{"x".repeat(300)}{each("", "\n")}")
+      == "ready\nopened x 5\nerror too_long the line is over the limit\n"
   })
 }
 
-test "a list with too few combinations ends the connection, and says why" {
-  with_server(() => {
-    expect last_reply("a", school().replace(`"rows": 5000`, `"rows": 50001`) + "\n")
-      == "error bad_schema enrolments (student_id, course): too few possible combinations: 50000 for 50001 rows\n"
-  })
-}
-
-fn short_names(max_length: Int) -> Text {
-  column = "\{\"name\":\"name\",\"type\":\"full_name\",\"max_length\":{max_length}}"
-  "\{\"seed\":1,\"tables\":[\{\"name\":\"people\",\"rows\":78000,\"columns\":[{column}]}]}"
-}
-
-test "a stream of short names has the same rows, wherever it started" {
-  with_server(() => {
-    whole = rows_in(send("a", "{short_names(8)}\nopen x people\ncredit x 78000\n"))
-    late = rows_in(send("b", "{short_names(8)}\nopen x people 77000\ncredit x 1000\n"))
-    expect whole.size == 78_000 and late == whole[77_000..]
-  })
-}
-
-test "a max_length that nothing fits ends the connection, and says why" {
-  with_server(() => {
-    expect last_reply("a", "{short_names(6)}\n")
-      == "error bad_schema people.name: no value fits its max_length: the shortest has length 7\n"
-  })
-}
+// Empty lines
 
 test "an empty line after the schema is ignored" {
   with_server(() => {
@@ -126,12 +79,6 @@ test "an empty line after the schema is ignored" {
     expect send("a", "close s\n") == "closed s\n"
     expect last_reply("a", each("  \n", "\t\n", "\r\r\n"))
       == "error bad_command expected open, credit or close\n"
-  })
-}
-
-test "an empty first line is a bad schema" {
-  with_server(() => {
-    expect last_reply("a", "{each("\n", "\r\n")}{numbers}\n").starts_with("error bad_schema ")
   })
 }
 

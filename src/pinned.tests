@@ -2,8 +2,11 @@
 // never the rows. They were read from the first release's server.
 import codec
 import sha256
+import server/scenarios
 import ./dataset { Dataset }
 import ./schema
+import ./tests/client { send, shop, with_server }
+import ./tests/helpers { schema_of }
 
 // These have every type, with and without each option that changes its values, and every name.
 const tables: [u8] = embed "pinned/tables.json"
@@ -20,7 +23,7 @@ const keyed_tables: [u8] = embed "pinned/keys.json"
 const narrow_tables: [u8] = embed "pinned/lengths.json"
 
 fn with_seed(seed: Int, described: [u8] = tables) -> Dataset {
-  Dataset(schema.parse("\{\"seed\":{seed},\"tables\":[{described.utf8_lossy()}]}"))
+  Dataset(schema.parse(schema_of(described.utf8_lossy(), seed)))
 }
 
 test "the rows of a negative seed never change" {
@@ -74,4 +77,34 @@ fn digest_of_ends(dataset: Dataset, table_count: Size) -> Text {
   }
 
   codec.hex(sha256.sha256(out)[..16])
+}
+
+test "the example's rows never change" with scenarios {
+  (table, row, expected) = each(
+    (
+      "customers",
+      0,
+      `{"id":1,"name":"Kofi Baker","email":"priya.silva83473@example.org","born":"2004-05-23","subscribed":false}`,
+    ),
+    (
+      "customers",
+      9,
+      `{"id":10,"name":"Farah Petrov","email":"chloe.smith31105@example.org","born":null,"subscribed":false}`,
+    ),
+    ("products", 5, `{"sku":"KG-5112","price":"113.12"}`),
+    (
+      "orders",
+      2,
+      `{"id":"cb9726d5-2a2c-407c-8c3d-220229f304b4","customer_id":359045,"placed":"2026-12-28T18:50:20Z","status":"shipped"}`,
+    ),
+    (
+      "order_lines",
+      5,
+      `{"id":6,"order_id":"cb9726d5-2a2c-407c-8c3d-220229f304b4","sku":"GQ-0096","price":"1.95","quantity":2}`,
+    ),
+  )
+  with_server(() => {
+    expect send("a", "{shop()}\nopen x {table} {row} 1\ncredit x 1\n")
+      == "ready\nopened x 1\nrow x {row} {expected}\nend x\n"
+  })
 }

@@ -1,6 +1,8 @@
 // Lists of columns that are unique together, and references to the keys that they make.
 import json
+import server/scenarios
 import ../schema
+import ./client { last_reply, school, with_server }
 import ./helpers {
   build, code, column_of, die, gift, grouped, id, integer, lookup, null_percent, numbered_lines,
   orders_and_lines, reference, refusal, table_of, unique,
@@ -75,6 +77,13 @@ test "a join table has each pair once, and keeps its rows as it grows" (seed: In
   expect build(enrolments(7, `["student","course"]`), seed).all_rows(0) == dataset.all_rows(0)[..7]
   expect refusal(enrolments(13, `["student","course"]`))
     == "enrolments (student, course): too few possible combinations: 12 for 13 rows"
+}
+
+test "a list with too few combinations ends the connection, and says why" with scenarios {
+  with_server(() => {
+    expect last_reply("a", school().replace(`"rows": 5000`, `"rows": 50001`) + "\n")
+      == "error bad_schema enrolments (student_id, course): too few possible combinations: 50000 for 50001 rows\n"
+  })
 }
 
 test "a list with a grouped reference can use up each parent's combinations" (seed: Int) {

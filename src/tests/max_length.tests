@@ -1,18 +1,18 @@
 // Text that has to fit a `max_length`.
 import json
+import server/scenarios
 import ../dataset { Dataset }
 import ../schema
+import ./client { last_reply, rows_in, send, shop, with_server }
 import ./helpers {
   Built, all_values, build, column_of, gift, grouped, id, limited, lookup, null_percent, reference,
-  refusal, table_of, type_refusal, unique,
+  refusal, schema_of, table_of, type_refusal, unique,
 }
 
 const statuses = `"choice","values":["new","paid","paid","returned"]`
 
-const shop: [u8] = embed "../../examples/shop.json"
-
 fn shop_with_names_of(max_length: Int) -> Built {
-  var described = schema.parse(shop)
+  var described = schema.parse(shop())
   name = described.find("customers", "name")
   described.tables[name.table].columns[name.column].max_length = max_length
   Built { dataset: Dataset(described) }
@@ -193,7 +193,7 @@ test "a lookup repeats a name that fits" {
 }
 
 test "the shop's customers can have names that fit, and keep their other columns" {
-  usual = Built { dataset: Dataset(schema.parse(shop)) }
+  usual = Built { dataset: Dataset(schema.parse(shop())) }
   (short, roomy) = (shop_with_names_of(12), shop_with_names_of(17))
   var names = Set<Text>()
   for row in 0..200_000 {
@@ -205,4 +205,23 @@ test "the shop's customers can have names that fit, and keep their other columns
   }
 
   expect names.size == 3216
+}
+
+fn short_names(max_length: Int) -> Text {
+  schema_of(table_of("people", 78_000, column_of("name", limited(`"full_name"`, max_length))))
+}
+
+test "a stream of short names has the same rows, wherever it started" with scenarios {
+  with_server(() => {
+    whole = rows_in(send("a", "{short_names(8)}\nopen x people\ncredit x 78000\n"))
+    late = rows_in(send("b", "{short_names(8)}\nopen x people 77000\ncredit x 1000\n"))
+    expect whole.size == 78_000 and late == whole[77_000..]
+  })
+}
+
+test "a max_length that nothing fits ends the connection, and says why" with scenarios {
+  with_server(() => {
+    expect last_reply("a", "{short_names(6)}\n")
+      == "error bad_schema people.name: no value fits its max_length: the shortest has length 7\n"
+  })
 }
