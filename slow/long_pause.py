@@ -8,9 +8,9 @@ import sys
 import time
 
 sys.path.append(str(pathlib.Path(__file__).parent / "../test"))
-from harness import SHOP, Client, server
+from harness import SHOP, Client, small_server
 
-with server():
+with small_server():
     client = Client(SHOP, "open s customers 0 2000\ncredit s 2000\n")
     client.stop_sending()
     time.sleep(8 * 60)

@@ -4,8 +4,8 @@ import threading
 import time
 from concurrent.futures import ThreadPoolExecutor
 
-from harness import (SHOP, WIDEST, Client, accepted, crowd, heavy_schema, schema_of, server,
-                     wide_table)
+from harness import (SHOP, WIDEST, Client, accepted, crowd, heavy_schema, schema_of,
+                     small_server, wide_table)
 
 MEGABYTE_ROWS = schema_of(wide_table(type="pattern", pattern="?" * 1024))
 
@@ -113,13 +113,13 @@ def clients_that_leave_free_their_places():
             newcomer.close()
 
 
-with server():
+with small_server():
     served_once_there_is_room()
 for cores in 1, 4:
-    with server(cores):
+    with small_server(cores):
         thirty_at_once()
         served_though_the_line_never_empties()
-with server():
+with small_server():
     refused_after_half_a_minute()
-with server():
+with small_server():
     clients_that_leave_free_their_places()

@@ -2,8 +2,8 @@
 """When memory is short, a client that's being sent small rows is served as usual."""
 import time
 
-from harness import (SERIAL, WIDEST, Client, accepted, crowd, numbered, schema_of, server, table,
-                     wide_table)
+from harness import (SERIAL, WIDEST, Client, accepted, crowd, numbered, schema_of, small_server,
+                     table, wide_table)
 
 NOTE = {"name": "note", "type": "choice", "values": ["x" * 1024]}
 
@@ -57,7 +57,7 @@ def large_rows_without_credit_hold_up_nothing():
             client.expect_rows(1000)
 
 
-with server():
+with small_server():
     large_rows_without_credit_hold_up_nothing()
-with server():
+with small_server():
     small_rows_can_wait()

@@ -9,7 +9,7 @@ import pathlib
 import random
 import time
 
-from harness import PORT, SHOP, Client, server
+from harness import PORT, SHOP, Client, small_server
 
 SOCKETS = pathlib.Path("/proc/net/tcp")
 
@@ -111,9 +111,9 @@ def shutdown_loses_nothing(process):
 
 
 if SOCKETS.exists():
-    with server():
+    with small_server():
         nothing_is_abandoned()
-    with server() as process:
+    with small_server() as process:
         places_are_freed()
         quick_clients_leave_no_crowd()
         commands_after_a_bad_one_do_not_block()

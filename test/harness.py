@@ -1,4 +1,4 @@
-"""A built server with 128 MB, and its clients, for the scripts that pause, close and crowd it."""
+"""Starts the built server, connects to it and writes schemas, for all of the scripts."""
 import contextlib
 import json
 import os
@@ -7,21 +7,27 @@ import socket
 import subprocess
 
 PORT = int(os.environ["PORT"])
-SHOP = json.loads((pathlib.Path(__file__).parent / "../examples/shop.json").read_text())
 
 
 @contextlib.contextmanager
-def server(cores=1):
+def server(**settings):
+    """Runs the server with these environment variables. It has to stop cleanly afterward."""
     command = [os.environ["PROGRAM"], "--listen", f"127.0.0.1:{PORT}"]
-    limits = {"STET_MEMORY": "128M", "STET_CORES": str(cores)}
-    with subprocess.Popen(command, stdout=subprocess.PIPE, env=os.environ | limits) as process:
+    with subprocess.Popen(command, stdout=subprocess.PIPE, env=os.environ | settings) as process:
         try:
             assert process.stdout.readline().startswith(b"listening")
             yield process
         finally:
             process.terminate()
+            with contextlib.suppress(subprocess.TimeoutExpired):
+                process.wait(10)
+            process.kill()
 
     assert process.returncode == 0, "the server didn't stop cleanly"
+
+
+def small_server(cores=1):
+    return server(STET_MEMORY="128M", STET_CORES=str(cores))
 
 
 class Client:
@@ -67,6 +73,10 @@ def accepted(schema):
     return client
 
 
+def example(name):
+    return json.loads((pathlib.Path(__file__).parent / f"../examples/{name}.json").read_text())
+
+
 def schema_of(*tables):
     return {"seed": 1, "tables": tables}
 
@@ -86,6 +96,7 @@ def wide_table(lookups=997, **repeated):
     return table("w", 10, [SERIAL, {"name": "c", **repeated}, reference, *copies])
 
 
+SHOP = example("shop")
 SERIAL = {"name": "id", "type": "serial"}
 WIDEST = wide_table(type="choice", values=["\1" * 1024])  # A row has 6 MB.
 

@@ -5,37 +5,33 @@ The shop is read with and without the keys, side by side, on two connections.
 """
 import collections
 import json
-import os
-import pathlib
 import re
-import socket
-import subprocess
 
-SHOP = (pathlib.Path(__file__).parent / "../examples/shop.json").read_text()
+from harness import Client, example, server
+
 LINE = re.compile(rb'(.*"order_id":"(.*?)"),"sku":"(.*?)","price":"(.*?)","quantity":(\d)(?:,"line_no":(\d))?}')
 
 
-def rows(port, schema, table):
-    with socket.create_connection(("127.0.0.1", port), timeout=60) as connection:
-        connection.sendall(f"{json.dumps(schema)}\nopen s {table}\ncredit s 5000000\n".encode())
-        lines = connection.makefile("rb")
-        assert next(lines) == b"ready\n" and next(lines).startswith(b"opened")
-        while (line := next(lines)) != b"end s\n":
-            yield line
+def rows(schema, table):
+    client = Client(schema, f"open s {table}\ncredit s 5000000\n")
+    client.expect("ready\n", "opened")
+    while (line := next(client.lines)) != b"end s\n":
+        yield line
+    client.close()
 
 
-def check(port):
-    plain, keyed = json.loads(SHOP), json.loads(SHOP)
+def check():
+    plain, keyed = example("shop"), example("shop")
     keyed["tables"][3]["columns"].append({"name": "line_no", "type": "ordinal", "via": "order_id"})
     keyed["tables"][3]["unique_together"] = [["order_id", "sku"], ["order_id", "line_no"]]
 
     def side_by_side(table):
-        return zip(rows(port, plain, table), rows(port, keyed, table), strict=True)
+        return zip(rows(plain, table), rows(keyed, table), strict=True)
 
     for table in "customers", "products", "orders":
         assert all(before == after for before, after in side_by_side(table))
 
-    products = [json.loads(line.split(b" ", 3)[3]) for line in rows(port, keyed, "products")]
+    products = [json.loads(line.split(b" ", 3)[3]) for line in rows(keyed, "products")]
     position = {product["sku"].encode(): at for at, product in enumerate(products)}
     orders, distances, line_counts = set(), set(), collections.Counter()
     last_order, in_order = None, []
@@ -60,15 +56,5 @@ def check(port):
     assert len(distances) > 1000
 
 
-def main():
-    port = int(os.environ["PORT"])
-    command = [os.environ["PROGRAM"], "--listen", f"127.0.0.1:{port}"]
-    with subprocess.Popen(command, stdout=subprocess.PIPE) as server:
-        try:
-            assert server.stdout.readline().startswith(b"listening")
-            check(port)
-        finally:
-            server.terminate()
-
-
-main()
+with server():
+    check()

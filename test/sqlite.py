@@ -6,11 +6,10 @@ streams, the second of which starts in the middle, all on one connection beside 
 gets credit.
 """
 import json
-import os
-import pathlib
 import socket
 import sqlite3
-import subprocess
+
+from harness import Client, example, server
 
 WINDOW = 1000
 
@@ -36,27 +35,20 @@ create table marks (student_id integer not null, course text not null, score not
 """
 
 
-def load(database, schema, port):
-    connection = socket.create_connection(("127.0.0.1", port), timeout=60)
-    connection.setsockopt(socket.IPPROTO_TCP, socket.TCP_NODELAY, 1)
-
-    def send(line):
-        connection.sendall(line.encode() + b"\n")
-
-    send(json.dumps(schema))
-    send(f"open stalled {schema['tables'][0]['name']}")
+def load(database, schema):
+    client = Client(schema, f"open stalled {schema['tables'][0]['name']}\n")
+    client.socket.setsockopt(socket.IPPROTO_TCP, socket.TCP_NODELAY, 1)
     table_of, next_row, credit = {}, {}, {}
     for table in schema["tables"]:
         middle = table["rows"] // 3
         for first, count in (0, middle), (middle, table["rows"] - middle):
             stream = f"{table['name']}-{first}"
             table_of[stream], next_row[stream], credit[stream] = table["name"], first, WINDOW
-            send(f"open {stream} {table['name']} {first} {count}")
-            send(f"credit {stream} {WINDOW}")
+            client.send(f"open {stream} {table['name']} {first} {count}\n")
+            client.send(f"credit {stream} {WINDOW}\n")
 
-    lines = connection.makefile(encoding="utf-8")
     while table_of:
-        match lines.readline().rstrip("\n").split(" ", 3):
+        match client.lines.readline().decode().rstrip("\n").split(" ", 3):
             case ["row", stream, number, text]:
                 assert int(number) == next_row[stream]
                 next_row[stream] += 1
@@ -66,17 +58,13 @@ def load(database, schema, port):
                 credit[stream] -= 1
                 if credit[stream] == 0:
                     credit[stream] = WINDOW
-                    send(f"credit {stream} {WINDOW}")
+                    client.send(f"credit {stream} {WINDOW}\n")
             case ["end", stream]:
                 del table_of[stream]
             case ["ready"] | ["opened", _, _]:
                 pass
             case other:
                 raise AssertionError(other)
-
-
-def example(name):
-    return json.loads((pathlib.Path(__file__).parent / f"../examples/{name}.json").read_text())
 
 
 def main():
@@ -86,15 +74,9 @@ def main():
 
     database = sqlite3.connect(":memory:")
     database.executescript(TABLES)
-    port = int(os.environ["PORT"])
-    command = [os.environ["PROGRAM"], "--listen", f"127.0.0.1:{port}"]
-    with subprocess.Popen(command, stdout=subprocess.PIPE) as server:
-        try:
-            assert server.stdout.readline().startswith(b"listening")
-            load(database, shop, port)
-            load(database, school, port)
-        finally:
-            server.terminate()
+    with server():
+        load(database, shop)
+        load(database, school)
 
     def count(rows):
         return database.execute(f"select count(*) from {rows}").fetchone()[0]
