@@ -4,15 +4,10 @@ import threading
 import time
 from concurrent.futures import ThreadPoolExecutor
 
-from harness import (SHOP, WIDEST, Client, accepted, crowd, heavy_schema, schema_of,
+from harness import (SHOP, WIDEST, Client, accepted, crowd, heavy_schema, schema_of, side_by_side,
                      small_server, wide_table)
 
 MEGABYTE_ROWS = schema_of(wide_table(type="pattern", pattern="?" * 1024))
-
-
-def side_by_side(work, cases):
-    with ThreadPoolExecutor(len(cases)) as pool:
-        list(pool.map(work, cases))
 
 
 def thirty_at_once():

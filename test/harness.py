@@ -5,6 +5,8 @@ import os
 import pathlib
 import socket
 import subprocess
+import time
+from concurrent.futures import ThreadPoolExecutor
 
 PORT = int(os.environ["PORT"])
 
@@ -32,14 +34,14 @@ def small_server(cores=1):
 
 class Client:
     def __init__(self, schema, commands="", receive_buffer=None):
-        """Connects, and sends the schema and the commands together."""
+        """Connects, and sends the schema, which may be JSON already, along with the commands."""
         self.socket = socket.socket()
         self.socket.settimeout(45)
         if receive_buffer:
             self.socket.setsockopt(socket.SOL_SOCKET, socket.SO_RCVBUF, receive_buffer)
         self.socket.connect(("127.0.0.1", PORT))
         self.lines = self.socket.makefile("rb")
-        self.send(json.dumps(schema, separators=(",", ":")) + "\n" + commands)
+        self.send((schema if isinstance(schema, str) else compact(schema)) + "\n" + commands)
 
     def send(self, text):
         self.socket.sendall(text.encode())
@@ -59,9 +61,21 @@ class Client:
                 raise AssertionError(f"expected {start!r}, but got {error}") from None
             assert line.startswith(start.encode()), f"expected {start!r}, but got {line[:80]}"
 
-    def expect_rows(self, count):
+    def expect_rows(self, count, first=0):
         """Reads all of the stream s."""
-        self.expect(f"opened s {count}\n", *(f"row s {row} " for row in range(count)), "end s\n")
+        rows = (f"row s {row} " for row in range(first, first + count))
+        self.expect(f"opened s {count}\n", *rows, "end s\n")
+
+    def skip_to(self, *wanted, seconds=60):
+        """Reads until one of the wanted lines arrives, and returns it."""
+        endings = {line.encode() for line in wanted}
+        deadline = time.monotonic() + seconds
+        self.socket.settimeout(seconds)
+        for line in self.lines:
+            assert time.monotonic() < deadline, f"none of {wanted} arrived in {seconds} s"
+            if line in endings:
+                return line.decode()
+        raise AssertionError(f"the connection ended before any of {wanted} arrived")
 
     def expect_clean_end(self):
         assert self.lines.read() == b""
@@ -73,6 +87,15 @@ def accepted(schema):
     return client
 
 
+def side_by_side(work, cases):
+    with ThreadPoolExecutor(len(cases)) as pool:
+        return list(pool.map(work, cases))
+
+
+def compact(value):
+    return json.dumps(value, separators=(",", ":"))
+
+
 def example(name):
     return json.loads((pathlib.Path(__file__).parent / f"../examples/{name}.json").read_text())
 
@@ -81,8 +104,8 @@ def schema_of(*tables):
     return {"seed": 1, "tables": tables}
 
 
-def table(name, rows, columns):
-    return {"name": name, "rows": rows, "columns": columns}
+def table(name, rows, columns, **options):
+    return {"name": name, "rows": rows, "columns": columns, **options}
 
 
 def numbered(count, **options):
