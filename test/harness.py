@@ -10,6 +10,11 @@ from concurrent.futures import ThreadPoolExecutor
 
 PORT = int(os.environ["PORT"])
 
+# A small server has this many MiB, and takes one connection for each two of them. With several
+# cores, it may let in a few more.
+SMALL_MEMORY = 128
+MAX_CONNECTIONS = SMALL_MEMORY // 2
+
 
 @contextlib.contextmanager
 def server(**settings):
@@ -29,7 +34,7 @@ def server(**settings):
 
 
 def small_server(cores=1):
-    return server(STET_MEMORY="128M", STET_CORES=str(cores))
+    return server(STET_MEMORY=f"{SMALL_MEMORY}M", STET_CORES=str(cores))
 
 
 class Client:
@@ -124,8 +129,9 @@ SERIAL = {"name": "id", "type": "serial"}
 WIDEST = wide_table(type="choice", values=["\1" * 1024])  # A row has 6 MB.
 
 
-def heavy_schema(patterns=244):
-    return schema_of(table("w", 10, numbered(patterns, type="pattern", pattern="x" * 1024)))
+def heavy_schema():
+    """Once it's checked, this takes about 11 MB, which is the most for a schema's size."""
+    return schema_of(table("w", 10, numbered(244, type="pattern", pattern="x" * 1024)))
 
 
 @contextlib.contextmanager
