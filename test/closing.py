@@ -1,120 +1,124 @@
 #!/usr/bin/env python3
-"""A client that closes its sending side waits for memory just as any other does."""
-import threading
+"""However a connection closes, the server sees its output delivered, and frees its place.
+
+Linux drops what a closed socket still holds after some minutes. Instead of waiting for that, as
+slow/long_pause.py does, this asks Linux whether any closed socket holds something. For a client
+that closes while it waits for memory, see memory_waiting.py.
+"""
+import os
+import pathlib
+import random
 import time
-from concurrent.futures import ThreadPoolExecutor
 
-from harness import (SHOP, WIDEST, Client, accepted, crowd, heavy_schema, schema_of, side_by_side,
-                     small_server, wide_table)
+from harness import MAX_CONNECTIONS, PORT, SHOP, Client, small_server
 
-MEGABYTE_ROWS = schema_of(wide_table(type="pattern", pattern="?" * 1024))
+SOCKETS = pathlib.Path("/proc/net/tcp")
 
-
-def thirty_at_once():
-    def read_table(_):
-        client = accepted(MEGABYTE_ROWS)
-        client.send("open s w\ncredit s 10\n")
-        client.stop_sending()
-        client.expect_rows(10)
-
-    side_by_side(read_table, range(30))
+# What a client sends last, whether it then closes its sending side, and the error that it's owed.
+ENDINGS = [
+    ("", True, None),
+    ("credit s", True, None),
+    *(("nonsense\n", closes, b"error bad_command ") for closes in (False, True)),
+    *(("x" * 300, closes, b"error too_long ") for closes in (False, True)),
+]
 
 
-COMMANDS = "open s w 0 2\ncredit s 2\n"
+def abandoned_bytes():
+    total = 0
+    for line in SOCKETS.read_text().splitlines()[1:]:
+        _, address, _, _, queues, _, _, _, _, inode, *_ = line.split()
+        if address.endswith(f":{PORT:04X}") and inode == "0":
+            total += int(queues.split(":")[0], 16)
+    return total
 
 
-def waiters(closing_times=(None, 0, 1, 4)):
-    """Each closes after so many seconds, or never.
-
-    Those that have connected will need room for their rows, and the others for their schemas.
-    """
-    connected = [(accepted(schema_of(WIDEST)), at) for at in closing_times]
-    return connected + [(None, at) for at in closing_times]
+def granting(count):
+    return Client(SHOP, f"open s customers 0 {count}\ncredit s {count}\n")
 
 
-def expect_of_each(cases, check):
-    def wait(case):
-        client, closing_time = case
-        start = time.monotonic()
-        if client:
-            client.send(COMMANDS)
-        else:
-            client = Client(heavy_schema(), COMMANDS)
-
-        if closing_time is not None:
-            time.sleep(closing_time)
+def nothing_is_abandoned():
+    # These range from rows that all reach the client unread, to more than both systems can hold.
+    draw = random.Random(1)
+    cases = [(draw.randrange(size, 2 * size), ending)
+             for size in (1, 200, 400, 800, 1200, 1600, 3200, 30_000) for ending in ENDINGS]
+    clients = [granting(count) for count, _ in cases]
+    time.sleep(1)
+    for client, (_, (text, closes, _)) in zip(clients, cases):
+        client.send(text)
+        if closes:
             client.stop_sending()
 
-        replies = []
-        for line in client.lines:
-            replies.append(line[:10].decode())
-            if line == b"end s\n":
-                break
-        client.close()
-        waited = time.monotonic() - start
-        assert check(replies, waited), f"closing at {closing_time} gave {replies} in {waited:.0f} s"
+    time.sleep(10)  # The listener's own wait before it closes a socket is 8 s at most.
+    assert abandoned_bytes() == 0, f"{abandoned_bytes()} bytes were left in closed sockets"
 
-    side_by_side(wait, cases)
-
-
-def is_served(replies, _):
-    return [reply[:7] for reply in replies[-3:]] == ["row s 0", "row s 1", "end s\n"]
+    for client, (count, (_, _, error)) in zip(clients, cases):
+        client.socket.settimeout(5)
+        client.expect("ready\n")
+        if error:  # It drops any credit that's unspent.
+            assert client.lines.readlines()[-1].startswith(error)
+        else:
+            client.expect_rows(count)
+            client.expect_clean_end()
 
 
-def served_once_there_is_room():
-    cases = waiters()
-    with ThreadPoolExecutor() as pool:
-        with crowd():
-            waiting = pool.submit(expect_of_each, cases, is_served)
-            time.sleep(5)
-        waiting.result()
+def read_to_the_end(client):
+    client.socket.settimeout(5)
+    client.expect_rows(2000)
+    client.expect_clean_end()
 
 
-def served_though_the_line_never_empties():
-    is_over = threading.Event()
-
-    def keep_reading(client):
-        client.send("open s w\ncredit s 1000000\n")
-        while not is_over.is_set():
-            assert client.socket.recv(1 << 20)
-        client.close()
-
-    cases = waiters(closing_times=[None, 0])
-    busy = [accepted(schema_of(WIDEST | {"rows": 1_000_000})) for _ in range(12)]
-    with ThreadPoolExecutor() as pool:
-        reading = pool.submit(side_by_side, keep_reading, busy)
-        try:
-            expect_of_each(cases, is_served)
-        finally:
-            is_over.set()
-        reading.result()
-
-
-def refused_after_half_a_minute():
-    cases = waiters()
-    with crowd():
-        expect_of_each(cases, lambda replies, took: replies[-1] == "error full" and 29 < took < 34)
-
-
-def clients_that_leave_free_their_places():
-    leaving = [accepted(schema_of(WIDEST)) for _ in range(4)]
-    with crowd():
-        for client in leaving:
-            client.send(COMMANDS)
-            client.close()
+def places_are_freed():
+    """Each round fills the server, so it needs all the places of the one before."""
+    for leave in Client.close, read_to_the_end, Client.close:
+        clients = [granting(2000) for _ in range(MAX_CONNECTIONS)]
+        for client in clients:
+            client.stop_sending()
+            client.expect("ready\n")
 
         time.sleep(2)
-        for newcomer in [accepted(SHOP) for _ in range(64 - 7)]:
-            newcomer.close()
+        for client in clients:
+            leave(client)
+        time.sleep(3)
 
 
-with small_server():
-    served_once_there_is_room()
-for cores in 1, 4:
-    with small_server(cores):
-        thirty_at_once()
-        served_though_the_line_never_empties()
-with small_server():
-    refused_after_half_a_minute()
-with small_server():
-    clients_that_leave_free_their_places()
+def quick_clients_leave_no_crowd():
+    for _ in range(300):
+        client = granting(2000)
+        client.stop_sending()
+        time.sleep(0.005)
+        assert client.lines.read().endswith(b"end s\n")
+        client.close()
+
+    # The last few may not have been seen out yet.
+    for client in [granting(1) for _ in range(MAX_CONNECTIONS - 4)]:
+        client.expect("ready\n")
+
+
+def commands_after_a_bad_one_do_not_block():
+    client = granting(1500)
+    time.sleep(1)
+    client.send("nonsense\n" + "credit s 1\n" * 2_000_000)
+    assert client.lines.readlines()[-1].startswith(b"error bad_command ")
+    client.close()
+
+
+def shutdown_loses_nothing(process):
+    client = granting(2000)
+    client.stop_sending()
+    time.sleep(2)
+    process.terminate()
+    process.wait(2)
+    client.expect("ready\n")
+    read_to_the_end(client)
+
+
+if SOCKETS.exists():
+    with small_server():
+        nothing_is_abandoned()
+    with small_server() as process:
+        places_are_freed()
+        quick_clients_leave_no_crowd()
+        commands_after_a_bad_one_do_not_block()
+        shutdown_loses_nothing(process)
+else:
+    pathlib.Path(os.environ["SKIP_FILE"]).write_text("it needs Linux's list of sockets")

@@ -15,6 +15,10 @@ PORT = int(os.environ["PORT"])
 SMALL_MEMORY = 128
 MAX_CONNECTIONS = SMALL_MEMORY // 2
 
+# A small server has room for this many heavy schemas, and then for nothing else that's large. A
+# development build takes more memory for each, so give `stet test --scripts` the flag --thorough.
+CROWD_SIZE = 7
+
 
 @contextlib.contextmanager
 def server(**settings):
@@ -136,8 +140,8 @@ def heavy_schema():
 
 @contextlib.contextmanager
 def crowd():
-    """Leaves the server short of memory."""
-    others = [accepted(heavy_schema()) for _ in range(7)]
+    """Leaves a small server short of memory."""
+    others = [accepted(heavy_schema()) for _ in range(CROWD_SIZE)]
     yield
     for other in others:
         other.close()
