@@ -47,7 +47,8 @@ pub fn Column.new(
   drawn: [DrawnList],
   column: schema.Column,
 ) -> Column {
-  proved require suits_table(drawn, described, table) and suits(drawn, described, table, column)
+  proved require digits_match_columns(drawn, described, table)
+    and digit_matches_column(drawn, described, table, column)
   claim succeeds == valid.is_valid_column(described, table, column)
   claim if succeeds { result.is_as_described(described, table, drawn, column) }
 
@@ -60,7 +61,7 @@ pub fn Column.new(
     pick_for(described, table, drawn, leader, source.size(described))
   }
 
-  prove suits(drawn, described, table, leader)
+  prove digit_matches_column(drawn, described, table, leader)
   if column.kind.value is :ordinal(_) {
     prove valid.is_valid_column(described, table, column)
   } else if column.kind.value is :lookup(_) {
@@ -76,16 +77,21 @@ pub fn Column.new(
 }
 
 // The second part is for a `via`, which is found by its table's name.
-pub spec fn suits_table(drawn: [DrawnList], described: Schema, table: schema.Table) -> Bool {
-  (every column in table.columns { suits(drawn, described, table, column) }) and every name: Name {
-    if described.locate(table.name, name) is some(via) {
-      suits(drawn, described, table, described.column(via))
+pub spec fn digits_match_columns(
+  drawn: [DrawnList],
+  described: Schema,
+  table: schema.Table,
+) -> Bool {
+  (every column in table.columns { digit_matches_column(drawn, described, table, column) })
+    and every name: Name {
+      if described.locate(table.name, name) is some(via) {
+        digit_matches_column(drawn, described, table, described.column(via))
+      }
     }
-  }
 }
 
 // If a list draws the column, then it's one that may be drawn, and its digit has the right size.
-pub spec fn suits(
+pub spec fn digit_matches_column(
   drawn: [DrawnList],
   described: Schema,
   table: schema.Table,
@@ -139,7 +145,7 @@ pub spec fn Column.is_as_described(
     and valid.possible_values(described, table, column, column.unique or digit is not none)
       == some(@pick.size)
     and valid.parent_of(described, table, column) == @source.parent_place()
-    and (if @source is :values(own) { own.start_as(column.kind.value) })
+    and (if @source is :values(own) { own.have_type_and_min_of(column.kind.value) })
     and (if column.max_length is some(most) { @source is :values(own) and own.fit(most) })
     and (if column.kind.value is :serial(_) { @pick.is_in_order() })
     and (if column.unique or column.kind.value is :serial(_) { @pick.is_unique() })
@@ -284,7 +290,7 @@ fn source_of(
   }
 
   claim if succeeds and result is :values(own) {
-    own.start_as(column.kind.value) and if is_distinct { own.are_all_different() }
+    own.have_type_and_min_of(column.kind.value) and if is_distinct { own.are_all_different() }
   }
 
   claim if succeeds and column.max_length is some(most) { result is :values(own) and own.fit(most) }

@@ -4,7 +4,7 @@ part proofs/dataset
 
 import ./chance { Count }
 import ./groups
-import ./column { Column, suits, suits_table }
+import ./column { Column, digit_matches_column, digits_match_columns }
 import ./draw { DrawnList }
 import ./keys { Listed }
 import ./length
@@ -82,7 +82,7 @@ fn Table.new(described: Schema, listed: [Listed], table: schema.Table) -> Table 
 
   refuse_repeats("columns of {table.name}", table.columns.map(column => column.name))
   drawn = keys.draw_lists(described, table)
-  proof digits_suit_the_table(drawn, described, table)
+  proof drawn_digits_match(drawn, described, table)
   columns = columns_of(described, listed, table, drawn)
   Table { name: table.name, rows: table.rows, columns, drawn: proof_only(drawn) }
 }
@@ -93,7 +93,8 @@ fn columns_of(
   table: schema.Table,
   drawn: [DrawnList],
 ) -> List<Column> {
-  proved require keys.are_listed(listed, described) and suits_table(drawn, described, table)
+  proved require keys.are_listed(listed, described)
+    and digits_match_columns(drawn, described, table)
   claim never panics
   claim succeeds == valid.has_valid_columns(described, table)
   claim if succeeds {

@@ -83,7 +83,7 @@ pub spec fn is_in_range(kind: schema.Kind, text: [u8]) -> Bool {
 }
 
 // Whether these have the type and the first value that a column asks for, if it asks for one.
-pub spec fn Values.start_as(self, kind: schema.Kind) -> Bool {
+pub spec fn Values.have_type_and_min_of(self, kind: schema.Kind) -> Bool {
   match kind {
     :serial(serial) => self is :integers(span) and span.min == serial.start
     :ordinal(_) => self is :integers(span) and span.min == 1

@@ -105,17 +105,17 @@ proof fn chain_is_the_schemas(tables: [Table], described: Schema, place: Place, 
   }
 }
 
-proof fn digits_suit_the_table(drawn: [DrawnList], described: Schema, table: schema.Table) {
+proof fn drawn_digits_match(drawn: [DrawnList], described: Schema, table: schema.Table) {
   require valid.has_valid_lists(described, table), keys.are_as_described(drawn, described, table)
   require table.columns.all_distinct(column => column.name)
   require every other in described.tables {
     if other.name == table.name { identical(other, table) }
   }
 
-  claim suits_table(drawn, described, table)
+  claim digits_match_columns(drawn, described, table)
 
-  prove every column in table.columns { suits(drawn, described, table, column) } by {
-    keys.digits_suit_their_columns(drawn, described, table, column)
+  prove every column in table.columns { digit_matches_column(drawn, described, table, column) } by {
+    keys.drawn_digit_matches(drawn, described, table, column)
   }
 }
 
@@ -166,7 +166,7 @@ proof fn ordinal_has_via(dataset: Dataset, described: Schema, place: Place, via:
   claim described.column(via).is_grouped() and dataset.column(via).pick.is_grouped()
   claim dataset.column(place).pick.is_numbering(dataset.column(via).pick.size)
   claim dataset.column(place).source is :values(own)
-    and own.start_as(described.column(place).kind.value)
+    and own.have_type_and_min_of(described.column(place).kind.value)
   claim every row: RowCount {
     dataset.column(place).is_null(row) == dataset.column(via).is_null(row)
   }
@@ -373,7 +373,7 @@ proof fn digit_tells_apart(
   if table.locate(name) is some(column) {
     place = Place { table: t, column }
     place_is_named(dataset, described, place)
-    keys.digits_suit_their_columns(dataset.tables[t].drawn, described, table, table.columns[column])
+    keys.drawn_digit_matches(dataset.tables[t].drawn, described, table, table.columns[column])
     column_is_as_described(dataset, described, place)
     picks_tell_apart(dataset, described, place, a, b)
   }

@@ -75,7 +75,7 @@ pub proof fn digit_is_its_lists(
   prove drawn[list].names.find(name) == some(at)
 }
 
-pub proof fn digits_suit_their_columns(
+pub proof fn drawn_digit_matches(
   drawn: [DrawnList],
   described: Schema,
   table: Table,
@@ -83,7 +83,7 @@ pub proof fn digits_suit_their_columns(
 ) {
   require valid.has_valid_lists(described, table), are_as_described(drawn, described, table)
   require identical(valid.named(table, column.name), some(column))
-  claim suits(drawn, described, table, column)
+  claim digit_matches_column(drawn, described, table, column)
 
   if drawn.find_where(one => one.names.has(column.name)) is some(list)
       and drawn[list].names.find(column.name) is some(at) {
