@@ -1,6 +1,6 @@
 // Turns a column's description into the means of working out its cells.
 import ./chance { Count }
-import ./draw { DrawnList }
+import ./draw { Digit, DrawnList }
 import ./fit
 import ./name { Name }
 import ./pick { Order, Pick }
@@ -41,27 +41,47 @@ pub fn Column.is_null(self, row: RowCount) -> Bool {
 
 pub fn Column.is_all_null(self) -> Bool { @nulls.percent == 100 }
 
-pub fn Column.new(
-  described: Schema,
-  table: schema.Table,
-  drawn: [DrawnList],
-  column: schema.Column,
-) -> Column {
-  proved require digits_match_columns(drawn, described, table)
-    and digit_matches_column(drawn, described, table, column)
-  claim succeeds == valid.is_valid_column(described, table, column)
-  claim if succeeds { result.is_as_described(described, table, drawn, column) }
+// All that a table's columns are made from, apart from their own descriptions.
+pub data Context { described: read Schema, table: read schema.Table, drawn: [DrawnList] }
 
-  is_distinct = column.unique or draw.find_digit(drawn, column.name) is not none
+// Returns none if no list draws the column.
+fn Context.digit_of(self, column: schema.Column) -> Digit? { draw.find_digit(@drawn, column.name) }
+
+// If a list draws the column, then it's one that may be drawn, and its digit has the right size.
+pub spec fn Context.digit_matches(self, column: schema.Column) -> Bool {
+  opaque
+
+  digit = @digit_of(column) else return true
+  digit.rows == @table.rows
+    and valid.possible_values(@described, @table, column, true) == some(digit.size)
+    and not column.unique
+    and not column.is_grouped()
+    and column.kind.value is not :serial(_) | :lookup(_) | :ordinal(_)
+}
+
+// The second part is for a `via`, which is found by its table's name.
+pub spec fn Context.digits_match_columns(self) -> Bool {
+  (every column in @table.columns { @digit_matches(column) }) and every name: Name {
+    if @described.locate(@table.name, name) is some(via) { @digit_matches(@described.column(via)) }
+  }
+}
+
+pub fn Column.new(context: Context, column: schema.Column) -> Column {
+  proved require context.digits_match_columns() and context.digit_matches(column)
+  claim succeeds == valid.is_valid_column(context.described, context.table, column)
+  claim if succeeds { result.is_as_described(context, column) }
+
+  (described, table) = (context.described, context.table)
+  is_distinct = column.unique or context.digit_of(column) is not none
   source = source_of(described, table, column, is_distinct)
   leader = leader_of(described, table, column)
   pick = if column.kind.value is :ordinal(_) {
-    pick_for(described, table, drawn, leader, count_distinct(described, table, leader)).numbering()
+    context.pick_for(leader, count_distinct(described, table, leader)).numbering()
   } else {
-    pick_for(described, table, drawn, leader, source.size(described))
+    context.pick_for(leader, source.size(described))
   }
 
-  prove digit_matches_column(drawn, described, table, leader)
+  prove context.digit_matches(leader)
   if column.kind.value is :ordinal(_) {
     prove valid.is_valid_column(described, table, column)
   } else if column.kind.value is :lookup(_) {
@@ -73,73 +93,30 @@ pub fn Column.new(
     prove valid.is_valid_column(described, table, column)
   }
 
-  Column { name: column.name, pick, source, nulls: nulls_for(described, table, leader) }
+  Column { name: column.name, pick, source, nulls: context.nulls_for(leader) }
 }
 
-// The second part is for a `via`, which is found by its table's name.
-pub spec fn digits_match_columns(
-  drawn: [DrawnList],
-  described: Schema,
-  table: schema.Table,
-) -> Bool {
-  (every column in table.columns { digit_matches_column(drawn, described, table, column) })
-    and every name: Name {
-      if described.locate(table.name, name) is some(via) {
-        digit_matches_column(drawn, described, table, described.column(via))
-      }
-    }
+fn Context.pick_for(self, leader: schema.Column, size: Count) -> Pick {
+  claim succeeds == (@digit_of(leader) is not none or valid.can_fill(leader, @table.rows, size))
+
+  if @digit_of(leader) is some(digit) { return Pick.drawn(digit) }
+  key = chance.column_key(@described.seed, @table.name, leader.name)
+  Pick.of(order_of(leader), @table.rows, size, key)
+    else fail BadSchema { message: "too few possible values: {size} for {@table.rows} rows" }
 }
 
-// If a list draws the column, then it's one that may be drawn, and its digit has the right size.
-pub spec fn digit_matches_column(
-  drawn: [DrawnList],
-  described: Schema,
-  table: schema.Table,
-  column: schema.Column,
-) -> Bool {
-  opaque
-
-  digit = draw.find_digit(drawn, column.name) else return true
-  digit.rows == table.rows
-    and valid.possible_values(described, table, column, true) == some(digit.size)
-    and not column.unique
-    and not column.is_grouped()
-    and column.kind.value is not :serial(_) | :lookup(_) | :ordinal(_)
-}
-
-fn pick_for(
-  described: Schema,
-  table: schema.Table,
-  drawn: [DrawnList],
-  leader: schema.Column,
-  size: Count,
-) -> Pick {
-  claim succeeds
-    == (draw.find_digit(drawn, leader.name) is not none or valid.can_fill(leader, table.rows, size))
-
-  if draw.find_digit(drawn, leader.name) is some(digit) { return Pick.drawn(digit) }
-  key = chance.column_key(described.seed, table.name, leader.name)
-  Pick.of(order_of(leader), table.rows, size, key)
-    else fail BadSchema { message: "too few possible values: {size} for {table.rows} rows" }
-}
-
-fn nulls_for(described: Schema, table: schema.Table, leader: schema.Column) -> Nulls {
+fn Context.nulls_for(self, leader: schema.Column) -> Nulls {
   Nulls {
     percent: leader.null_percent,
-    key: chance.column_key(described.seed, table.name, "{leader.name} is null"),
+    key: chance.column_key(@described.seed, @table.name, "{leader.name} is null"),
   }
 }
 
-pub spec fn Column.is_as_described(
-  self,
-  described: Schema,
-  table: schema.Table,
-  drawn: [DrawnList],
-  column: schema.Column,
-) -> Bool {
+pub spec fn Column.is_as_described(self, context: Context, column: schema.Column) -> Bool {
   opaque
 
-  digit = draw.find_digit(drawn, column.name)
+  (described, table) = (context.described, context.table)
+  digit = context.digit_of(column)
   @name == column.name
     and @pick.rows == table.rows
     and valid.possible_values(described, table, column, column.unique or digit is not none)
@@ -166,35 +143,29 @@ pub spec fn Column.is_as_described(
       @source is :parent(place)
         and described.is_at(place, to.table, to.column)
         and @pick.is_grouped() == to.grouped
-        and @chooses_as(described, table, drawn, column)
+        and @chooses_as(context, column)
     })
     and (if column.kind.value is :lookup(lookup) {
       described.find(table.name, lookup.via) returns via
         and described.column(via).kind.value is :reference(to)
         and @source is :parent(place)
         and described.is_at(place, to.table, lookup.column)
-        and @chooses_as(described, table, drawn, described.column(via))
+        and @chooses_as(context, described.column(via))
     })
     and (if column.kind.value is :ordinal(ordinal) {
       described.locate(table.name, ordinal.via) is some(via)
         and described.column(via).is_grouped()
         and valid.possible_values(described, table, described.column(via), true) is some(parents)
         and @pick.is_numbering(parents)
-        and nulls_for(described, table, described.column(via)) == @nulls
+        and context.nulls_for(described.column(via)) == @nulls
     })
 }
 
 // Two columns of the same size and leader pick the same rows, and are null together.
-spec fn Column.chooses_as(
-  self,
-  described: Schema,
-  table: schema.Table,
-  drawn: [DrawnList],
-  leader: schema.Column,
-) -> Bool {
-  pick_for(described, table, drawn, leader, @pick.size) returns pick
+spec fn Column.chooses_as(self, context: Context, leader: schema.Column) -> Bool {
+  context.pick_for(leader, @pick.size) returns pick
     and identical(pick, @pick)
-    and nulls_for(described, table, leader) == @nulls
+    and context.nulls_for(leader) == @nulls
 }
 
 spec fn picks_a_row_of(pick: Pick, described: Schema, place: Place) -> Bool {

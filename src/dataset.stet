@@ -4,7 +4,7 @@ part proofs/dataset
 
 import ./chance { Count }
 import ./groups
-import ./column { Column, digit_matches_column, digits_match_columns }
+import ./column { Column, Context }
 import ./draw { DrawnList }
 import ./keys { Listed }
 import ./length
@@ -34,6 +34,9 @@ spec fn have_their_parents(tables: [Table]) -> Bool {
 
 type Table { name: Name, rows: RowCount, columns: List<Column>, drawn: ProofOnly<List<DrawnList>> }
   claim every column in @columns { column.pick.rows == @rows }
+
+  // A proof's list may be longer than a real one. This one isn't, so a Context can hold it.
+  claim @drawn.size <= Size.max_items()
 
 pub fn Dataset.new(described: Schema) -> Dataset uses nothing {
   claim never panics
@@ -82,33 +85,29 @@ fn Table.new(described: Schema, listed: [Listed], table: schema.Table) -> Table 
 
   refuse_repeats("columns of {table.name}", table.columns.map(column => column.name))
   drawn = keys.draw_lists(described, table)
-  proof drawn_digits_match(drawn, described, table)
-  columns = columns_of(described, listed, table, drawn)
+  context = Context { described, table, drawn }
+  proof drawn_digits_match(context)
+  columns = columns_of(context, listed)
   Table { name: table.name, rows: table.rows, columns, drawn: proof_only(drawn) }
 }
 
-fn columns_of(
-  described: Schema,
-  listed: [Listed],
-  table: schema.Table,
-  drawn: [DrawnList],
-) -> List<Column> {
-  proved require keys.are_listed(listed, described)
-    and digits_match_columns(drawn, described, table)
+fn columns_of(context: Context, listed: [Listed]) -> List<Column> {
+  proved require keys.are_listed(listed, context.described) and context.digits_match_columns()
   claim never panics
-  claim succeeds == valid.has_valid_columns(described, table)
+  claim succeeds == valid.has_valid_columns(context.described, context.table)
   claim if succeeds {
-    result.size == table.columns.size and every c in 0..result.size {
-      result[c].pick.rows == table.rows
-        and result[c].is_as_described(described, table, drawn, table.columns[c])
+    result.size == context.table.columns.size and every c in 0..result.size {
+      result[c].pick.rows == context.table.rows
+        and result[c].is_as_described(context, context.table.columns[c])
     }
   }
 
+  table = context.table
   in_lists = keys.names_in(table.unique_together)
   table.columns.map(column => {
     {
-      keys.check_reference(described, listed, column, in_lists.has(column.name))
-      Column(described, table, drawn, column)
+      keys.check_reference(context.described, listed, column, in_lists.has(column.name))
+      Column(context, column)
     } catch e {
       fail BadSchema { message: "{table.name}.{column.name}: {e.message}" }
     }
@@ -122,7 +121,7 @@ spec fn Table.is_as_described(self, described: Schema, table: schema.Table) -> B
     and valid.is_valid_table(described, table)
     and keys.are_as_described(@drawn, described, table)
     and every c in 0..@columns.size {
-      @columns[c].is_as_described(described, table, @drawn, table.columns[c])
+      @columns[c].is_as_described(Context { described, table, drawn: @drawn }, table.columns[c])
     }
 }
 

@@ -3,7 +3,7 @@
 part proofs/keys
 
 import ./chance { Count }
-import ./column { count_distinct, digit_matches_column }
+import ./column { Context, count_distinct }
 import ./draw { Draw, DrawnList }
 import ./name { Name }
 import ./schema { BadSchema, Column, Schema, Table }

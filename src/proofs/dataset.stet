@@ -1,5 +1,12 @@
 part of dataset
 
+// What the columns of table `t` were made from.
+spec fn Dataset.context(self, described: Schema, t: Size) -> Context {
+  require t < described.tables.size, t < @tables.size
+
+  Context { described, table: described.tables[t], drawn: @tables[t].drawn }
+}
+
 proof fn cell_follows_parent(dataset: Dataset, place: Place, row: Int) {
   require has_column(dataset.tables, place), 0 <= row < dataset.row_count(place.table)
 
@@ -58,24 +65,16 @@ proof fn column_is_as_described(dataset: Dataset, described: Schema, place: Plac
   require dataset.is_as_described(described), has_column(dataset.tables, place)
   claim described.has(place)
   claim dataset.row_count(place.table) == described.tables[place.table].rows
-  claim dataset.column(place).is_as_described(
-    described,
-    described.tables[place.table],
-    dataset.tables[place.table].drawn,
-    described.column(place),
-  )
+  claim dataset.column(place)
+    .is_as_described(dataset.context(described, place.table), described.column(place))
 }
 
 proof fn reference_has_parent(dataset: Dataset, described: Schema, place: Place, key: Place) {
   require dataset.is_as_described(described), described.refers(place, key)
   claim has_column(dataset.tables, place) and has_column(dataset.tables, key)
   claim dataset.column(place).source == :parent(key)
-  claim dataset.column(place).is_as_described(
-    described,
-    described.tables[place.table],
-    dataset.tables[place.table].drawn,
-    described.column(place),
-  )
+  claim dataset.column(place)
+    .is_as_described(dataset.context(described, place.table), described.column(place))
 
   column_is_as_described(dataset, described, place)
 }
@@ -105,17 +104,21 @@ proof fn chain_is_the_schemas(tables: [Table], described: Schema, place: Place, 
   }
 }
 
-proof fn drawn_digits_match(drawn: [DrawnList], described: Schema, table: schema.Table) {
-  require valid.has_valid_lists(described, table), keys.are_as_described(drawn, described, table)
+proof fn drawn_digits_match(context: Context) {
+  spec described = context.described
+  spec table = context.table
+
+  require valid.has_valid_lists(described, table)
+  require keys.are_as_described(context.drawn, described, table)
   require table.columns.all_distinct(column => column.name)
   require every other in described.tables {
     if other.name == table.name { identical(other, table) }
   }
 
-  claim digits_match_columns(drawn, described, table)
+  claim context.digits_match_columns()
 
-  prove every column in table.columns { digit_matches_column(drawn, described, table, column) } by {
-    keys.drawn_digit_matches(drawn, described, table, column)
+  prove every column in table.columns { context.digit_matches(column) } by {
+    keys.drawn_digit_matches(context, column)
   }
 }
 
@@ -373,7 +376,7 @@ proof fn digit_tells_apart(
   if table.locate(name) is some(column) {
     place = Place { table: t, column }
     place_is_named(dataset, described, place)
-    keys.drawn_digit_matches(dataset.tables[t].drawn, described, table, table.columns[column])
+    keys.drawn_digit_matches(dataset.context(described, t), table.columns[column])
     column_is_as_described(dataset, described, place)
     picks_tell_apart(dataset, described, place, a, b)
   }

@@ -75,15 +75,15 @@ pub proof fn digit_is_its_lists(
   prove drawn[list].names.find(name) == some(at)
 }
 
-pub proof fn drawn_digit_matches(
-  drawn: [DrawnList],
-  described: Schema,
-  table: Table,
-  column: Column,
-) {
+pub proof fn drawn_digit_matches(context: Context, column: Column) {
+  spec described = context.described
+  spec table = context.table
+  spec drawn = context.drawn
+
   require valid.has_valid_lists(described, table), are_as_described(drawn, described, table)
   require identical(valid.named(table, column.name), some(column))
-  claim digit_matches_column(drawn, described, table, column)
+
+  claim context.digit_matches(column)
 
   if drawn.find_where(one => one.names.has(column.name)) is some(list)
       and drawn[list].names.find(column.name) is some(at) {
