@@ -44,6 +44,15 @@ pub fn Column.is_all_null(self) -> Bool { @nulls.percent == 100 }
 // All that a table's columns are made from, apart from their own descriptions.
 pub data Context { described: read Schema, table: read schema.Table, drawn: [DrawnList] }
 
+fn Context.find(self, name: Name) -> read schema.Column {
+  @described.column(@described.find(@table.name, name))
+}
+
+// Whether the column's values are counted without their repeats.
+fn Context.is_distinct(self, column: schema.Column) -> Bool {
+  column.unique or @digit_of(column) is not none
+}
+
 // Returns none if no list draws the column.
 fn Context.digit_of(self, column: schema.Column) -> Digit? { draw.find_digit(@drawn, column.name) }
 
@@ -71,29 +80,65 @@ pub fn Column.new(context: Context, column: schema.Column) -> Column {
   claim succeeds == valid.is_valid_column(context.described, context.table, column)
   claim if succeeds { result.is_as_described(context, column) }
 
-  (described, table) = (context.described, context.table)
-  is_distinct = column.unique or context.digit_of(column) is not none
-  source = source_of(described, table, column, is_distinct)
-  leader = leader_of(described, table, column)
-  pick = if column.kind.value is :ordinal(_) {
-    context.pick_for(leader, count_distinct(described, table, leader)).numbering()
-  } else {
-    context.pick_for(leader, source.size(described))
+  match column.kind.value {
+    :lookup(lookup) => lookup_column(context, column, lookup.via)
+    :ordinal(ordinal) => ordinal_column(context, column, ordinal.via)
+    else => leading_column(context, column)
+  }
+}
+
+// A leader makes its own picks, and has its own nulls. Lookups and ordinals follow those of a
+// `via`.
+fn leading_column(context: Context, column: schema.Column) -> Column {
+  proved require column.kind.value is not :lookup(_) | :ordinal(_)
+  proved require context.digit_matches(column)
+  claim succeeds == valid.is_valid_column(context.described, context.table, column)
+  claim if succeeds { result.is_as_described(context, column) }
+
+  // A drawn column's values are counted without their repeats, but valid.stet counts those too.
+  proof valid.repeats_only_add(context.described, context.table, column)
+  source = source_of(context.described, context.table, column, context.is_distinct(column))
+  pick = context.pick_for(column, source.size(context.described))
+  Column { name: column.name, pick, source, nulls: context.nulls_for(column) }
+}
+
+// A lookup makes the same picks as its reference, so that it lands on the same row.
+fn lookup_column(context: Context, column: schema.Column, via_name: Name) -> Column {
+  proved require column.kind.value is :lookup(lookup) and lookup.via == via_name
+  proved require context.digits_match_columns() and context.digit_matches(column)
+  claim succeeds == valid.is_valid_column(context.described, context.table, column)
+  claim if succeeds { result.is_as_described(context, column) }
+
+  source = source_of(context.described, context.table, column, is_distinct: false)
+  refuse_own_options("a lookup", column)
+  via = context.find(via_name)
+  pick = context.pick_for(via, source.size(context.described))
+  Column { name: column.name, pick, source, nulls: context.nulls_for(via) }
+}
+
+// An ordinal numbers the rows that its reference gives to each parent.
+fn ordinal_column(context: Context, column: schema.Column, via_name: Name) -> Column {
+  proved require column.kind.value is :ordinal(ordinal) and ordinal.via == via_name
+  proved require context.digits_match_columns() and context.digit_matches(column)
+  claim succeeds == valid.is_valid_column(context.described, context.table, column)
+  claim if succeeds { result.is_as_described(context, column) }
+
+  source = source_of(context.described, context.table, column, is_distinct: false)
+  refuse_own_options("an ordinal", column)
+  via = context.find(via_name)
+  if not via.is_grouped() {
+    fail BadSchema { message: "{via_name} isn't a grouped reference" }
   }
 
-  prove context.digit_matches(leader)
-  if column.kind.value is :ordinal(_) {
-    prove valid.is_valid_column(described, table, column)
-  } else if column.kind.value is :lookup(_) {
-    prove valid.is_valid_column(described, table, column)
-  } else {
-    // A drawn column's values were counted without their repeats.
-    proof valid.repeats_only_add(described, table, column)
-    prove valid.can_fill(column, table.rows, source.size(described))
-    prove valid.is_valid_column(described, table, column)
-  }
+  parents = context.pick_for(via, count_distinct(context.described, context.table, via))
+  Column { name: column.name, pick: parents.numbering(), source, nulls: context.nulls_for(via) }
+}
 
-  Column { name: column.name, pick, source, nulls: context.nulls_for(leader) }
+fn refuse_own_options(what: Str, column: schema.Column) {
+  if column.unique { fail BadSchema { message: "{what} can't be unique" } }
+  if column.null_percent > 0 {
+    fail BadSchema { message: "{what} can't have nulls of its own" }
+  }
 }
 
 fn Context.pick_for(self, leader: schema.Column, size: Count) -> Pick {
@@ -170,56 +215,6 @@ spec fn Column.chooses_as(self, context: Context, leader: schema.Column) -> Bool
 
 spec fn picks_a_row_of(pick: Pick, described: Schema, place: Place) -> Bool {
   described.has(place) and pick.size == described.tables[place.table].rows
-}
-
-// Returns the column whose choices this one makes. A lookup makes those of its reference, so that
-// it lands on the same row, and an ordinal counts them. Any other column makes its own.
-fn leader_of(described: Schema, table: schema.Table, column: schema.Column) -> read schema.Column {
-  claim if succeeds {
-    match column.kind.value {
-      :lookup(lookup) => follows(described, table, column, lookup.via, result)
-      :ordinal(ordinal) =>
-        follows(described, table, column, ordinal.via, result) and result.is_grouped()
-      else => identical(result, column)
-    }
-  }
-
-  match column.kind.value {
-    :lookup(lookup) => {
-      refuse_own_options("a lookup", column)
-      described.column(described.find(table.name, lookup.via))
-    }
-    :ordinal(ordinal) => {
-      refuse_own_options("an ordinal", column)
-      via = described.column(described.find(table.name, ordinal.via))
-      if not via.is_grouped() {
-        fail BadSchema { message: "{ordinal.via} isn't a grouped reference" }
-      }
-
-      via
-    }
-    else => column
-  }
-}
-
-spec fn follows(
-  described: Schema,
-  table: schema.Table,
-  column: schema.Column,
-  via: Name,
-  leader: schema.Column,
-) -> Bool {
-  not column.unique
-    and column.null_percent == 0
-    and described.locate(table.name, via) is some(place)
-    and identical(leader, described.column(place))
-}
-
-fn refuse_own_options(what: Str, column: schema.Column) {
-  if column.unique { fail BadSchema { message: "{what} can't be unique" } }
-  if column.null_percent > 0 {
-    fail BadSchema { message: "{what} can't have nulls of its own" }
-  }
 }
 
 fn order_of(column: schema.Column) -> Order {
