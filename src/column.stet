@@ -1,4 +1,6 @@
 // Turns a column's description into the means of working out its cells.
+part column_rules
+
 import ./chance { Count }
 import ./draw { Digit, DrawnList }
 import ./fit
@@ -48,11 +50,6 @@ fn Context.find(self, name: Name) -> read schema.Column {
   @described.column(@described.find(@table.name, name))
 }
 
-// Whether the column's values are counted without their repeats.
-fn Context.is_distinct(self, column: schema.Column) -> Bool {
-  column.unique or @digit_of(column) is not none
-}
-
 // Returns none if no list draws the column.
 fn Context.digit_of(self, column: schema.Column) -> Digit? { draw.find_digit(@drawn, column.name) }
 
@@ -97,7 +94,8 @@ fn leading_column(context: Context, column: schema.Column) -> Column {
 
   // A drawn column's values are counted without their repeats, but valid.stet counts those too.
   proof valid.repeats_only_add(context.described, context.table, column)
-  source = source_of(context.described, context.table, column, context.is_distinct(column))
+  is_distinct = column.unique or context.digit_of(column) is not none
+  source = source_of(context.described, context.table, column, is_distinct)
   pick = context.pick_for(column, source.size(context.described))
   Column { name: column.name, pick, source, nulls: context.nulls_for(column) }
 }
@@ -112,6 +110,14 @@ fn lookup_column(context: Context, column: schema.Column, via_name: Name) -> Col
   source = source_of(context.described, context.table, column, is_distinct: false)
   refuse_own_options("a lookup", column)
   via = context.find(via_name)
+
+  // Even if a list draws the reference, it picks among the same rows. The proof is slow without
+  // this.
+  prove context.digit_matches(via)
+  prove if context.digit_of(via) is some(digit) {
+    digit.rows == context.table.rows and digit.size == source.size(context.described)
+  }
+
   pick = context.pick_for(via, source.size(context.described))
   Column { name: column.name, pick, source, nulls: context.nulls_for(via) }
 }
@@ -155,66 +161,6 @@ fn Context.nulls_for(self, leader: schema.Column) -> Nulls {
     percent: leader.null_percent,
     key: chance.column_key(@described.seed, @table.name, "{leader.name} is null"),
   }
-}
-
-pub spec fn Column.is_as_described(self, context: Context, column: schema.Column) -> Bool {
-  opaque
-
-  (described, table) = (context.described, context.table)
-  digit = context.digit_of(column)
-  @name == column.name
-    and @pick.rows == table.rows
-    and valid.possible_values(described, table, column, column.unique or digit is not none)
-      == some(@pick.size)
-    and valid.parent_of(described, table, column) == @source.parent_place()
-    and (if @source is :values(own) { own.have_type_and_min_of(column.kind.value) })
-    and (if column.max_length is some(most) { @source is :values(own) and own.fit(most) })
-    and (if column.kind.value is :serial(_) { @pick.is_in_order() })
-    and (if column.unique or column.kind.value is :serial(_) { @pick.is_unique() })
-    and (if digit is some(own) { identical(@pick, Pick.drawn(own)) })
-    and (if column.unique or column.kind.value is :serial(_) or digit is not none {
-      match @source {
-        :values(own) => own.are_all_different()
-        :parent(_) => column.kind.value is :reference(_)
-      }
-    })
-    and (if column.kind.value is :lookup(_) | :ordinal(_) {
-      not column.unique
-    } else {
-      @nulls.percent == column.null_percent
-    })
-    and (if @source is :parent(place) { picks_a_row_of(@pick, described, place) })
-    and (if column.kind.value is :reference(to) {
-      @source is :parent(place)
-        and described.is_at(place, to.table, to.column)
-        and @pick.is_grouped() == to.grouped
-        and @chooses_as(context, column)
-    })
-    and (if column.kind.value is :lookup(lookup) {
-      described.find(table.name, lookup.via) returns via
-        and described.column(via).kind.value is :reference(to)
-        and @source is :parent(place)
-        and described.is_at(place, to.table, lookup.column)
-        and @chooses_as(context, described.column(via))
-    })
-    and (if column.kind.value is :ordinal(ordinal) {
-      described.locate(table.name, ordinal.via) is some(via)
-        and described.column(via).is_grouped()
-        and valid.possible_values(described, table, described.column(via), true) is some(parents)
-        and @pick.is_numbering(parents)
-        and context.nulls_for(described.column(via)) == @nulls
-    })
-}
-
-// Two columns of the same size and leader pick the same rows, and are null together.
-spec fn Column.chooses_as(self, context: Context, leader: schema.Column) -> Bool {
-  context.pick_for(leader, @pick.size) returns pick
-    and identical(pick, @pick)
-    and context.nulls_for(leader) == @nulls
-}
-
-spec fn picks_a_row_of(pick: Pick, described: Schema, place: Place) -> Bool {
-  described.has(place) and pick.size == described.tables[place.table].rows
 }
 
 fn order_of(column: schema.Column) -> Order {
