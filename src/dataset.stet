@@ -491,10 +491,10 @@ pub proof fn every_parent_gets_a_row(
   }
 
   reference_has_parent(dataset, described, place, key)
-  choices = dataset.column(place).pick
-  pick.grouped_leaves_none_out(choices, parent)
-  prove every row in 0..choices.rows {
-    dataset.cell(place, row) == dataset.cell(key, choices.at(row))
+  parents = dataset.column(place).pick
+  pick.grouped_leaves_none_out(parents, parent)
+  prove every row in 0..parents.rows {
+    dataset.cell(place, row) == dataset.cell(key, parents.at(row))
   } by {
     cell_follows_parent(dataset, place, row)
   }

@@ -1,7 +1,7 @@
 // Narrows a column's usual values to those that fit its `max_length`. They're numbered anew from 0,
 // so no row has to search for one, and a unique column or a drawn list counts only those.
 import ./schema { BadSchema, Kind, MaxLength, RowCount, ShortText }
-import ./shortlist { Shortlist }
+import ./shortlist { NameStyle, Shortlist }
 import ./template { Template }
 import ./valid
 import ./values { Values }
@@ -64,19 +64,19 @@ fn all_or_none(take form: Template, max_length: MaxLength) -> Values {
   :texts(form)
 }
 
-fn names_within(take usual: Template, kind: shortlist.Kind, max_length: MaxLength) -> Values {
-  spec endings = if kind is :mailbox { 300_000 } else { 1 }
-  spec ending_length = if kind is :mailbox { 17 } else { 0 }
-  spec count = kind.count_within(max_length - ending_length) * endings
-  proved require usual.length() == kind.longest() + ending_length
-  proved require usual.count == endings * if kind is :first | :last { 64 } else { 4096 }
+fn names_within(take usual: Template, style: NameStyle, max_length: MaxLength) -> Values {
+  spec endings = if style is :mailbox { 300_000 } else { 1 }
+  spec ending_length = if style is :mailbox { 17 } else { 0 }
+  spec count = style.count_within(max_length - ending_length) * endings
+  proved require usual.length() == style.longest() + ending_length
+  proved require usual.count == endings * if style is :first | :last { 64 } else { 4096 }
   claim count == if succeeds { result.count() } else { 0 }
   claim if succeeds { count > 0 and result is :texts(_) and result.fit(max_length) }
 
-  proof shortlist.all_or_none_fit(kind, max_length - ending_length)
+  proof shortlist.all_or_none_fit(style, max_length - ending_length)
   if usual.longest() <= max_length { return :texts(usual) }
-  rest = template.after_name(kind).longest()
-  short = Shortlist.of(kind, max_length - rest)
-    else fail NothingFits { shortest: kind.shortest() + rest }
+  rest = template.after_name(style).longest()
+  short = Shortlist.of(style, max_length - rest)
+    else fail NothingFits { shortest: style.shortest() + rest }
   :texts(template.shortlisted(short))
 }

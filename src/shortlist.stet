@@ -1,5 +1,5 @@
-// The names of one kind that fit a length. Each kind is listed once, from its shortest name to its
-// longest, so a column needs only a count of them, and a row only an index.
+// The names of one style that fit a length. Each style is listed once, from its shortest name to
+// its longest, so a column needs only a count of them, and a row only an index.
 part proofs/shortlist
 
 import ./length
@@ -7,7 +7,7 @@ import ./people
 import ./template { prefix_free }
 import ./valid
 
-pub type Kind =
+pub type NameStyle =
   | first    // Zoe
   | last     // Kim
   | full     // Zoe Kim
@@ -41,7 +41,7 @@ fn pairs(firsts: [Text], between: Str, lasts: [Text]) -> List<Text> {
   )
 }
 
-fn Kind.ranking(self) -> read Ranking {
+fn NameStyle.ranking(self) -> read Ranking {
   match self {
     :first => first_names
     :last => last_names
@@ -50,9 +50,9 @@ fn Kind.ranking(self) -> read Ranking {
   }
 }
 
-pub fn Kind.shortest(self) -> Size { @ranking().names[0].size }
+pub fn NameStyle.shortest(self) -> Size { @ranking().names[0].size }
 
-pub spec fn Kind.longest(self) -> Int {
+pub spec fn NameStyle.longest(self) -> Int {
   match self {
     :first => 7
     :last => 9
@@ -60,7 +60,7 @@ pub spec fn Kind.longest(self) -> Int {
   }
 }
 
-pub spec fn Kind.count_within(self, max_length: Int) -> Int {
+pub spec fn NameStyle.count_within(self, max_length: Int) -> Int {
   match self {
     :first => valid.names_within(people.first_names, max_length)
     :last => valid.names_within(people.last_names, max_length)
@@ -69,26 +69,26 @@ pub spec fn Kind.count_within(self, max_length: Int) -> Int {
 }
 
 // A wider count would make every part of a template larger, and patterns have many.
-pub type Shortlist { pub readonly kind: Kind, pub readonly count: u16 }
-  claim 1 <= @count <= @kind.ranking().names.size
+pub type Shortlist { pub readonly style: NameStyle, pub readonly count: u16 }
+  claim 1 <= @count <= @style.ranking().names.size
 
 // Returns none if no name is that short.
-pub fn Shortlist.of(kind: Kind, max_length: Int) -> Shortlist? {
-  claim kind.count_within(max_length) == if result is some(short) { short.count } else { 0 }
-  claim if result is some(short) { short.kind == kind and short.longest() <= max_length }
+pub fn Shortlist.of(style: NameStyle, max_length: Int) -> Shortlist? {
+  claim style.count_within(max_length) == if result is some(short) { short.count } else { 0 }
+  claim if result is some(short) { short.style == style and short.longest() <= max_length }
 
-  proof rankings_are_complete(kind, max_length)
-  count = kind.ranking().names.partition_point(name => name.size <= max_length)
-  proof count_is_cut(kind.ranking().names, max_length, count)
-  if count == 0 { none } else { Shortlist { kind, count: u16(count) } }
+  proof rankings_are_complete(style, max_length)
+  count = style.ranking().names.partition_point(name => name.size <= max_length)
+  proof count_is_cut(style.ranking().names, max_length, count)
+  if count == 0 { none } else { Shortlist { style, count: u16(count) } }
 }
 
 pub fn Shortlist.names(self) -> [Text] {
   claim result.size == @count and prefix_free(result)
   claim every name in result { length.is_plain(name) and name.size <= @longest() }
 
-  proof names_are_plain(@kind)
-  @kind.ranking().names[..@count]
+  proof names_are_plain(@style)
+  @style.ranking().names[..@count]
 }
 
 pub type NameLength = Int where 0 <= it <= 17
@@ -96,6 +96,6 @@ pub type NameLength = Int where 0 <= it <= 17
 pub fn Shortlist.longest(self) -> NameLength {
   claim never panics
 
-  proof names_are_plain(@kind)
-  @kind.ranking().names[@count - 1].size
+  proof names_are_plain(@style)
+  @style.ranking().names[@count - 1].size
 }

@@ -44,7 +44,7 @@ const uuid_variants: List<Text> = characters("89ab")
 fn characters(text: Str) -> List<Text> { text.char_list().map(c => "{c}") }
 
 fn Slot.options(self) -> [Text] {
-  claim result.size == @choices() and prefix_free(result)
+  claim result.size == @option_count() and prefix_free(result)
 
   match self {
     :digit => digits
@@ -71,7 +71,7 @@ fn Slot.longest(self) -> NameLength {
   }
 }
 
-spec fn Slot.choices(self) -> Int {
+spec fn Slot.option_count(self) -> Int {
   match self {
     :digit => 10
     :letter => 26
@@ -89,7 +89,7 @@ spec fn combinations(parts: [Part]) -> Int {
 
   first = parts.first() else return 1
   if first is :slot(slot) {
-    slot.choices() * combinations(parts[1..])
+    slot.option_count() * combinations(parts[1..])
   } else {
     combinations(parts[1..])
   }
@@ -209,22 +209,22 @@ pub fn email() -> Template {
   Template(name + after_name(:mailbox).parts)
 }
 
-// What follows a name of this kind. It always has the same length.
-pub fn after_name(kind: shortlist.Kind) -> Template {
-  claim result.count == if kind is :mailbox { 300_000 } else { 1 }
-  claim result.length() == if kind is :mailbox { 17 } else { 0 }
+// What follows a name of this style. It always has the same length.
+pub fn after_name(style: shortlist.NameStyle) -> Template {
+  claim result.count == if style is :mailbox { 300_000 } else { 1 }
+  claim result.length() == if style is :mailbox { 17 } else { 0 }
 
-  if kind is not :mailbox { return Template([]) }
+  if style is not :mailbox { return Template([]) }
   Template(List.filled(5, Part.slot(:digit)) + [fixed('@'), :slot(:mail_domain)])
 }
 
 // The names, or the e-mail addresses, that have a name from the list.
 pub fn shortlisted(short: Shortlist) -> Template {
-  claim result.count == short.count * if short.kind is :mailbox { 300_000 } else { 1 }
-  claim result.length() == short.longest() + if short.kind is :mailbox { 17 } else { 0 }
+  claim result.count == short.count * if short.style is :mailbox { 300_000 } else { 1 }
+  claim result.length() == short.longest() + if short.style is :mailbox { 17 } else { 0 }
 
   name: List<Part> = [:slot(:short_name(short))]
-  Template(name + after_name(short.kind).parts)
+  Template(name + after_name(short.style).parts)
 }
 
 // How many code points the longest text has, once its JSON is parsed.
@@ -287,9 +287,9 @@ spec fn filled(parts: [Part], index: Int, hash: u64) -> [u8] {
   match first {
     :fixed(character) => character.escaped + filled(parts[1..], index, hash)
     :slot(slot) => {
-      digit = index.floor_mod(slot.choices())
-      slot.options()[(digit + chance.below(hash, 0, slot.choices())) % slot.choices()]
-        + filled(parts[1..], index / slot.choices(), chance.bits(hash, digit + 1))
+      digit = index.floor_mod(slot.option_count())
+      slot.options()[(digit + chance.below(hash, 0, slot.option_count())) % slot.option_count()]
+        + filled(parts[1..], index / slot.option_count(), chance.bits(hash, digit + 1))
     }
   }
 }

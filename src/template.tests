@@ -49,7 +49,7 @@ test "different numbers give different version 4 UUIDs" (a: Count, b: Count) {
 }
 
 test "no slot has the same option twice" {
-  all_of = Shortlist.of(each(shortlist.Kind.all), 99) else panic("no name fits")
+  all_of = Shortlist.of(each(shortlist.NameStyle.all), 99) else panic("no name fits")
   options = each<Slot>(
     :digit,
     :letter,

@@ -249,14 +249,14 @@ fn whole_seconds(timestamp: Timestamp) -> Number {
 }
 
 // Listing a choice twice makes it twice as likely, but gives a unique column no more to use.
-pub fn choices(texts: [ShortText], is_unique: Bool) -> Values {
-  claim result.count() == if is_unique { Set.of(texts).size } else { texts.size }
-  claim if is_unique { result.are_all_different() }
+pub fn choices(texts: [ShortText], is_distinct: Bool) -> Values {
+  claim result.count() == if is_distinct { Set.of(texts).size } else { texts.size }
+  claim if is_distinct { result.are_all_different() }
   claim result is :listed(quoted) and every one in quoted {
     any text in texts { json.text_at(one, 0) == some(text.bytes) }
   }
 
-  if is_unique { :listed(quote_all(Set.of(texts).keys())) } else { :listed(quote_all(texts)) }
+  if is_distinct { :listed(quote_all(Set.of(texts).keys())) } else { :listed(quote_all(texts)) }
 }
 
 fn quote_all(texts: [ShortText]) -> List<Text> {

@@ -1,38 +1,40 @@
 part of shortlist
 
-proof fn rankings_are_complete(kind: Kind, max_length: Int) {
-  claim valid.names_within(kind.ranking().names, max_length) == kind.count_within(max_length)
+proof fn rankings_are_complete(style: NameStyle, max_length: Int) {
+  claim valid.names_within(style.ranking().names, max_length) == style.count_within(max_length)
 
   // The limits that matter are few enough to work out one by one.
-  prove every one in Kind.all {
+  prove every one in NameStyle.all {
     every n in 0..=17 {
       valid.names_within(one.ranking().names, n) == one.count_within(n)
     }
   }
 
-  if max_length < 0 or max_length > 17 { all_or_none_fit(kind, max_length) }
+  if max_length < 0 or max_length > 17 { all_or_none_fit(style, max_length) }
 }
 
-pub proof fn all_or_none_fit(kind: Kind, max_length: Int) {
-  spec names = kind.ranking().names
+pub proof fn all_or_none_fit(style: NameStyle, max_length: Int) {
+  spec names = style.ranking().names
   claim if max_length < 0 {
-    valid.names_within(names, max_length) == 0 and kind.count_within(max_length) == 0
+    valid.names_within(names, max_length) == 0 and style.count_within(max_length) == 0
   }
 
-  claim if max_length >= kind.longest() {
+  claim if max_length >= style.longest() {
     valid.names_within(names, max_length) == names.size
-      and kind.count_within(max_length) == names.size
-      and names.size == if kind is :first | :last { 64 } else { 4096 }
+      and style.count_within(max_length) == names.size
+      and names.size == if style is :first | :last { 64 } else { 4096 }
   }
 
-  names_are_plain(kind)
+  names_are_plain(style)
   pairs_have_bounds(max_length - 1)
 }
 
-proof fn names_are_plain(kind: Kind) {
-  claim every name in kind.ranking().names { length.is_plain(name) and name.size <= kind.longest() }
+proof fn names_are_plain(style: NameStyle) {
+  claim every name in style.ranking().names {
+    length.is_plain(name) and name.size <= style.longest()
+  }
 
-  prove every one in Kind.all {
+  prove every one in NameStyle.all {
     every name in one.ranking().names { length.is_plain(name) and name.size <= one.longest() }
   }
 }

@@ -7,7 +7,7 @@ proof fn fillings_differ(parts: [Part], a: Int, b: Int, hash: u64) {
   match parts[0] {
     :fixed(_) => fillings_differ(parts[1..], a, b, hash)
     :slot(slot) => {
-      n = slot.choices()
+      n = slot.option_count()
       if a % n == b % n {
         fillings_differ(parts[1..], a / n, b / n, chance.bits(hash, a % n + 1))
       } else {
@@ -47,7 +47,7 @@ proof fn filling_fits(parts: [Part], index: Int, hash: u64) {
         )
       }
       :slot(slot) => {
-        n = slot.choices()
+        n = slot.option_count()
         digit = index.floor_mod(n)
         option = slot.options()[(digit + chance.below(hash, 0, n)) % n]
         spec rest = filled(parts[1..], index / n, chance.bits(hash, digit + 1))
