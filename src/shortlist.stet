@@ -4,8 +4,7 @@ part proofs/shortlist
 
 import ./length
 import ./people
-import ./template { prefix_free }
-import ./valid
+import ./words
 
 pub type NameStyle =
   | first    // Zoe
@@ -14,7 +13,7 @@ pub type NameStyle =
   | mailbox  // zoe.kim
 
 type Ranking { names: List<Text> }
-  claim prefix_free(@names)
+  claim words.prefix_free(@names)
   claim every i in 0..@names.size {
     every j in 0..i { @names[j].size <= @names[i].size }
   }
@@ -22,7 +21,7 @@ type Ranking { names: List<Text> }
 // Names are ASCII, so a name's size is its length. The sort is stable, and any other order would
 // change the rows that every seed gives.
 fn Ranking.new(names: [Text]) -> Ranking {
-  proved require prefix_free(names)
+  proved require words.prefix_free(names)
 
   Ranking { names: names.sorted_by(name => name.size) }
 }
@@ -33,7 +32,7 @@ const full_names = Ranking(pairs(people.first_names, " ", people.last_names))
 const mailboxes = Ranking(pairs(people.lower_first_names, ".", people.lower_last_names))
 
 fn pairs(firsts: [Text], between: Str, lasts: [Text]) -> List<Text> {
-  claim if prefix_free(firsts) and prefix_free(lasts) { prefix_free(result) }
+  claim if words.prefix_free(firsts) and words.prefix_free(lasts) { words.prefix_free(result) }
 
   List.filled_by(
     firsts.size * lasts.size,
@@ -62,9 +61,9 @@ pub spec fn NameStyle.longest(self) -> Int {
 
 pub spec fn NameStyle.count_within(self, max_length: Int) -> Int {
   match self {
-    :first => valid.names_within(people.first_names, max_length)
-    :last => valid.names_within(people.last_names, max_length)
-    :full | :mailbox => valid.pairs_within(max_length - 1)
+    :first => words.names_within(people.first_names, max_length)
+    :last => words.names_within(people.last_names, max_length)
+    :full | :mailbox => words.pairs_within(max_length - 1)
   }
 }
 
@@ -84,7 +83,7 @@ pub fn Shortlist.of(style: NameStyle, max_length: Int) -> Shortlist? {
 }
 
 pub fn Shortlist.names(self) -> [Text] {
-  claim result.size == @count and prefix_free(result)
+  claim result.size == @count and words.prefix_free(result)
   claim every name in result { length.is_plain(name) and name.size <= @longest() }
 
   proof names_are_plain(@style)

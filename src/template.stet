@@ -7,6 +7,7 @@ import ./length
 import ./people
 import ./schema { BadSchema }
 import ./shortlist { NameLength, Shortlist }
+import ./words
 
 pub type Template { parts: List<Part>, pub readonly count: Count }
   claim @count == min(combinations(@parts), chance.max_count)
@@ -28,14 +29,6 @@ type Slot =
   | mail_domain
   | short_name(Shortlist)
 
-// No option begins with another, so a text splits into its slots in only one way. With both Ann and
-// Anna, two numbers could give the same text.
-pub spec fn prefix_free(texts: [Text]) -> Bool {
-  every i in 0..texts.size {
-    every j in 0..texts.size { i == j or not texts[j].starts_with(texts[i]) }
-  }
-}
-
 const digits: List<Text> = characters("0123456789")
 const letters: List<Text> = characters("ABCDEFGHIJKLMNOPQRSTUVWXYZ")
 const hex_digits: List<Text> = characters("0123456789abcdef")
@@ -44,7 +37,7 @@ const uuid_variants: List<Text> = characters("89ab")
 fn characters(text: Str) -> List<Text> { text.char_list().map(c => "{c}") }
 
 fn Slot.options(self) -> [Text] {
-  claim result.size == @option_count() and prefix_free(result)
+  claim result.size == @option_count() and words.prefix_free(result)
 
   match self {
     :digit => digits

@@ -7,6 +7,7 @@ import ./people
 import ./schema { Column, Kind, Place, Schema, Table }
 import ./template
 import ./values
+import ./words
 
 pub spec fn is_valid(described: Schema) -> Bool {
   described.has_distinct_names()
@@ -134,25 +135,14 @@ pub spec fn values_within(kind: Kind, max_length: Int, is_distinct: Bool, rows: 
       }
     }
     :uuid => if 36 <= max_length { chance.max_count } else { 0 }
-    :first_name => names_within(people.first_names, max_length)
-    :last_name => names_within(people.last_names, max_length)
-    :full_name => pairs_within(max_length - " ".size)
-    :email => pairs_within(max_length - ".12345@example.com".size) * 100_000 * 3
+    :first_name => words.names_within(people.first_names, max_length)
+    :last_name => words.names_within(people.last_names, max_length)
+    :full_name => words.pairs_within(max_length - " ".size)
+    :email => words.pairs_within(max_length - ".12345@example.com".size) * 100_000 * 3
     else => return none
   }
 
   if count == 0 and rows > 0 { none } else { count }
-}
-
-pub spec fn names_within(names: [Text], letters: Int) -> Int {
-  names.count(name => name.size <= letters)
-}
-
-// How many ways there are to choose a first and a last name, with at most this many letters in all.
-pub spec fn pairs_within(letters: Int) -> Int {
-  opaque
-
-  people.first_names.sum(first => names_within(people.last_names, letters - first.size))
 }
 
 spec fn count_between(min: Int, max: Int) -> Int? {

@@ -1,12 +1,12 @@
 part of shortlist
 
 proof fn rankings_are_complete(style: NameStyle, max_length: Int) {
-  claim valid.names_within(style.ranking().names, max_length) == style.count_within(max_length)
+  claim words.names_within(style.ranking().names, max_length) == style.count_within(max_length)
 
   // The limits that matter are few enough to work out one by one.
   prove every one in NameStyle.all {
     every n in 0..=17 {
-      valid.names_within(one.ranking().names, n) == one.count_within(n)
+      words.names_within(one.ranking().names, n) == one.count_within(n)
     }
   }
 
@@ -16,11 +16,11 @@ proof fn rankings_are_complete(style: NameStyle, max_length: Int) {
 pub proof fn all_or_none_fit(style: NameStyle, max_length: Int) {
   spec names = style.ranking().names
   claim if max_length < 0 {
-    valid.names_within(names, max_length) == 0 and style.count_within(max_length) == 0
+    words.names_within(names, max_length) == 0 and style.count_within(max_length) == 0
   }
 
   claim if max_length >= style.longest() {
-    valid.names_within(names, max_length) == names.size
+    words.names_within(names, max_length) == names.size
       and style.count_within(max_length) == names.size
       and names.size == if style is :first | :last { 64 } else { 4096 }
   }
@@ -40,13 +40,13 @@ proof fn names_are_plain(style: NameStyle) {
 }
 
 proof fn pairs_have_bounds(letters: Int) {
-  claim if letters < 0 { valid.pairs_within(letters) == 0 }
-  claim if letters >= 16 { valid.pairs_within(letters) == 4096 }
+  claim if letters < 0 { words.pairs_within(letters) == 0 }
+  claim if letters >= 16 { words.pairs_within(letters) == 4096 }
 }
 
 proof fn count_is_cut(names: [Text], max_length: Int, cut: Size) {
   require cut <= names.size, every i in 0..names.size { (names[i].size <= max_length) == (i < cut) }
-  claim valid.names_within(names, max_length) == cut
+  claim words.names_within(names, max_length) == cut
 
   if names.size > 0 {
     count_is_cut(names[..names.size - 1], max_length, min(cut, names.size - 1))
