@@ -42,10 +42,10 @@ fn narrow(kind: Kind, max_length: MaxLength, is_distinct: Bool) -> Values {
     :choice(choice) => values.choices(choices_within(choice.values, max_length), is_distinct)
     :pattern(text) => all_or_none(template.pattern(text.pattern), max_length)
     :uuid => all_or_none(template.uuid(), max_length)
-    :first_name => names_within(template.first_name(), :first, max_length)
-    :last_name => names_within(template.last_name(), :last, max_length)
-    :full_name => names_within(template.full_name(), :full, max_length)
-    :email => names_within(template.email(), :mailbox, max_length)
+    :first_name => :texts(names_within(template.first_name(), :first, max_length))
+    :last_name => :texts(names_within(template.last_name(), :last, max_length))
+    :full_name => :texts(names_within(template.full_name(), :full, max_length))
+    :email => :texts(addresses_within(max_length))
     else => fail BadSchema { message: "its type can't have a max_length" }
   }
 }
@@ -64,19 +64,29 @@ fn all_or_none(take form: Template, max_length: MaxLength) -> Values {
   :texts(form)
 }
 
-fn names_within(take usual: Template, style: NameStyle, max_length: MaxLength) -> Values {
-  spec endings = if style is :mailbox { 300_000 } else { 1 }
-  spec ending_length = if style is :mailbox { 17 } else { 0 }
-  spec count = style.count_within(max_length - ending_length) * endings
-  proved require usual.length() == style.longest() + ending_length
-  proved require usual.count == endings * if style is :first | :last { 64 } else { 4096 }
-  claim count == if succeeds { result.count() } else { 0 }
-  claim if succeeds { count > 0 and result is :texts(_) and result.fit(max_length) }
+// `max_length` may be 0 or less, if it's what an address leaves for its mailbox.
+fn names_within(take usual: Template, style: NameStyle, max_length: Int) -> Template {
+  proved require usual.length() == style.longest() and usual.count == style.count()
+  claim style.count_within(max_length) == if succeeds { result.count } else { 0 }
+  claim if succeeds { result.count > 0 and result.length() <= max_length }
 
-  proof shortlist.all_or_none_fit(style, max_length - ending_length)
-  if usual.longest() <= max_length { return :texts(usual) }
-  rest = template.after_name(style).longest()
-  short = Shortlist.of(style, max_length - rest)
-    else fail NothingFits { shortest: style.shortest() + rest }
-  :texts(template.shortlisted(short))
+  proof shortlist.all_or_none_fit(style, max_length)
+  if usual.longest() <= max_length { return usual }
+  short = Shortlist.of(style, max_length) else fail NothingFits { shortest: style.shortest() }
+  template.shortlisted(short)
+}
+
+// Only an address's mailbox varies in length.
+fn addresses_within(max_length: MaxLength) -> Template {
+  spec ending = template.address_ending
+  spec count = NameStyle.mailbox.count_within(max_length - ending.length()) * ending.count
+  claim count == if succeeds { result.count } else { 0 }
+  claim if succeeds { result.count > 0 and result.length() <= max_length }
+
+  ending_length = template.address_ending.longest()
+  mailboxes = names_within(template.mailbox(), :mailbox, max_length - ending_length) catch e {
+    fail NothingFits { shortest: e.shortest + ending_length }
+  }
+
+  template.address(mailboxes)
 }

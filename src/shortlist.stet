@@ -12,6 +12,10 @@ pub type NameStyle =
   | full     // Zoe Kim
   | mailbox  // zoe.kim
 
+const longest_name = "Beatriz Fernandez".size
+
+pub type NameLength = Int where 0 <= it <= longest_name
+
 type Ranking { names: List<Text> }
   claim words.prefix_free(@names)
   claim every i in 0..@names.size {
@@ -55,7 +59,14 @@ pub spec fn NameStyle.longest(self) -> Int {
   match self {
     :first => 7
     :last => 9
-    :full | :mailbox => 17
+    :full | :mailbox => longest_name
+  }
+}
+
+pub spec fn NameStyle.count(self) -> Int {
+  match self {
+    :first | :last => 64
+    :full | :mailbox => 4096
   }
 }
 
@@ -89,8 +100,6 @@ pub fn Shortlist.names(self) -> [Text] {
   proof names_are_plain(@style)
   @style.ranking().names[..@count]
 }
-
-pub type NameLength = Int where 0 <= it <= 17
 
 pub fn Shortlist.longest(self) -> NameLength {
   claim never panics

@@ -195,29 +195,36 @@ pub fn full_name() -> Template {
   Template([:slot(:first_name), fixed(' '), :slot(:last_name)])
 }
 
+// The part of an e-mail address that's made from a name, as in zoe.kim.
+pub fn mailbox() -> Template {
+  claim result.count == 4096 and result.length() == 17
+
+  Template([:slot(:lower_first_name), fixed('.'), :slot(:lower_last_name)])
+}
+
 pub fn email() -> Template {
   claim result.count == 1_228_800_000 and result.length() == 34
 
-  name: List<Part> = [:slot(:lower_first_name), fixed('.'), :slot(:lower_last_name)]
-  Template(name + after_name(:mailbox).parts)
+  address(mailbox())
 }
 
-// What follows a name of this style. It always has the same length.
-pub fn after_name(style: shortlist.NameStyle) -> Template {
-  claim result.count == if style is :mailbox { 300_000 } else { 1 }
-  claim result.length() == if style is :mailbox { 17 } else { 0 }
-
-  if style is not :mailbox { return Template([]) }
+// What follows the mailbox, as in 12345@example.com. It always has the same length.
+pub const address_ending =
   Template(List.filled(5, Part.slot(:digit)) + [fixed('@'), :slot(:mail_domain)])
+
+// The e-mail addresses that begin with one of these mailboxes.
+pub fn address(mailboxes: Template) -> Template {
+  claim result.count == min(mailboxes.count * address_ending.count, chance.max_count)
+  claim result.length() == mailboxes.length() + address_ending.length()
+
+  proof joined(mailboxes.parts, address_ending.parts)
+  Template(mailboxes.parts + address_ending.parts)
 }
 
-// The names, or the e-mail addresses, that have a name from the list.
 pub fn shortlisted(short: Shortlist) -> Template {
-  claim result.count == short.count * if short.style is :mailbox { 300_000 } else { 1 }
-  claim result.length() == short.longest() + if short.style is :mailbox { 17 } else { 0 }
+  claim result.count == short.count and result.length() == short.longest()
 
-  name: List<Part> = [:slot(:short_name(short))]
-  Template(name + after_name(short.style).parts)
+  Template([:slot(:short_name(short))])
 }
 
 // How many code points the longest text has, once its JSON is parsed.

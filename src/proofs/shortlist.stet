@@ -5,12 +5,12 @@ proof fn rankings_are_complete(style: NameStyle, max_length: Int) {
 
   // The limits that matter are few enough to work out one by one.
   prove every one in NameStyle.all {
-    every n in 0..=17 {
+    every n in 0..=longest_name {
       words.names_within(one.ranking().names, n) == one.count_within(n)
     }
   }
 
-  if max_length < 0 or max_length > 17 { all_or_none_fit(style, max_length) }
+  if max_length < 0 or max_length > longest_name { all_or_none_fit(style, max_length) }
 }
 
 pub proof fn all_or_none_fit(style: NameStyle, max_length: Int) {
@@ -22,7 +22,7 @@ pub proof fn all_or_none_fit(style: NameStyle, max_length: Int) {
   claim if max_length >= style.longest() {
     words.names_within(names, max_length) == names.size
       and style.count_within(max_length) == names.size
-      and names.size == if style is :first | :last { 64 } else { 4096 }
+      and names.size == style.count()
   }
 
   names_are_plain(style)
@@ -41,7 +41,7 @@ proof fn names_are_plain(style: NameStyle) {
 
 proof fn pairs_have_bounds(letters: Int) {
   claim if letters < 0 { words.pairs_within(letters) == 0 }
-  claim if letters >= 16 { words.pairs_within(letters) == 4096 }
+  claim if letters >= longest_name - " ".size { words.pairs_within(letters) == 4096 }
 }
 
 proof fn count_is_cut(names: [Text], max_length: Int, cut: Size) {
