@@ -7,7 +7,7 @@ import cores
 import net
 import tasks
 import server/listener
-import ./peer { StandIn }
+import ./memory
 import ./talk
 
 data Options is cli.Cli {
@@ -20,15 +20,16 @@ fn main() {
 
   // Connections share nothing, so each core serves its own.
   cores.each(cores.count(), _ => {
-    stand_in = StandIn()
-    has_listened = listener.serve(
-      address.host,
-      address.port,
-      talk.options,
-      port => Console.line("listening on {address.line_with_port(port)}"),
-      connection => talk.handle_connection(edit connection, stand_in),
-      talk.send_goodbye,
-    )
-    if not has_listened { tasks.quit(1) }
+    with memory.StandIn = memory.SocketPair() {
+      has_listened = listener.serve(
+        address.host,
+        address.port,
+        talk.options,
+        port => Console.line("listening on {address.line_with_port(port)}"),
+        connection => talk.handle_connection(edit connection),
+        talk.send_goodbye,
+      )
+      if not has_listened { tasks.quit(1) }
+    }
   })
 }

@@ -1,11 +1,21 @@
-// Waits on a client that may have closed its sending side, and still be reading. The listener takes
-// such a client to have gone, but only a reset shows that.
+// Sends to a client, and waits on one that may have closed its sending side and still be reading.
+// The listener takes such a client to have gone, but only a reset shows that.
 import net
 import tasks
 import server/listener
 
 // Nothing wakes a task when its output is delivered, or for a reset that follows a close.
 const check_interval = 100ms
+
+// A client may send this many bytes of commands while it isn't reading.
+const max_unread_commands = 4 << 20
+
+// Sends whole lines, so that the connection can end cleanly after them, with a goodbye. This also
+// ends any reservation of memory, and with it the shorter time that the client has to read.
+pub fn send_lines(edit connection: listener.Connection, lines: Str) {
+  connection.send_while_reading(lines, max_unread_commands)
+  connection.mark_idle()
+}
 
 // Ends the output, and waits until the client's system has all of it, the client has gone, or it
 // has read nothing for `patience`. Once a socket is closed, Linux drops the rest within minutes.
@@ -34,31 +44,6 @@ fn discard_input(socket: net.Conn, timeout: Duration) {
 
 fn has_gone(socket: net.Conn) -> Bool { Net.peek(socket) is :broken }
 
-fn wait_until_gone(socket: net.Conn) {
+pub fn wait_until_gone(socket: net.Conn) {
   while not has_gone(socket) and tasks.sleep(check_interval) is :woke {}
-}
-
-// A socket whose other end is held here, and so never sends or closes. Each core needs its own.
-pub type StandIn { socket: net.Conn, other_end: net.Conn }
-
-pub fn StandIn.new() -> StandIn {
-  match Sockets.pair() {
-    :ok(socket, other_end) => StandIn { socket, other_end }
-    :failed(why) => fail why
-  }
-}
-
-// The connection's own `reserve_memory` gives up as soon as the client stops sending, so this gives
-// it a stand-in to watch. Just calling it again would lose the client's place in line each time,
-// and starve it for as long as others are waiting.
-pub fn reserve_memory(edit connection: listener.Connection, stand_in: StandIn, bytes: Int) {
-  claim connection.socket == old connection.socket
-
-  socket = replace(edit connection.socket, stand_in.socket.id())
-  tasks.cancel_when(() => connection.reserve_memory(bytes), () => wait_until_gone(socket)) catch e {
-    connection.socket = socket
-    fail e
-  }
-
-  connection.socket = socket
 }

@@ -3,7 +3,8 @@ import net
 import tasks
 import server/listener
 import ./dataset { Dataset }
-import ./peer { StandIn }
+import ./memory
+import ./peer { send_lines }
 import ./schema
 import ./session { Session, parse_command }
 
@@ -15,12 +16,6 @@ const batch_size = 64 << 10  // Replies and rows take turns, of about this many 
 // index. Even one that reads steadily can seem to stop for minutes, since TCP reports progress in
 // large steps.
 const patience = 1h
-
-// A client may send this many bytes of commands while it isn't reading.
-const max_unread_commands = 4 << 20
-
-// Patterns take the most, at about 45 bytes for each character.
-const memory_per_schema_byte = 64
 
 const too_long_error = "error too_long the line is over the limit\n"
 const bad_command_error = "error bad_command expected open, credit or close\n"
@@ -34,41 +29,39 @@ pub const options: listener.Options = listener.Options {
   shutdown_timeout: 4s,
   limits: tasks.Limits { cpu: :per_slice(10s), memory: 64 << 20 },
   files_per_connection: 0,
-  memory_per_connection: 1 << 20,
+  memory_per_connection: memory.per_connection,
 }
 
-pub fn handle_connection(edit connection: listener.Connection, stand_in: StandIn) {
+pub fn handle_connection(edit connection: listener.Connection) {
   connection.mark_idle()
   line = connection.read_line(max_schema_size)
-  if memory_to_reserve(line.size * memory_per_schema_byte) is some(bytes) {
-    peer.reserve_memory(edit connection, stand_in, bytes)
-  }
-
+  memory.reserve_for_schema(edit connection, line.size)
   dataset = Dataset(schema.parse(line)) catch e {
     return connection.send("error bad_schema {e.message}\n")
   }
 
   send_lines(edit connection, "ready\n")
   connection.idle_timeout = patience
-  serve_session(edit connection, stand_in, dataset)
+  serve_session(edit connection, dataset)
   peer.finish_sending(connection.socket, patience)
 }
 
 // This takes the dataset, so that its memory is freed as soon as the last row is written.
-fn serve_session(edit connection: listener.Connection, stand_in: StandIn, take dataset: Dataset) {
+fn serve_session(edit connection: listener.Connection, take dataset: Dataset) {
   var session = Session(dataset)
-  serve_commands(edit connection, stand_in, edit session) catch :closed {
+  serve_commands(edit connection, edit session) catch :closed {
     // A client that has only closed its sending side is still owed the rows that it has granted.
     while session.has_rows_to_send() {
       if not tasks.yield_now() { fail listener.EndReason.aborted }
-      send_batch(edit connection, stand_in, edit session, "")
+      send_batch(edit connection, edit session, "")
+      stop_at_shutdown()
     }
   }
 }
 
 // Alternates between the commands that have arrived and a batch of rows, so that neither can hold
 // up the other.
-fn serve_commands(edit connection: listener.Connection, stand_in: StandIn, edit session: Session) {
+fn serve_commands(edit connection: listener.Connection, edit session: Session) {
   loop {
     // Commands can also arrive while a batch is being sent.
     if not has_line(connection) {
@@ -89,7 +82,8 @@ fn serve_commands(edit connection: listener.Connection, stand_in: StandIn, edit 
       session.run(command, edit replies)
     }
 
-    send_batch(edit connection, stand_in, edit session, replies)
+    send_batch(edit connection, edit session, replies)
+    stop_at_shutdown()
   }
 }
 
@@ -106,36 +100,16 @@ fn wait_for_commands(edit connection: listener.Connection, has_rows_to_send: Boo
   if event is :timed_out and not has_rows_to_send { fail listener.EndReason.idle }
 }
 
-fn send_batch(
-  edit connection: listener.Connection,
-  stand_in: StandIn,
-  edit session: Session,
-  take out: Text,
-) {
-  // A text can take three times its size as it grows.
-  if memory_to_reserve(3 * session.max_row_size()) is some(bytes) {
-    // Replies go first, since only a write can show that the client has gone.
-    send_lines(edit connection, out)
-    out.clear()
-    peer.reserve_memory(edit connection, stand_in, bytes)
-  }
-
+// Sends the replies in `out`, and then rows.
+fn send_batch(edit connection: listener.Connection, edit session: Session, take out: Text) {
+  memory.reserve_for_rows(edit connection, session.max_row_size(), edit out)
   session.write_rows(out.size + batch_size, edit out)
   send_lines(edit connection, out)
+}
+
+// The listener only ends a connection that waits for input, which one with credit may never do.
+fn stop_at_shutdown() {
   if listener.is_draining() { fail listener.EndReason.draining }
-}
-
-// What to reserve for work that takes `bytes`, beyond what the listener has allowed for. If there's
-// no room, the client is then told that the server is full, where running out would reset it.
-fn memory_to_reserve(bytes: Int) -> Int? {
-  if bytes > options.memory_per_connection { bytes - options.memory_per_connection } else { none }
-}
-
-// Sends whole lines, so that the connection can end cleanly after them, with a goodbye. This also
-// ends any reservation of memory, and with it the shorter time that the client has to read.
-fn send_lines(edit connection: listener.Connection, lines: Str) {
-  connection.send_while_reading(lines, max_unread_commands)
-  connection.mark_idle()
 }
 
 // The listener calls this whenever a connection ends, unless handle_connection returned normally.
