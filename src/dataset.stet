@@ -1,6 +1,9 @@
 // A schema that has been checked, and the rows that it stands for. No row is stored: each is worked
-// out from its number alone. promises.stet has the theorems about those rows.
-part promises, proofs/dataset
+// out from its number alone.
+//
+// This file checks the schema. rows.stet writes the rows, row_sizes.stet estimates their sizes, and
+// promises.stet has the theorems behind what README.md promises of them.
+part rows, row_sizes, promises, proofs/dataset
 
 import ./chance { Count }
 import ./groups
@@ -205,102 +208,3 @@ pub spec fn Dataset.table_name(self, table: Int) -> [u8] {
 }
 
 pub fn Dataset.row_count(self, table: Size) -> RowCount { @tables[table].rows }
-
-// For each table, a size that no row's text is over. It takes each cell to be its column's longest.
-pub fn Dataset.max_row_sizes(self) -> List<Int> {
-  claim result.size == @table_count()
-
-  // These are measured once, since thousands of lookups may share one long list of values.
-  value_sizes = @tables.map(table => table.columns.map(column => {
-    if column.source is :values(own) { own.max_size() } else { 0 }
-  }))
-
-  List.filled_by(@tables.size, table => {
-    var size: Int = `{}`.size
-    for at, column in @tables[table].columns {
-      origin = @origin(Place { table, column: at })
-      value_size = if origin is some(place) { value_sizes[place.table][place.column] } else { 0 }
-      size += column.name.size + `"":,`.size + max(value_size, "null".size)
-    }
-
-    size
-  })
-}
-
-// The column whose own values end up in the cells at `start`, or none if those are all null.
-fn Dataset.origin(self, start: Place) -> Place? {
-  var place = start
-  while not @column(place).is_all_null() {
-    :parent(parent) = @column(place).source else return place
-    place = parent
-  }
-
-  none
-}
-
-// Appends a row as a JSON object, with no line break in it.
-pub fn Dataset.write_row(self, table: Size, row: RowCount, edit out: Text) uses nothing {
-  require table < @tables.size, row < @tables[table].rows
-  proved require table < @table_count() and row < @row_count(table)
-  claim never panics except ["deep recursion"]
-  claim out == old out + @row_json(table, row)
-
-  out.push('{')
-  for at, column in @tables[table].columns {
-    if at > 0 { out.push(',') }
-    out.add("\"{column.name}\":")
-    @write_cell(Place { table, column: at }, row, edit out)
-  }
-
-  out.push('}')
-}
-
-// A reference is written by writing the cell that it points to, so the two can't disagree.
-fn Dataset.write_cell(self, place: Place, row: Int, edit out: Text) {
-  // Every reference points to a row that exists.
-  proved require place.table < @tables.size and place.column < @tables[place.table].columns.size
-  proved require 0 <= row < @tables[place.table].rows
-  claim out == old out + @cell(place, row)
-
-  proof cell_follows_parent(self, place, row)
-  column = @column(place)
-  if column.is_null(row) { return out.add("null") }
-  picked = column.pick.at(row)
-  match column.source {
-    :values(values) => values.write(picked, edit out)
-    // allow(may-not-terminate): Dataset.new refuses a chain that's longer than max_chain.
-    :parent(parent) => @write_cell(parent, picked, edit out)
-  }
-}
-
-// What `write_row` appends.
-pub spec fn Dataset.row_json(self, table: Size, row: Int) -> [u8] {
-  if table >= @tables.size { return [] }
-  "\{" + @members(table, row, @tables[table].columns.size) + "}"
-}
-
-// The names and cells of a row's first `count` columns.
-spec fn Dataset.members(self, table: Size, row: Int, count: Int) -> [u8] {
-  if table >= @tables.size or not (0 < count <= @tables[table].columns.size) { return [] }
-  place = Place { table, column: count - 1 }
-  member = "\"" + @column(place).name + "\":" + @cell(place, row)
-  @members(table, row, count - 1) + (if count > 1 { "," } else { "" }) + member
-}
-
-// The JSON of one column in one row.
-pub spec fn Dataset.cell(self, place: Place, row: Int) -> [u8] {
-  @cell_within(place, row, max_chain)
-}
-
-spec fn Dataset.cell_within(self, place: Place, row: Int, steps: Int) -> [u8] {
-  decreases steps + 1
-
-  if steps < 0 or not has_column(@tables, place) { return [] }
-  column = @column(place)
-  if not (0 <= row < column.pick.rows) { return [] }
-  if column.is_null(row) { return "null" }
-  match column.source {
-    :values(own) => own.json(column.pick.at(row))
-    :parent(parent) => @cell_within(parent, column.pick.at(row), steps - 1)
-  }
-}
