@@ -9,7 +9,7 @@ import ./chance { Count }
 import ./groups
 import ./column { Column, Context }
 import ./draw { DrawnList }
-import ./keys { Listed }
+import ./keys { ReferenceTargets }
 import ./length
 import ./name { Name }
 import ./schema { BadSchema, Place, RowCount, Schema }
@@ -65,8 +65,8 @@ fn tables_of(described: Schema) -> List<Table> {
       and every t in 0..result.size { result[t].is_as_described(described, described.tables[t]) }
   }
 
-  listed = described.tables.map(table => Listed(table))
-  described.tables.map(table => Table(described, listed, table))
+  targets = described.tables.map(table => ReferenceTargets(table))
+  described.tables.map(table => Table(described, targets, table))
 }
 
 pub spec fn Dataset.is_as_described(self, described: Schema) -> Bool {
@@ -75,8 +75,8 @@ pub spec fn Dataset.is_as_described(self, described: Schema) -> Bool {
     and every t in 0..@tables.size { @tables[t].is_as_described(described, described.tables[t]) }
 }
 
-fn Table.new(described: Schema, listed: [Listed], table: schema.Table) -> Table {
-  proved require keys.are_listed(listed, described)
+fn Table.new(described: Schema, targets: [ReferenceTargets], table: schema.Table) -> Table {
+  proved require keys.are_targets_of(targets, described)
   proved require every other in described.tables {
     if other.name == table.name { identical(other, table) }
   }
@@ -90,12 +90,12 @@ fn Table.new(described: Schema, listed: [Listed], table: schema.Table) -> Table 
   drawn = keys.draw_lists(described, table)
   context = Context { described, table, drawn }
   proof drawn_digits_match(context)
-  columns = columns_of(context, listed)
+  columns = columns_of(context, targets)
   Table { name: table.name, rows: table.rows, columns, drawn: proof_only(drawn) }
 }
 
-fn columns_of(context: Context, listed: [Listed]) -> List<Column> {
-  proved require keys.are_listed(listed, context.described) and context.digits_match_columns()
+fn columns_of(context: Context, targets: [ReferenceTargets]) -> List<Column> {
+  proved require keys.are_targets_of(targets, context.described) and context.digits_match_columns()
   claim never panics
   claim succeeds == valid.has_valid_columns(context.described, context.table)
   claim if succeeds {
@@ -109,7 +109,7 @@ fn columns_of(context: Context, listed: [Listed]) -> List<Column> {
   in_lists = keys.names_in(table.unique_together)
   table.columns.map(column => {
     {
-      keys.check_reference(context.described, listed, column, in_lists.has(column.name))
+      keys.check_reference(context.described, targets, column, in_lists.has(column.name))
       Column(context, column)
     } catch e {
       fail BadSchema { message: "{table.name}.{column.name}: {e.message}" }

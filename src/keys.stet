@@ -249,30 +249,31 @@ fn sizes_of(described: Schema, columns: ByName, names: [Name]) -> List<Count> {
   })
 }
 
-// What a table's lists mean for references.
-pub type Listed {
+// The columns of a table that its lists allow a reference to name, which are those in a key. The
+// rest of its lists' columns are only kept so that a refusal can give the right reason.
+pub type ReferenceTargets {
   in_any_list: Set<Name>,
   in_a_key: Set<Name>,  // A key is a list in which no column can be null.
 }
 
-pub fn Listed.new(table: Table) -> Listed {
+pub fn ReferenceTargets.new(table: Table) -> ReferenceTargets {
   claim result.is_of(table)
 
   columns = ByName(table)
   keys = table.unique_together.filter(list => not list.any(name => columns.can_be_null(name)))
-  Listed { in_any_list: names_in(table.unique_together), in_a_key: names_in(keys) }
+  ReferenceTargets { in_any_list: names_in(table.unique_together), in_a_key: names_in(keys) }
 }
 
-pub spec fn Listed.is_of(self, table: Table) -> Bool {
+pub spec fn ReferenceTargets.is_of(self, table: Table) -> Bool {
   every name: Name {
     @in_any_list.has(name) == valid.is_listed(table, name)
       and @in_a_key.has(name) == valid.is_in_a_key(table, name)
   }
 }
 
-pub spec fn are_listed(listed: [Listed], described: Schema) -> Bool {
-  listed.size == described.tables.size
-    and every t in 0..listed.size { listed[t].is_of(described.tables[t]) }
+pub spec fn are_targets_of(targets: [ReferenceTargets], described: Schema) -> Bool {
+  targets.size == described.tables.size
+    and every t in 0..targets.size { targets[t].is_of(described.tables[t]) }
 }
 
 pub fn names_in(lists: [List<Name>]) -> Set<Name> {
@@ -285,22 +286,27 @@ pub fn names_in(lists: [List<Name>]) -> Set<Name> {
   names
 }
 
-// A reference has to name a key, or a part of one. `listed` is for each of the schema's tables.
-pub fn check_reference(described: Schema, listed: [Listed], column: Column, is_in_a_list: Bool) {
-  proved require are_listed(listed, described)
+// A reference has to name a key, or a part of one. `targets` is for each of the schema's tables.
+pub fn check_reference(
+  described: Schema,
+  targets: [ReferenceTargets],
+  column: Column,
+  is_in_a_list: Bool,
+) {
+  proved require are_targets_of(targets, described)
   claim never panics
   claim succeeds == valid.names_a_key(described, column, is_in_a_list)
 
   :reference(to) = column.kind.value else return
   place = described.find(to.table, to.column)
   named = described.column(place)
-  if not named.is_unique() and not listed[place.table].in_any_list.has(to.column) {
+  if not named.is_unique() and not targets[place.table].in_any_list.has(to.column) {
     fail bad_reference(to, "isn't unique")
   }
 
   if named.null_percent > 0 { fail bad_reference(to, "can be null") }
   if named.is_unique() { return }
-  if not listed[place.table].in_a_key.has(to.column) {
+  if not targets[place.table].in_a_key.has(to.column) {
     fail bad_reference(to, "is only in lists that can have nulls")
   }
 

@@ -79,7 +79,7 @@ pub proof fn combinations_differ(
 
   spec table = described.tables[t]
 
-  require any listed in table.unique_together { listed == list }
+  require any one in table.unique_together { one == list }
   require a < table.rows, b < table.rows, a != b
 
   claim any name in list { dataset.tells_apart(described, t, name, a, b) }
