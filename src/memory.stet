@@ -44,11 +44,13 @@ pub fn reserve_for_rows(
 // it a stand-in to watch. Just calling it again would lose the client's place in line each time,
 // and starve it for as long as others are waiting.
 fn reserve(edit connection: listener.Connection, bytes: Int) {
+  require bytes > per_connection
   claim connection.socket == old connection.socket
 
+  extra = bytes - per_connection
   socket = replace(edit connection.socket, StandIn.socket())
   tasks.cancel_when(
-    () => connection.reserve_memory(bytes - per_connection),
+    () => connection.reserve_memory(extra),
     () => peer.wait_until_gone(socket),
   ) catch e {
     connection.socket = socket
