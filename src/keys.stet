@@ -220,10 +220,6 @@ fn refuse_ordinals(columns: ByName, list: [Name]) {
 fn split_grouped(columns: ByName, list: [Name]) -> (List<Name>, List<Name>) {
   spec table = columns.table
   claim result.0 == list.filter(name => valid.is_grouped(table, name))
-  claim result.0.size == list.count(name => valid.is_grouped(table, name))
-  claim every name in result.0 { list.has(name) and valid.is_grouped(table, name) }
-  claim every name in result.1 { list.has(name) and not valid.is_grouped(table, name) }
-  claim every name in list { result.0.has(name) or result.1.has(name) }
   claim is_permutation(result.1, list.filter(name => not valid.is_grouped(table, name)))
   claim if list.all_distinct(name => name) { result.1.all_distinct(name => name) }
 

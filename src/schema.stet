@@ -83,7 +83,6 @@ pub fn parse(line: [u8]) -> Schema {
 pub data Place { table: Size, column: Size }
 
 pub fn Schema.find(self, table_name: Name, column_name: Name) -> Place {
-  claim if succeeds { @is_at(result, table_name, column_name) }
   claim @locate(table_name, column_name) == if succeeds { some(result) } else { none }
 
   table = @tables.find_where(each => each.name == table_name)

@@ -44,9 +44,7 @@ pub fn Streams.close(edit self, name: Str) fails Refusal {
   claim fails == not (old @line).any(stream => stream.name == name)
 
   // A closed stream is gone, and the others keep their places in line.
-  claim every stream in @line { stream.name != name }
   claim identical(@line, (old @line).filter(stream => stream.name != name))
-  claim every stream in old @line { stream.name == name or @line.any(s => identical(s, stream)) }
 
   at = @find(name) else fail :not_open
   _ = @line.remove(at)
@@ -65,11 +63,13 @@ pub fn Streams.give_turn(edit self, send: fn(edit Stream)) -> Bool {
 fn Streams.move_first_ready_to_back(edit self) -> Bool {
   // However many streams are stalled, one that is ready gets the turn.
   claim result == (old @line).any(stream => stream.is_ready())
-  claim @line.size == old @line.size
-  claim if result { @line[@line.size - 1].is_ready() } else { identical(@line, old @line) }
 
+  // This follows from the next claim, but it spares `give_turn` a check of its index.
+  claim @line.size == old @line.size
   claim if (old @line).find_where(stream => stream.is_ready()) is some(at) {
     identical(@line, (old @line).without(at) + [(old @line)[at]])
+  } else {
+    identical(@line, old @line)
   }
 
   // Every ready stream either gets this turn or moves one place forward, so none waits for more
