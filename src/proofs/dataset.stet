@@ -75,8 +75,6 @@ proof fn reference_has_parent(dataset: Dataset, described: Schema, place: Place,
   claim dataset.column(place).source == :parent(key)
   claim dataset.column(place)
     .is_as_described(dataset.context(described, place.table), described.column(place))
-
-  column_is_as_described(dataset, described, place)
 }
 
 proof fn circles_are_the_schemas(tables: [Table], described: Schema) {
@@ -210,8 +208,9 @@ proof fn picks_tell_apart(
     match column.source {
       :values(own) => values.never_repeats(own, column.pick.at(a), column.pick.at(b))
       :parent(key) => {
-        column_is_as_described(dataset, described, place)
         parent_is_unique(dataset, described, place)
+
+        // Both cells are their parent's, in two different rows of a unique column.
         cell_follows_parent(dataset, place, a)
         cell_follows_parent(dataset, place, b)
         chain_keeps_apart(dataset, described, key, column.pick.at(a), column.pick.at(b), max_chain)
@@ -305,7 +304,6 @@ proof fn grouped_tells_apart(
     dataset.tells_apart(described, place.table, name, a, b)
   }
 
-  place_is_named(dataset, described, place)
   column_is_as_described(dataset, described, place)
   prove dataset.column(place).pick.is_grouped()
   if dataset.column(place).pick.at(a) != dataset.column(place).pick.at(b) {

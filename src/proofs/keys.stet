@@ -87,6 +87,7 @@ pub proof fn drawn_digit_matches(context: Context, column: Column) {
 
   if drawn.find_where(one => one.names.has(column.name)) is some(list)
       and drawn[list].names.find(column.name) is some(at) {
+    // The digit is that of the one list that has the column, and that list may be drawn.
     digit_is_its_lists(drawn, described, table, list, at)
     spec names = valid.drawn_lists(table)[list]
     prove names.has(column.name) and not valid.is_grouped(table, column.name)

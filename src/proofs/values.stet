@@ -23,6 +23,7 @@ proof fn timestamps_differ(a: Int, b: Int) {
   require a != b
   claim timestamp_json(a) != timestamp_json(b)
 
+  // Each text shows its date and its clock in the same places.
   timestamp_reads_back(a)
   timestamp_reads_back(b)
 
